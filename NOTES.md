@@ -1,0 +1,14 @@
+# Notes
+
+## Open questions
+- **What if a ring has no room for any gate?** The spec wants one path for each part, and also allows a gate only where it clears the others. Gates are narrowed until they fit. If even the narrowest fits nowhere, clearance wins, and the part gets one more path. `Path.part` shows it.
+- **Is a speck a ring?** Where a shape is barely deep enough for one more ring, the contour breaks up into specks. One that's shorter than a spacing isn't traced, so it costs no gate and no lift of the tool. What it would have covered is reported as a sliver.
+- **Should a path be open or closed?** It's closed: it winds inward on every other ring, and comes back out on the rest. A path that ended in the middle couldn't come back out of a lobe.
+
+## What must always hold
+1. Every traced ring is drawn by exactly one path, all of it but the openings of its gates.
+2. No path crosses or touches itself or another path.
+3. The tool never leaves the filled region.
+4. A gate is only placed where it clears all the other gates.
+5. The tool is lifted only between parts, and parts that a narrow neck separates never share a path.
+6. Whatever the paths leave uncovered is reported as a sliver, and nothing else is.
