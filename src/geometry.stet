@@ -1,0 +1,114 @@
+// Points and segments with whole coordinates, so that whether two lines touch is never a matter of
+// rounding. Only distances are floats.
+
+// How many units of a Spot's coordinates make one cell of the distance field.
+pub const units_per_cell = 1024
+
+pub data Spot { x: Int, y: Int }
+pub data Segment { from: Spot, to: Spot }
+
+// An upright rectangle, including its edges.
+pub data Bounds { left: Int, top: Int, right: Int, bottom: Int }
+
+pub fn Spot.distance_to(self, other: Spot) -> F64 {
+  dx = F64(other.x - @x)
+  dy = F64(other.y - @y)
+  (dx * dx + dy * dy).sqrt()
+}
+
+pub fn Spot.halfway_to(self, other: Spot) -> Spot {
+  Spot { x: (@x + other.x) / 2, y: (@y + other.y) / 2 }
+}
+
+pub fn Segment.length(self) -> F64 { @from.distance_to(@to) }
+
+// Positive if the spot is on the segment's right, where y points down, negative if it's on the
+// left, and 0 if it's in line. Its size is proportional to the spot's distance from that line.
+pub fn Segment.offset_of(self, spot: Spot) -> Int {
+  (@to.x - @from.x) * (spot.y - @from.y) - (@to.y - @from.y) * (spot.x - @from.x)
+}
+
+// Whether two segments have any point in common, even an end.
+pub fn Segment.touches(self, other: Segment) -> Bool {
+  @bounds().overlaps(other.bounds()) and @reaches_line_of(other) and other.reaches_line_of(self)
+}
+
+fn Segment.reaches_line_of(self, other: Segment) -> Bool {
+  first = other.offset_of(@from)
+  second = other.offset_of(@to)
+  min(first, second) <= 0 <= max(first, second)
+}
+
+// No contact is missed: if the point s/n of the way along one segment is also t/n of the way along
+// another, then they touch.
+pub proof fn no_contact_is_missed(a: Segment, b: Segment, s: Int, t: Int, n: Int) {
+  require n > 0, 0 <= s <= n, 0 <= t <= n
+  require a.from.x * (n - s) + a.to.x * s == b.from.x * (n - t) + b.to.x * t
+  require a.from.y * (n - s) + a.to.y * s == b.from.y * (n - t) + b.to.y * t
+
+  claim a.touches(b)
+
+  blend_is_between(a.from.x, a.to.x, s, n)
+  blend_is_between(a.from.y, a.to.y, s, n)
+  blend_is_between(b.from.x, b.to.x, t, n)
+  blend_is_between(b.from.y, b.to.y, t, n)
+  contact_reaches_line(a, b, s, t, n)
+  contact_reaches_line(b, a, t, s, n)
+}
+
+// The shared point's offset from b is 0, and is a blend of the offsets of a's ends.
+proof fn contact_reaches_line(a: Segment, b: Segment, s: Int, t: Int, n: Int) {
+  require n > 0, 0 <= s <= n
+  require a.from.x * (n - s) + a.to.x * s == b.from.x * (n - t) + b.to.x * t
+  require a.from.y * (n - s) + a.to.y * s == b.from.y * (n - t) + b.to.y * t
+
+  claim a.reaches_line_of(b)
+
+  spec dx = b.to.x - b.from.x
+  spec dy = b.to.y - b.from.y
+  spec first = dx * (a.from.y - b.from.y) - dy * (a.from.x - b.from.x)
+  spec second = dx * (a.to.y - b.from.y) - dy * (a.to.x - b.from.x)
+  spec x = (a.from.x - b.from.x) * (n - s) + (a.to.x - b.from.x) * s
+  spec y = (a.from.y - b.from.y) * (n - s) + (a.to.y - b.from.y) * s
+  prove x == dx * t and y == dy * t
+  prove first * (n - s) + second * s == dx * y - dy * x
+  prove dx * y - dy * x == 0
+  blend_is_between(first, second, s, n)
+}
+
+proof fn blend_is_between(p: Int, q: Int, s: Int, n: Int) {
+  require 0 <= s <= n
+
+  claim min(p, q) * n <= p * (n - s) + q * s <= max(p, q) * n
+}
+
+// The distance between the closest points of two segments.
+pub fn Segment.distance_to(self, other: Segment) -> F64 {
+  if @touches(other) { return 0.0 }
+  min(
+    min(@distance_to_spot(other.from), @distance_to_spot(other.to)),
+    min(other.distance_to_spot(@from), other.distance_to_spot(@to)),
+  )
+}
+
+fn Segment.distance_to_spot(self, spot: Spot) -> F64 {
+  dx = F64(@to.x - @from.x)
+  dy = F64(@to.y - @from.y)
+  along = F64(spot.x - @from.x) * dx + F64(spot.y - @from.y) * dy
+  if along <= 0.0 { return spot.distance_to(@from) }
+  if along >= dx * dx + dy * dy { return spot.distance_to(@to) }
+  F64(@offset_of(spot).abs()) / @length()
+}
+
+pub fn Segment.bounds(self) -> Bounds {
+  Bounds {
+    left: min(@from.x, @to.x),
+    top: min(@from.y, @to.y),
+    right: max(@from.x, @to.x),
+    bottom: max(@from.y, @to.y),
+  }
+}
+
+pub fn Bounds.overlaps(self, other: Bounds) -> Bool {
+  @left <= other.right and other.left <= @right and @top <= other.bottom and other.top <= @bottom
+}

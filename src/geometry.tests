@@ -1,0 +1,31 @@
+fn segment(x1: Int, y1: Int, x2: Int, y2: Int) -> Segment {
+  Segment { from: Spot { x: x1, y: y1 }, to: Spot { x: x2, y: y2 } }
+}
+
+// Between the corners of a grid of 3 by 3, segments can only meet a multiple of 1/120 along.
+fn points_along(line: Segment) -> Set<(Int, Int)> {
+  Set.of(
+    List.filled_by(
+      121,
+      s => (line.from.x * (120 - s) + line.to.x * s, line.from.y * (120 - s) + line.to.y * s),
+    )
+  )
+}
+
+test "segments on a small grid touch exactly when they share a point" {
+  lines = List.filled_by(81, n => segment(n % 3, n / 3 % 3, n / 9 % 3, n / 27))
+  points = lines.map(line => points_along(line))
+  for i, a in lines {
+    for j, b in lines { expect a.touches(b) == points[i].has_any(points[j]) }
+  }
+}
+
+test "the distance between segments is between their closest points" {
+  floor = segment(0, 0, 10, 0)
+  expect floor.distance_to(segment(5, -1, 5, 1)) == 0.0
+  expect floor.distance_to(segment(5, 2, 6, 9)) == 2.0
+  expect floor.distance_to(segment(6, 9, 5, 2)) == 2.0
+  expect floor.distance_to(segment(13, 4, 20, 4)) == 5.0
+  expect floor.distance_to(segment(-3, -9, -3, 9)) == 3.0
+  expect floor.distance_to(segment(17, -9, 17, 9)) == 7.0
+}
