@@ -17,3 +17,13 @@ pub fn noise(seed: Int, largest_side: Int) -> Mask {
   density = 1.0 - 0.6 * rng.float().powi(3)
   Mask.new(width, height, (_, _) => rng.chance(density))
 }
+
+// A square with a square hole in its middle.
+pub fn frame(side: Size, thickness: Int) -> Mask {
+  Mask.new(side, side, (x, y) => min(x, y) < thickness or max(x, y) >= side - thickness)
+}
+
+// Two squares of 20 pixels, side by side, and a neck of 10 pixels' length between them.
+pub fn dumbbell(neck_width: Int) -> Mask {
+  Mask.new(50, 20, (x, y) => x is not 20..=29 or 5 <= y < 5 + neck_width)
+}

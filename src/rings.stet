@@ -1,0 +1,120 @@
+// Traces closed rings at regular depths in a distance field, by marching squares.
+
+import ./field { Field }
+import ./geometry { Segment, Spot, units_per_cell }
+
+// A spacing of this many cells keeps two levels out of any one cell, so that rings can't cross, and
+// gives a gate several points of each ring to choose from.
+pub const least_cells_per_spacing = 4.0
+
+// A closed line at one depth. Level 0 is half a spacing from the edge, and each later level is a
+// spacing further in. The last point leads back to the first.
+pub data Ring { level: Size, points: List<Spot>, length: F64 }
+
+// A position counts on around the ring, in either direction.
+pub fn Ring.point(self, position: Int) -> Spot { @points[position.floor_mod(@points.size)] }
+
+pub fn Ring.segment(self, position: Int) -> Segment {
+  Segment { from: @point(position), to: @point(position + 1) }
+}
+
+// The direction alternates with the level. That makes any two neighbors run opposite ways where
+// they face each other, which is what lets a gate join them without a twist.
+pub fn Ring.is_deeper_on_right(self) -> Bool { @level % 2 == 0 }
+
+pub fn depth_of_level(level: Int, spacing: F64) -> F64 { (F64(level) + 0.5) * spacing }
+
+// Returns the rings in the order that a scan from the top meets them, so a ring comes before all
+// those that it surrounds. Specks that are shorter than one spacing are left out.
+pub fn trace_all(field: Field, cells_per_spacing: F64) -> List<Ring> {
+  require cells_per_spacing >= least_cells_per_spacing
+
+  contours = contours_of(field, cells_per_spacing)
+  var rings = List<Ring>()
+
+  // For each sample, whether a ring has been traced between it and the sample on its left.
+  var is_traced = List.filled(field.columns * field.rows, false)
+  for y in 0..field.rows {
+    var layer = 0  // How many contours the scan is inside.
+    for x in 1..field.columns {
+      var start = Crossing { x, y, dx: -1, dy: 0 }, level = layer
+      if layer < contours.size and contours[layer].surrounds(field, x, y) {
+        layer += 1
+      } else if layer > 0 and not contours[layer - 1].surrounds(field, x, y) {
+        layer -= 1
+        level = layer
+        start = Crossing { x: x - 1, y, dx: 1, dy: 0 }
+      } else {
+        continue
+      }
+
+      if is_traced[y * field.columns + x] { continue }
+      ring = contours[level].follow(field, start, edit is_traced)
+      if ring.length >= cells_per_spacing * F64(units_per_cell) { rings.push(ring) }
+    }
+  }
+
+  rings
+}
+
+// All the places at one level's depth, which is in cells.
+data Contour { level: Size, depth: F64, squared_depth: Int }
+
+fn contours_of(field: Field, cells_per_spacing: F64) -> List<Contour> {
+  greatest_depth = field.greatest_depth()
+  var contours = List<Contour>()
+  loop {
+    depth = depth_of_level(contours.size, cells_per_spacing)
+    if depth >= greatest_depth { return contours }
+    squared_depth = (depth * depth).floor().to_int() else panic("it's less than a sample's")
+    contours.push(Contour { level: contours.size, depth, squared_depth })
+  }
+}
+
+fn Contour.surrounds(self, field: Field, x: Int, y: Int) -> Bool {
+  field.squared_depth(x, y) > @squared_depth
+}
+
+// A contour passes between the sample (x, y), which is inside it, and the one (dx, dy) away.
+data Crossing { x: Int, y: Int, dx: Int, dy: Int }
+
+fn Contour.follow(self, field: Field, start: Crossing, edit is_traced: [Bool]) -> Ring {
+  var ring = Ring { level: @level, points: [], length: 0.0 }, crossing = start
+  loop {
+    if crossing.dy == 0 {
+      is_traced[crossing.y * field.columns + max(crossing.x, crossing.x + crossing.dx)] = true
+    }
+
+    ring.points.push(@locate(field, crossing))
+    crossing = @next_crossing(field, crossing)
+    if crossing == start { break }
+  }
+
+  if not ring.is_deeper_on_right() { ring.points.reverse() }
+  for position in 0..ring.points.size { ring.length += ring.segment(position).length() }
+  ring
+}
+
+// Goes through one cell, with the inside on the right. Two inside samples that only meet at a
+// diagonal count as joined, since that makes fewer rings.
+fn Contour.next_crossing(self, field: Field, crossing: Crossing) -> Crossing {
+  Crossing { x, y, dx, dy } = crossing
+  (ahead_x, ahead_y) = (-dy, dx)
+  if @surrounds(field, x + dx + ahead_x, y + dy + ahead_y) {
+    Crossing { x: x + dx + ahead_x, y: y + dy + ahead_y, dx: -ahead_x, dy: -ahead_y }
+  } else if @surrounds(field, x + ahead_x, y + ahead_y) {
+    Crossing { x: x + ahead_x, y: y + ahead_y, dx, dy }
+  } else {
+    Crossing { x, y, dx: ahead_x, dy: ahead_y }
+  }
+}
+
+fn Contour.locate(self, field: Field, crossing: Crossing) -> Spot {
+  Crossing { x, y, dx, dy } = crossing
+  inside = field.depth(x, y)
+  fraction = (inside - @depth) / (inside - field.depth(x + dx, y + dy))
+
+  // The point stays off both samples. Otherwise rings would touch at one that has their very depth.
+  units = (fraction * F64(units_per_cell)).round().to_int_clamped(1, units_per_cell - 1)
+  Spot { x: x * units_per_cell + dx * units, y: y * units_per_cell + dy * units }
+}
