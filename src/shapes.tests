@@ -27,3 +27,9 @@ pub fn frame(side: Size, thickness: Int) -> Mask {
 pub fn dumbbell(neck_width: Int) -> Mask {
   Mask.new(50, 20, (x, y) => x is not 20..=29 or 5 <= y < 5 + neck_width)
 }
+
+// A frame with an island in its hole.
+pub fn moat() -> Mask {
+  outer = frame(40, 8)
+  Mask.new(40, 40, (x, y) => outer.is_filled(x, y) or (x is 12..=27 and y is 12..=27))
+}

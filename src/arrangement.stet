@@ -1,0 +1,97 @@
+// Knows which part each ring belongs to, and which ring lies next to it at any place.
+
+import ./buckets { Buckets }
+import ./geometry { Bounds, Segment, units_per_cell }
+import ./rings { Ring }
+
+// One segment of one ring.
+pub data Place { ring: Size, position: Size }
+
+// A part is a connected area that's more than half a spacing from the edge. The parts are numbered
+// in the order of their first rings.
+pub type Arrangement {
+  pub readonly rings: List<Ring>,
+  pub readonly part_of_ring: List<Size>,
+  pub readonly part_count: Size,
+  places: Buckets<Place>,
+}
+
+// The spacing is in units.
+pub fn arrange(take rings: List<Ring>, spacing: Int) -> Arrangement {
+  var places = Buckets<Place>.new(spacing)
+  for id, ring in rings {
+    for position in 0..ring.points.size {
+      places.add(ring.segment(position).bounds(), Place { ring: id, position })
+    }
+  }
+
+  (part_of_ring, part_count) = number_parts(rings)
+  Arrangement { rings, part_of_ring, part_count, places }
+}
+
+pub fn Arrangement.segment(self, place: Place) -> Segment {
+  @rings[place.ring].segment(place.position)
+}
+
+// Whether any segment that overlaps the bounds matches.
+pub fn Arrangement.any_in(self, bounds: Bounds, matches: fn(Place, Segment) -> Bool) -> Bool {
+  @places.any_near(bounds, place => {
+    segment = @segment(place)
+    segment.bounds().overlaps(bounds) and matches(place, segment)
+  })
+}
+
+// Looks along a line of sight that starts on a ring, and returns where it first meets another.
+pub fn Arrangement.neighbor_along(self, ring: Size, sight: Segment) -> Place? {
+  var nearest: Place? = none, least_distance = F64.infinity()
+  @places.each_near(sight.bounds(), place => {
+    if place.ring == ring { return }
+    segment = @segment(place)
+    if not sight.touches(segment) { return }
+    distance = sight.from.distance_to(segment.from.halfway_to(segment.to))
+    if distance < least_distance { (nearest, least_distance) = (place, distance) }
+  })
+
+  nearest
+}
+
+// Where a ring crosses a row of samples.
+data RowCrossing { x: Int, y: Int, ring: Size }
+
+// Reads each row from the left. A ring of level 0 leads into a part or out of it, and every ring
+// that's met in between belongs to that part. A ring around a hole is first met on the way out, so
+// a new one that leads in is the outline of a new part.
+fn number_parts(rings: [Ring]) -> (List<Size>, Size) {
+  var parts: List<Size?> = List.filled(rings.size, none), count: Size = 0, inside: Size? = none
+  for crossing in row_crossings(rings) {
+    if inside is some(part) {
+      parts[crossing.ring] = part
+      if rings[crossing.ring].level == 0 { inside = none }
+    } else {
+      if parts[crossing.ring] is none {
+        parts[crossing.ring] = count
+        count += 1
+      }
+
+      inside = parts[crossing.ring]
+    }
+  }
+
+  (parts.map(part => part else panic("every ring crosses a row")), count)
+}
+
+// In reading order.
+fn row_crossings(rings: [Ring]) -> List<RowCrossing> {
+  var crossings = List<RowCrossing>()
+  for id, ring in rings {
+    for point in ring.points {
+      if point.y % units_per_cell == 0 {
+        crossings.push(RowCrossing { x: point.x, y: point.y, ring: id })
+      }
+    }
+  }
+
+  crossings.sort_by_int(crossing => crossing.x)
+  crossings.sort_by_int(crossing => crossing.y)
+  crossings
+}

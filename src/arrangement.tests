@@ -1,0 +1,31 @@
+import ./field
+import ./geometry { Spot }
+import ./mask { Mask }
+import ./rings
+import ./shapes
+
+// With a cell to a pixel, and a spacing of 4.
+pub fn arranged(mask: Mask) -> Arrangement {
+  arrange(rings.trace_all(field.measure(mask, 1), 4.0), 4 * units_per_cell)
+}
+
+fn sight(x1: Int, y1: Int, x2: Int, y2: Int) -> Segment {
+  Segment { from: Spot { x: x1 * 1024, y: y1 * 1024 }, to: Spot { x: x2 * 1024, y: y2 * 1024 } }
+}
+
+test "lobes are one part, unless their neck is too narrow" {
+  expect arranged(shapes.dumbbell(8)).part_of_ring == [0, 0, 0]
+  expect arranged(shapes.dumbbell(4)).part_of_ring == [0, 1, 0, 1]
+}
+
+test "a hole's ring belongs to the part around it, and an island in the hole doesn't" {
+  moat = arranged(shapes.moat())
+  expect moat.part_of_ring == [0, 0, 1, 1] and moat.part_count == 2
+}
+
+test "a ring's neighbor is the first other ring in sight" {
+  square = arranged(shapes.rectangle(24, 24))
+  expect square.neighbor_along(0, sight(2, 12, 12, 12))?.ring == 1
+  expect square.neighbor_along(2, sight(10, 12, 0, 12))?.ring == 1
+  expect square.neighbor_along(0, sight(2, 12, 5, 12)) is none
+}
