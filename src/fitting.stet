@@ -1,0 +1,133 @@
+// Shapes one gate at a given place, and tests it against the rings around it.
+
+import arrays
+import ./arrangement { Arrangement, Place }
+import ./gates { Gap, Gate }
+import ./geometry { Bounds, Segment, Spot }
+import ./rings { Ring }
+
+pub type Side = shallower | deeper
+
+// How wide a gate should be, and how long its bridges may be, in units.
+pub data GateSize { width: F64, reach: F64 }
+
+// The four sides of a gate in order: across the near gap, a bridge, across the far gap, and the
+// other bridge.
+pub data Frame { sides: [Segment; 4] }
+
+pub fn Frame.bounds(self) -> Bounds { @sides[0].bounds().joined_with(@sides[2].bounds()) }
+
+// Gates keep half of the narrower one's width between them, so that the line between them isn't
+// pinched.
+pub fn Frame.clears(self, other: Frame) -> Bool {
+  clearance = min(@clearance(), other.clearance())
+  @sides.all(side => other.sides.all(other_side => side.distance_to(other_side) >= clearance))
+}
+
+pub fn Frame.clearance(self) -> F64 { min(@sides[0].length(), @sides[2].length()) / 2.0 }
+
+// It's only meaningful for a convex frame.
+fn Frame.surrounds(self, spot: Spot) -> Bool {
+  @sides.all(side => side.offset_of(spot) > 0) or @sides.all(side => side.offset_of(spot) < 0)
+}
+
+// Whether the frame is convex, with short bridges that keep apart.
+fn Frame.is_well_shaped(self, reach: F64) -> Bool {
+  turns = [0, 1, 2, 3].map(at => @sides[at].offset_of(@sides[(at + 1) % 4].to).sign())
+  turns.sum().abs() == 4
+    and max(@sides[1].length(), @sides[3].length()) <= reach
+    and @sides[1].distance_to(@sides[3]) >= @clearance()
+}
+
+pub fn frame_of(gate: Gate, rings: [Ring]) -> Frame {
+  near = rings[gate.near.ring]
+  far = rings[gate.far.ring]
+  corners = [
+    near.point(gate.near.first),
+    near.point(gate.near.last()),
+    far.point(gate.far.first),
+    far.point(gate.far.last()),
+  ]
+  Frame {
+    sides: arrays.map([0, 1, 2, 3], at => Segment { from: corners[at], to: corners[(at + 1) % 4] }),
+  }
+}
+
+// A small ring gets small gates, to leave room for more of them.
+pub fn width_on(ring: Ring, width: F64) -> F64 { min(width, ring.length / 4.0) }
+
+// Returns the place that's straight across from this one, on the next ring to one side.
+pub fn place_across(arrangement: Arrangement, place: Place, side: Side, size: GateSize) -> Place? {
+  ring = arrangement.rings[place.ring]
+
+  // The chord of a whole gap gives a steadier direction than one segment does.
+  gap = gap_around(arrangement, place, width_on(ring, size.width), :forward)
+  chord = Segment { from: ring.point(gap.first), to: ring.point(gap.last()) }
+  is_to_right = ring.is_deeper_on_right() == (side is :deeper)
+  scale = (if is_to_right { size.reach } else { -size.reach }) / chord.length()
+
+  segment = arrangement.segment(place)
+  from = segment.from.halfway_to(segment.to)
+  to = Spot {
+    x: from.x - scaled(chord.to.y - chord.from.y, scale),
+    y: from.y + scaled(chord.to.x - chord.from.x, scale),
+  }
+
+  arrangement.neighbor_along(place.ring, Segment { from, to })
+}
+
+fn scaled(units: Int, scale: F64) -> Int {
+  (F64(units) * scale).round().to_int() else panic("a gap's ends are apart")
+}
+
+// Returns a gate between two places, if it's well shaped and no ring is in its way.
+pub fn fit_gate(arrangement: Arrangement, near: Place, far: Place, size: GateSize) -> Gate? {
+  rings = arrangement.rings
+  width = min(width_on(rings[near.ring], size.width), width_on(rings[far.ring], size.width))
+  gate = Gate {
+    near: gap_around(arrangement, near, width, :forward),
+    far: gap_around(arrangement, far, width, :backward),
+  }
+
+  frame = frame_of(gate, rings)
+  if not frame.is_well_shaped(size.reach) { return none }
+  is_blocked = arrangement.any_in(frame.bounds(), (place, segment) => {
+    // A ring between the bridges would be walled in, and could never get a gate of its own.
+    is_walled_in =
+      place.ring != near.ring and place.ring != far.ring and frame.surrounds(segment.from)
+    is_walled_in or runs_into(frame.sides[1], segment) or runs_into(frame.sides[3], segment)
+  })
+
+  if is_blocked { none } else { gate }
+}
+
+// The segments that a bridge starts and ends on don't count. If it runs along one of those, it also
+// touches the next.
+fn runs_into(bridge: Segment, segment: Segment) -> Bool {
+  ends = [bridge.from, bridge.to]
+  not ends.has(segment.from) and not ends.has(segment.to) and bridge.touches(segment)
+}
+
+// Which way a gap grows when both are as good. Facing rings run opposite ways, so their gaps have
+// to lean opposite ways to line up.
+type Lean = forward | backward
+
+// Grows a gap from one segment, evenly in both directions, until it's as near the width as it gets.
+fn gap_around(arrangement: Arrangement, place: Place, width: F64, lean: Lean) -> Gap {
+  ring = arrangement.rings[place.ring]
+  var first: Int = place.position, last: Int = place.position + 1
+  var behind = ring.segment(first).length() / 2.0, ahead = behind
+  loop {
+    is_forward = if ahead == behind { lean is :forward } else { ahead < behind }
+    step = ring.segment(if is_forward { last } else { first - 1 }).length()
+    if behind + ahead + step / 2.0 >= width { break }
+    if is_forward {
+      (last, ahead) = (last + 1, ahead + step)
+    } else {
+      (first, behind) = (first - 1, behind + step)
+    }
+  }
+
+  ring_size = ring.points.size
+  Gap { ring: place.ring, ring_size, first: first.floor_mod(ring_size), steps: last - first }
+}
