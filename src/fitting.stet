@@ -24,7 +24,12 @@ pub fn Frame.clears(self, other: Frame) -> Bool {
   @sides.all(side => other.sides.all(other_side => side.distance_to(other_side) >= clearance))
 }
 
-pub fn Frame.clearance(self) -> F64 { min(@sides[0].length(), @sides[2].length()) / 2.0 }
+// Any frame that this one doesn't clear overlaps these bounds.
+pub fn Frame.surroundings(self) -> Bounds {
+  @bounds().grown_by(@clearance().ceil().to_int() else panic("a frame is finite"))
+}
+
+fn Frame.clearance(self) -> F64 { min(@sides[0].length(), @sides[2].length()) / 2.0 }
 
 // It's only meaningful for a convex frame.
 fn Frame.surrounds(self, spot: Spot) -> Bool {

@@ -1,0 +1,119 @@
+// Chooses where the gates go. A gate only ever joins two loops that are still separate, so each one
+// leaves a part with one loop fewer.
+
+import graph { UnionFind }
+import ./arrangement { Arrangement, Place }
+import ./buckets { Buckets }
+import ./fitting { Frame, GateSize, Side }
+import ./gates { GateList }
+
+// The gates to try, as (width, reach) in spacings, from the best looking to the easiest to fit.
+// Rings of successive levels are one spacing apart.
+const outward_sizes = [(1.0, 1.25), (0.5, 1.5)]
+
+// Two rings of one level may be up to two spacings apart. A width of 0 takes out a single segment.
+const joining_sizes = [(1.0, 2.25), (0.5, 2.25), (0.25, 2.25), (0.0, 3.0)]
+
+// The spacing is in units.
+pub fn place_gates(arrangement: Arrangement, spacing: Int) -> GateList {
+  var joiner = Joiner.new(arrangement, spacing)
+
+  // The deepest rings are the smallest, so they get the first choice of room.
+  order = List
+    .filled_by(arrangement.rings.size, ring => Size(ring))
+    .sorted_by(ring => -arrangement.rings[ring].level)
+
+  for ring in order {
+    if arrangement.rings[ring].level == 0 { break }
+    for size in outward_sizes {
+      if joiner.open_gates(ring, :shallower, in_units(size, spacing), :one) { break }
+    }
+  }
+
+  // That leaves a loop for the outline and one for each hole, and any ring that found no room.
+  for size in joining_sizes {
+    for ring in order {
+      for side in Side.all {
+        _ = joiner.open_gates(ring, side, in_units(size, spacing), :all)
+      }
+    }
+  }
+
+  joiner.gates
+}
+
+fn in_units(size: (F64, F64), spacing: Int) -> GateSize {
+  GateSize { width: size.0 * F64(spacing), reach: size.1 * F64(spacing) }
+}
+
+type Joiner {
+  arrangement: read Arrangement,
+  gates: GateList,
+  frames: Buckets<Frame>,
+
+  // The sets of rings that have been joined into one loop, and how many loops each part still has.
+  loops: UnionFind,
+  loops_in_part: List<Int>,
+
+  // For each ring, where its first gate is.
+  seams: List<Size?>,
+}
+
+fn Joiner.new(arrangement: Arrangement, spacing: Int) -> Joiner {
+  var loops_in_part = List.filled(arrangement.part_count, 0)
+  for part in arrangement.part_of_ring { loops_in_part[part] += 1 }
+  Joiner {
+    arrangement,
+    gates: GateList.new(),
+    frames: Buckets.new(2 * spacing),
+    loops: UnionFind.new(),
+    loops_in_part,
+    seams: List.filled(arrangement.rings.size, none),
+  }
+}
+
+type HowMany = one | all
+
+// Goes once around a ring, opening gates to the other loops on one side. Returns whether it opened
+// any.
+//
+// It starts from the ring's first gate, and goes the same way on every level. So each gate lands
+// just past the last one, and that's what makes the path a spiral that never turns back.
+fn Joiner.open_gates(edit self, id: Size, side: Side, size: GateSize, how_many: HowMany) -> Bool {
+  ring = @arrangement.rings[id]
+  start = @seams[id] else 0
+  direction = if ring.is_deeper_on_right() { 1 } else { -1 }
+  stride = fitting.width_on(ring, size.width) / 4.0
+  var has_opened = false, since_last_try = stride
+  for step in 0..ring.points.size {
+    if @loops_in_part[@arrangement.part_of_ring[id]] == 1 { break }
+    position = (start + direction * step).floor_mod(ring.points.size)
+    since_last_try += ring.segment(position).length()
+    if since_last_try < stride { continue }
+    since_last_try = 0.0
+    if @try_gate(Place { ring: id, position }, side, size) {
+      has_opened = true
+      if how_many is :one { break }
+    }
+  }
+
+  has_opened
+}
+
+fn Joiner.try_gate(edit self, near: Place, side: Side, size: GateSize) -> Bool {
+  far = fitting.place_across(@arrangement, near, side, size) else return false
+  part = @arrangement.part_of_ring[near.ring]
+  if @arrangement.part_of_ring[far.ring] != part { return false }
+  if @loops.find(near.ring) == @loops.find(far.ring) { return false }
+
+  gate = fitting.fit_gate(@arrangement, near, far, size) else return false
+  frame = fitting.frame_of(gate, @arrangement.rings)
+  if @frames.any_near(frame.surroundings(), other => not frame.clears(other)) { return false }
+  if not @gates.add(gate) { return false }
+
+  @frames.add(frame.bounds(), frame)
+  _ = @loops.union(near.ring, far.ring)
+  @loops_in_part[part] -= 1
+  if @seams[far.ring] is none { @seams[far.ring] = far.position }
+  true
+}
