@@ -1,8 +1,109 @@
 // Fills a shape with inward rings, and splices them into one unbroken spiral path for each part.
+//
+// All lengths and coordinates are in the mask's pixels, with (0, 0) at its top left corner.
 
 pub module
 
+import arrays
+import ./src/arrangement
+import ./src/field
+import ./src/fitting
+import ./src/geometry { Spot, units_per_cell }
+import ./src/joining
 import ./src/mask
+import ./src/rings
+import ./src/splicing
 
 pub type Mask = mask.Mask
 pub type WrongPixelCount = mask.WrongPixelCount
+
+pub data Point { x: F64, y: F64 }
+
+// A line to draw without lifting the tool. It starts on its part's outermost ring, and its last
+// point is the same as its first. Parts are numbered from 0, from the top of the mask down.
+pub data ToolPath { part: Size, points: List<Point> }
+
+// A ring as it was traced, before any gate was opened in it. Its last point leads back to its
+// first. `depth` is its distance from the edge, and `path` is the index of the path that draws it.
+pub data Ring { depth: F64, path: Size, points: List<Point> }
+
+// `rings` has the indexes of the two rings that a gate joins. The first is open from corner 0 on to
+// corner 1, and the second from 2 on to 3. The path goes from corner 0 to 3, and from 2 to 1.
+pub data Gate { rings: (Size, Size), corners: [Point; 4] }
+
+// A machine only needs the paths. The rings and gates show how they were made.
+pub data Fill { paths: List<ToolPath>, rings: List<Ring>, gates: List<Gate> }
+
+// How many samples of the distance from the edge a fill may take. Each costs about 5 bytes.
+pub type SampleLimit = Int where 1 <= it < 1 << 32
+
+pub type FillError = bad_spacing(F64) | too_many_samples(SampleLimit)
+
+pub FillError is Shown {
+  fn text(self) -> Text {
+    match self {
+      :bad_spacing(spacing) => "the spacing has to be a finite number above 0, and not {spacing}"
+      :too_many_samples(limit) =>
+        "this mask and spacing need more than {limit} samples, which is the limit in max_samples"
+    }
+  }
+}
+
+// Fills a mask with lines that are `spacing` apart, the outermost half a spacing from the edge.
+//
+// It takes 4 samples for each pixel, or more if the spacing is under 2. `max_samples` turns a
+// spacing that's far too small into a failure, where it would otherwise use up all the memory.
+pub fn fill(mask: Mask, spacing: F64, max_samples: SampleLimit = 1 << 30) -> Fill fails FillError {
+  if not (spacing.is_finite() and spacing > 0.0) { fail :bad_spacing(spacing) }
+  cells = cells_per_pixel(mask, spacing, max_samples) else fail :too_many_samples(max_samples)
+
+  cells_per_spacing = spacing * F64(cells)
+  traced = rings.trace_all(field.measure(mask, cells), cells_per_spacing)
+  if traced.is_empty() { return Fill { paths: [], rings: [], gates: [] } }
+
+  spacing_in_units = (cells_per_spacing * F64(units_per_cell)).round().to_int()
+    else panic("a mask with a ring is wider than the spacing")
+  layout = arrangement.arrange(traced, spacing_in_units)
+  gates = joining.place_gates(layout, spacing_in_units).gates
+  spliced = splicing.splice(layout.rings, gates)
+
+  unit = 1.0 / F64(cells * units_per_cell)
+  var result = Fill {
+    paths: spliced.paths.map(path => ToolPath { part: 0, points: in_pixels(path, unit) }),
+    rings: [],
+    gates: gates.map(gate => Gate {
+      rings: (gate.near.ring, gate.far.ring),
+      corners: arrays.map(
+        fitting.frame_of(gate, layout.rings).sides,
+        side => to_point(side.from, unit),
+      ),
+    }),
+  }
+
+  for id, ring in layout.rings {
+    path = spliced.path_of_ring[id]
+    result.paths[path].part = layout.part_of_ring[id]
+    depth = rings.depth_of_level(ring.level, spacing)
+    result.rings.push(Ring { depth, path, points: in_pixels(ring.points, unit) })
+  }
+
+  result
+}
+
+// Returns none if the grid would have too many samples. It's at least 2, so that there are samples
+// along the middle of a strip of any width, and it's a power of 2, so that points convert exactly.
+fn cells_per_pixel(mask: Mask, spacing: F64, max_samples: SampleLimit) -> Size? {
+  var cells = 2.0
+  while cells * spacing < rings.least_cells_per_spacing and cells <= F64(max_samples) {
+    cells *= 2.0
+  }
+
+  samples = (F64(mask.width) * cells + 1.0) * (F64(mask.height) * cells + 1.0)
+  if max(samples, cells) > F64(max_samples) { none } else { Size(try cells.to_int()) }
+}
+
+fn to_point(spot: Spot, unit: F64) -> Point {
+  Point { x: F64(spot.x) * unit, y: F64(spot.y) * unit }
+}
+
+fn in_pixels(spots: [Spot], unit: F64) -> List<Point> { spots.map(spot => to_point(spot, unit)) }

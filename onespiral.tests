@@ -1,0 +1,54 @@
+import ./src/shapes
+
+test "a strip with room for one ring is that ring" {
+  filled = fill(shapes.rectangle(12, 6), 4.0)
+  expect filled.paths.size == 1 and filled.gates.is_empty()
+  expect filled.rings.map(ring => ring.depth) == [2.0]
+  expect filled.paths[0].points.all(
+    point => min(min(point.x, 12.0 - point.x), min(point.y, 6.0 - point.y)).is_near(2.0, 0.001)
+  )
+}
+
+test "a square is one closed path that starts on its outermost ring" {
+  filled = fill(shapes.rectangle(40, 40), 4.0)
+  expect filled.rings.map(ring => ring.depth) == [2.0, 6.0, 10.0, 14.0, 18.0]
+  expect filled.paths.size == 1 and filled.gates.size == 4
+  points = filled.paths[0].points
+  expect points.first() == points.last() and filled.rings[0].points.has(points[0])
+}
+
+test "lobes share a path exactly when their neck is wider than the spacing" {
+  (neck, spacing) = (each(1..=8), each(1, 3, 4, 7))
+  filled = fill(shapes.dumbbell(neck), F64(spacing))
+  expect filled.paths.map(path => path.part) == if neck > spacing { [0] } else { [0, 1] }
+}
+
+test "a path goes around a hole, and an island in the hole gets its own" {
+  expect fill(shapes.frame(40, each(3..=12)), 2.0).paths.size == 1
+  expect fill(shapes.moat(), 2.0).paths.map(path => path.part) == [0, 1]
+}
+
+test "a spacing may be finer than a pixel" {
+  filled = fill(shapes.rectangle(1, 1), 0.125)
+  expect filled.paths.size == 1 and filled.rings.size == 4
+}
+
+test "there's no path where there's no room" {
+  expect fill(shapes.rectangle(each(0, 4), each(0, 9)), 4.0).paths.is_empty()
+  expect fill(Mask.from_text("....\n...."), 1.0).paths.is_empty()
+  expect fill(shapes.rectangle(9, 9), F64.max_value()).paths.is_empty()
+}
+
+test "a spacing has to be finite and above 0" {
+  spacing = each(0.0, -1.0, F64.nan(), F64.infinity())
+  expect fill(shapes.rectangle(9, 9), spacing) fails :bad_spacing(_)
+  expect "{FillError.bad_spacing(-1.0)}".ends_with("above 0, and not -1")
+}
+
+test "a fill that needs too many samples is refused" {
+  square = shapes.rectangle(10, 10)
+  expect fill(square, each(1e-4, 5e-324)) fails :too_many_samples(_)
+  expect fill(square, 2.0, max_samples: 440) fails :too_many_samples(440)
+  expect fill(square, 2.0, max_samples: 441) succeeds
+  expect "{FillError.too_many_samples(440)}".contains("more than 440 samples")
+}
