@@ -33,3 +33,28 @@ pub fn moat() -> Mask {
   outer = frame(40, 8)
   Mask.new(40, 40, (x, y) => outer.is_filled(x, y) or (x is 12..=27 and y is 12..=27))
 }
+
+// Discs that are added and cut away at random, which gives lobes, holes and curved necks.
+pub fn blobs(seed: Int, side: Size) -> Mask {
+  var rng = random.new(seed), discs = List<(Int, Int, Int, Bool)>()
+  for _ in 0..rng.between(1, 14) {
+    is_added = discs.is_empty() or rng.chance(0.6)
+    radius = rng.between(1, side / (if is_added { 2 } else { 6 }))
+    discs.push((rng.below(side), rng.below(side), radius, is_added))
+  }
+
+  Mask.new(side, side, (x, y) => {
+    discs.last_where(disc => is_in_disc(x, y, disc.0, disc.1, disc.2)) is some(disc) and disc.3
+  })
+}
+
+// A slanting strip. Where its middle is about as deep as a ring, that ring breaks into a chain of
+// small ones, which compete for room to put their gates.
+pub fn slant(seed: Int, side: Size) -> Mask {
+  var rng = random.new(seed)
+  angle = rng.float() * 3.2
+  half_width = 1.0 + rng.float() * F64(side) / 4.0
+  Mask.new(side, side, (x, y) => {
+    (F64(x - side / 2) * angle.sin() + F64(y - side / 2) * angle.cos()).abs() < half_width
+  })
+}
