@@ -11,13 +11,16 @@ import ./src/fitting
 import ./src/geometry { Spot, units_per_cell }
 import ./src/joining
 import ./src/mask
+import ./src/point
 import ./src/rings
+import ./src/slivers
 import ./src/splicing
 
 pub type Mask = mask.Mask
 pub type WrongPixelCount = mask.WrongPixelCount
-
-pub data Point { x: F64, y: F64 }
+pub type Point = point.Point
+pub type Pixel = slivers.Pixel
+pub type Sliver = slivers.Sliver
 
 // A line to draw without lifting the tool. It starts on its part's outermost ring, and its last
 // point is the same as its first. Parts are numbered from 0, from the top of the mask down.
@@ -31,8 +34,9 @@ pub data Ring { depth: F64, path: Size, points: List<Point> }
 // corner 1, and the second from 2 on to 3. The path goes from corner 0 to 3, and from 2 to 1.
 pub data Gate { rings: (Size, Size), corners: [Point; 4] }
 
-// A machine only needs the paths. The rings and gates show how they were made.
-pub data Fill { paths: List<ToolPath>, rings: List<Ring>, gates: List<Gate> }
+// A machine only needs the paths. The slivers are what they miss, and the rings and gates show how
+// they were made.
+pub data Fill { paths: List<ToolPath>, slivers: List<Sliver>, rings: List<Ring>, gates: List<Gate> }
 
 // How many samples of the distance from the edge a fill may take. Each costs about 5 bytes.
 pub type SampleLimit = Int where 1 <= it < 1 << 32
@@ -59,7 +63,9 @@ pub fn fill(mask: Mask, spacing: F64, max_samples: SampleLimit = 1 << 30) -> Fil
 
   cells_per_spacing = spacing * F64(cells)
   traced = rings.trace_all(field.measure(mask, cells), cells_per_spacing)
-  if traced.is_empty() { return Fill { paths: [], rings: [], gates: [] } }
+  if traced.is_empty() {
+    return Fill { paths: [], slivers: slivers.find(mask, [], spacing), rings: [], gates: [] }
+  }
 
   spacing_in_units = (cells_per_spacing * F64(units_per_cell)).round().to_int()
     else panic("a mask with a ring is wider than the spacing")
@@ -68,9 +74,18 @@ pub fn fill(mask: Mask, spacing: F64, max_samples: SampleLimit = 1 << 30) -> Fil
   spliced = splicing.splice(layout.rings, gates)
 
   unit = 1.0 / F64(cells * units_per_cell)
-  var result = Fill {
-    paths: spliced.paths.map(path => ToolPath { part: 0, points: in_pixels(path, unit) }),
-    rings: [],
+  lines = spliced.paths.map(path => in_pixels(path, unit))
+  Fill {
+    slivers: slivers.find(mask, lines, spacing),
+    paths: List.filled_by(lines.size, id => ToolPath {
+      part: layout.part_of_ring[spliced.first_rings[id]],
+      points: lines[id],
+    }),
+    rings: List.filled_by(layout.rings.size, id => Ring {
+      depth: rings.depth_of_level(layout.rings[id].level, spacing),
+      path: spliced.path_of_ring[id],
+      points: in_pixels(layout.rings[id].points, unit),
+    }),
     gates: gates.map(gate => Gate {
       rings: (gate.near.ring, gate.far.ring),
       corners: arrays.map(
@@ -79,15 +94,6 @@ pub fn fill(mask: Mask, spacing: F64, max_samples: SampleLimit = 1 << 30) -> Fil
       ),
     }),
   }
-
-  for id, ring in layout.rings {
-    path = spliced.path_of_ring[id]
-    result.paths[path].part = layout.part_of_ring[id]
-    depth = rings.depth_of_level(ring.level, spacing)
-    result.rings.push(Ring { depth, path, points: in_pixels(ring.points, unit) })
-  }
-
-  result
 }
 
 // Returns none if the grid would have too many samples. It's at least 2, so that there are samples

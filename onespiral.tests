@@ -52,3 +52,18 @@ test "a fill that needs too many samples is refused" {
   expect fill(square, 2.0, max_samples: 441) succeeds
   expect "{FillError.too_many_samples(440)}".contains("more than 440 samples")
 }
+
+test "a neck that's too narrow is reported as a sliver" {
+  slivers = fill(shapes.dumbbell(2), 4.0).slivers
+  neck = slivers.first_where(sliver => sliver.pixels.has(Pixel { x: 25, y: 5 }))
+  expect neck?.pixels.size == 20
+}
+
+test "a shape with no room for a ring is all sliver" {
+  expect fill(shapes.rectangle(4, 9), 4.0).slivers.map(sliver => sliver.pixels.size) == [36]
+}
+
+test "a disc is nearly all covered" {
+  disc = Mask.new(80, 80, (x, y) => shapes.is_in_disc(x, y, 40, 40, 40))
+  expect fill(disc, 5.0).slivers.sum(sliver => sliver.pixels.size) < 50
+}

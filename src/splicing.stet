@@ -5,12 +5,13 @@ import ./geometry { Segment, Spot }
 import ./rings { Ring }
 
 // Each path ends where it began. The paths are in the order of their first rings, and start there.
-pub data Spliced { paths: List<List<Spot>>, path_of_ring: List<Size> }
+pub data Spliced { paths: List<List<Spot>>, first_rings: List<Size>, path_of_ring: List<Size> }
 
 // The gates must not share points, and must not join any two rings by more than one route.
 pub fn splice(rings: [Ring], gates: [Gate]) -> Spliced {
   arcs = cut(rings, gates)
-  var paths = List<List<Spot>>(), path_of_ring: List<Size?> = List.filled(rings.size, none)
+  var paths = List<List<Spot>>(), first_rings = List<Size>()
+  var path_of_ring: List<Size?> = List.filled(rings.size, none)
   for id, cycle in cycles(arcs.map(arc => arc.next)) {
     var path = List<Spot>()
     for index in cycle {
@@ -27,9 +28,14 @@ pub fn splice(rings: [Ring], gates: [Gate]) -> Spliced {
 
     extend_path(edit path, path[0])
     paths.push(path)
+    first_rings.push(arcs[cycle[0]].ring)
   }
 
-  Spliced { paths, path_of_ring: path_of_ring.map(path => path else panic("a ring is in no path")) }
+  Spliced {
+    paths,
+    first_rings,
+    path_of_ring: path_of_ring.map(path => path else panic("a ring is in no path")),
+  }
 }
 
 // The points of a ring from one gap to the next, and the arc that a bridge leads to from there.

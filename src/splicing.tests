@@ -20,7 +20,7 @@ fn gate_after(box: Size) -> Gate {
 
 test "a gate makes one path of two rings, and a ring with no gate is a path of its own" {
   spliced = splice(boxes(), [gate_after(0)])
-  expect spliced.path_of_ring == [0, 0, 1]
+  expect spliced.path_of_ring == [0, 0, 1] and spliced.first_rings == [0, 2]
   expect spliced.paths[0] == spots([
     (5, 4),
     (5, 6),
@@ -47,5 +47,5 @@ test "a path goes out along one side of a ring with two gates, and back along th
 }
 
 test "no rings make no paths" {
-  expect splice([], []) == Spliced { paths: [], path_of_ring: [] }
+  expect splice([], []) == Spliced { paths: [], first_rings: [], path_of_ring: [] }
 }

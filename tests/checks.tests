@@ -10,6 +10,7 @@ pub fn expect_all_rules(mask: Mask, spacing: F64) {
   expect_inside(filled, mask, spacing)
   expect_gates_clear(filled, spacing)
   expect_one_path_for_each_part(filled, spacing)
+  expect_slivers_uncovered(filled, mask, spacing)
 }
 
 // A point's coordinates are small multiples of a power of 2, so this arithmetic is exact.
@@ -170,4 +171,39 @@ fn expect_one_path_for_each_part(filled: Fill, spacing: F64) {
   expect outlines.map(ring => Int(ring.path)) == in_order
   expect filled.paths.map(path => Int(path.part)) == in_order
   expect filled.gates.size == filled.rings.size - filled.paths.size
+}
+
+fn expect_slivers_uncovered(filled: Fill, mask: Mask, spacing: F64) {
+  var sliver_at = Map<(Int, Int), Int>()
+  for id, sliver in filled.slivers {
+    for pixel in sliver.pixels {
+      expect mask.is_filled(pixel.x, pixel.y) and not sliver_at.has((pixel.x, pixel.y))
+      sliver_at[(pixel.x, pixel.y)] = id
+    }
+  }
+
+  for (x, y), id in sliver_at {
+    for neighbor in [(x + 1, y), (x - 1, y + 1), (x, y + 1), (x + 1, y + 1)] {
+      if sliver_at.get(neighbor) is some(other) { expect other == id }
+    }
+  }
+
+  lines = filled.paths.flat_map(path => lines_of(path.points))
+  for y in 0..mask.height {
+    nearby = lines.filter(
+      line => min(line.a.y, line.b.y) - spacing <= F64(y) + 0.5 <= max(line.a.y, line.b.y) + spacing
+    )
+    for x in 0..mask.width {
+      if not mask.is_filled(x, y) { continue }
+      center = Point { x: F64(x) + 0.5, y: F64(y) + 0.5 }
+      nearest = nearby.map(line => line.distance_to(center)).min() else F64.infinity()
+
+      // A center that's exactly at the limit may be rounded either way.
+      if sliver_at.has((x, y)) {
+        expect nearest > 0.55 * spacing - 1e-9
+      } else {
+        expect nearest < 0.55 * spacing + 1e-9
+      }
+    }
+  }
 }
