@@ -1,3 +1,4 @@
+import math
 import ./src/shapes
 
 test "a strip with room for one ring is that ring" {
@@ -66,4 +67,18 @@ test "a shape with no room for a ring is all sliver" {
 test "a disc is nearly all covered" {
   disc = Mask.new(80, 80, (x, y) => shapes.is_in_disc(x, y, 40, 40, 40))
   expect fill(disc, 5.0).slivers.sum(sliver => sliver.pixels.size) < 50
+}
+
+test "a disc's path is a double spiral, which winds in on half of the rings and out on the rest" {
+  disc = Mask.new(80, 80, (x, y) => shapes.is_in_disc(x, y, 40, 40, 40))
+  filled = fill(disc, 4.0)
+  angles = filled.paths[0].points.map(point => (point.y - 40.0).atan2(point.x - 40.0) / math.tau)
+  var turns = 0.0, least = 0.0, most = 0.0
+  for at in 1..angles.size {
+    step = angles[at] - angles[at - 1]
+    turns += step - step.round()
+    (least, most) = (min(least, turns), max(most, turns))
+  }
+
+  expect filled.rings.size == 10 and most - least > 4.0
 }

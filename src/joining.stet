@@ -78,7 +78,8 @@ type HowMany = one | all
 // any.
 //
 // It starts from the ring's first gate, and goes the same way on every level. So each gate lands
-// just past the last one, and that's what makes the path a spiral that never turns back.
+// just past the last one. That makes the path wind in one way and out the other, where it would
+// otherwise swing back and forth.
 fn Joiner.open_gates(edit self, id: Size, side: Side, size: GateSize, how_many: HowMany) -> Bool {
   ring = @arrangement.rings[id]
   start = @seams[id] else 0
