@@ -12,7 +12,10 @@ pub const least_cells_per_spacing = 4.0
 pub data Ring { level: Size, points: List<Spot>, length: F64 }
 
 // A position counts on around the ring, in either direction.
-pub fn Ring.point(self, position: Int) -> Spot { @points[position.floor_mod(@points.size)] }
+pub fn Ring.point(self, position: Int) -> Spot {
+  // Dividing is slow, and few positions need it.
+  @points[if 0 <= position < @points.size { position } else { position.floor_mod(@points.size) }]
+}
 
 pub fn Ring.segment(self, position: Int) -> Segment {
   Segment { from: @point(position), to: @point(position + 1) }
