@@ -55,6 +55,19 @@ pub fn Arrangement.neighbor_along(self, ring: Size, sight: Segment) -> Place? {
   nearest
 }
 
+// The places on other rings that are within a distance of this one, nearest first.
+pub fn Arrangement.neighbors_within(self, place: Place, distance: F64) -> List<Place> {
+  segment = @segment(place)
+  var found = Map<Place, F64>()
+  @places.each_near(segment.bounds().grown_by(distance), other => {
+    if other.ring == place.ring { return }
+    apart = segment.distance_to(@segment(other))
+    if apart <= distance { found[other] = apart }
+  })
+
+  found.entry_list().sorted_by(entry => entry.value).map(entry => entry.key)
+}
+
 // Where a ring crosses a row of samples.
 data RowCrossing { x: Int, y: Int, ring: Size }
 

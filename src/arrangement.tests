@@ -29,3 +29,12 @@ test "a ring's neighbor is the first other ring in sight" {
   expect square.neighbor_along(2, sight(10, 12, 0, 12))?.ring == 1
   expect square.neighbor_along(0, sight(2, 12, 5, 12)) is none
 }
+
+test "the places within a distance come nearest first" {
+  square = arranged(shapes.rectangle(24, 24))
+  place = square.neighbor_along(0, sight(2, 12, 12, 12)) else panic("ring 1 is in sight")
+  distances = square.neighbors_within(place, 5000.0)
+    .map(other => square.segment(place).distance_to(square.segment(other)))
+  expect distances.is_sorted() and distances.first() == 4096.0 and distances.size > 10
+  expect square.neighbors_within(place, 4000.0).is_empty()
+}

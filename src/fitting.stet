@@ -25,9 +25,7 @@ pub fn Frame.clears(self, other: Frame) -> Bool {
 }
 
 // Any frame that this one doesn't clear overlaps these bounds.
-pub fn Frame.surroundings(self) -> Bounds {
-  @bounds().grown_by(@clearance().ceil().to_int() else panic("a frame is finite"))
-}
+pub fn Frame.surroundings(self) -> Bounds { @bounds().grown_by(@clearance()) }
 
 fn Frame.clearance(self) -> F64 { min(@sides[0].length(), @sides[2].length()) / 2.0 }
 

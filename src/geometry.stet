@@ -122,7 +122,8 @@ pub fn Bounds.joined_with(self, other: Bounds) -> Bounds {
   }
 }
 
-pub fn Bounds.grown_by(self, margin: Int) -> Bounds {
+pub fn Bounds.grown_by(self, distance: F64) -> Bounds {
+  margin = distance.ceil().to_int() else panic("a distance within the mask fits")
   Bounds {
     left: @left - margin,
     top: @top - margin,

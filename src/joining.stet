@@ -7,12 +7,30 @@ import ./buckets { Buckets }
 import ./fitting { Frame, GateSize, Side }
 import ./gates { GateList }
 
-// The gates to try, as (width, reach) in spacings, from the best looking to the easiest to fit.
-// Rings of successive levels are one spacing apart.
-const outward_sizes = [(1.0, 1.25), (0.5, 1.5)]
+// Where to look for a gate's other end. Straight across makes the neatest gate, but a ring of only
+// a few segments faces only a few ways.
+type Aim = across(Side) | anywhere
 
-// Two rings of one level may be up to two spacings apart. A width of 0 takes out a single segment.
-const joining_sizes = [(1.0, 2.25), (0.5, 2.25), (0.25, 2.25), (0.0, 3.0)]
+// The width and the reach are in spacings. A width of 0 takes out a single segment.
+data Attempt { aim: Aim, width: F64, reach: F64 }
+
+// Both lists go from the best looking gate to the easiest to fit. Rings of successive levels are
+// one spacing apart.
+const outward_attempts = [
+  Attempt { aim: :across(:shallower), width: 1.0, reach: 1.25 },
+  Attempt { aim: :across(:shallower), width: 0.5, reach: 1.5 },
+  Attempt { aim: :anywhere, width: 0.25, reach: 1.5 },
+]
+
+// Two rings of one level may be up to two spacings apart.
+const joining_attempts = [
+  Attempt { aim: :across(:shallower), width: 1.0, reach: 1.25 },
+  Attempt { aim: :across(:deeper), width: 1.0, reach: 2.25 },
+  Attempt { aim: :across(:shallower), width: 0.5, reach: 2.25 },
+  Attempt { aim: :across(:deeper), width: 0.5, reach: 2.25 },
+  Attempt { aim: :across(:deeper), width: 0.25, reach: 2.25 },
+  Attempt { aim: :anywhere, width: 0.0, reach: 3.0 },
+]
 
 // The spacing is in units.
 pub fn place_gates(arrangement: Arrangement, spacing: Int) -> GateList {
@@ -25,29 +43,22 @@ pub fn place_gates(arrangement: Arrangement, spacing: Int) -> GateList {
 
   for ring in order {
     if arrangement.rings[ring].level == 0 { break }
-    for size in outward_sizes {
-      if joiner.open_gates(ring, :shallower, in_units(size, spacing), :one) { break }
+    for attempt in outward_attempts {
+      if joiner.open_gates(ring, attempt, :one) { break }
     }
   }
 
   // That leaves a loop for the outline and one for each hole, and any ring that found no room.
-  for size in joining_sizes {
-    for ring in order {
-      for side in Side.all {
-        _ = joiner.open_gates(ring, side, in_units(size, spacing), :all)
-      }
-    }
+  for attempt in joining_attempts {
+    for ring in order { _ = joiner.open_gates(ring, attempt, :all) }
   }
 
   joiner.gates
 }
 
-fn in_units(size: (F64, F64), spacing: Int) -> GateSize {
-  GateSize { width: size.0 * F64(spacing), reach: size.1 * F64(spacing) }
-}
-
 type Joiner {
   arrangement: read Arrangement,
+  spacing: F64,
   gates: GateList,
   frames: Buckets<Frame>,
 
@@ -64,6 +75,7 @@ fn Joiner.new(arrangement: Arrangement, spacing: Int) -> Joiner {
   for part in arrangement.part_of_ring { loops_in_part[part] += 1 }
   Joiner {
     arrangement,
+    spacing: F64(spacing),
     gates: GateList.new(),
     frames: Buckets.new(2 * spacing),
     loops: UnionFind.new(),
@@ -74,13 +86,13 @@ fn Joiner.new(arrangement: Arrangement, spacing: Int) -> Joiner {
 
 type HowMany = one | all
 
-// Goes once around a ring, opening gates to the other loops on one side. Returns whether it opened
-// any.
+// Goes once around a ring, opening gates to the other loops. Returns whether it opened any.
 //
 // It starts from the ring's first gate, and goes the same way on every level. So each gate lands
 // just past the last one. That makes the path wind in one way and out the other, where it would
 // otherwise swing back and forth.
-fn Joiner.open_gates(edit self, id: Size, side: Side, size: GateSize, how_many: HowMany) -> Bool {
+fn Joiner.open_gates(edit self, id: Size, attempt: Attempt, how_many: HowMany) -> Bool {
+  size = GateSize { width: attempt.width * @spacing, reach: attempt.reach * @spacing }
   ring = @arrangement.rings[id]
   start = @seams[id] else 0
   direction = if ring.is_deeper_on_right() { 1 } else { -1 }
@@ -92,7 +104,7 @@ fn Joiner.open_gates(edit self, id: Size, side: Side, size: GateSize, how_many: 
     since_last_try += ring.segment(position).length()
     if since_last_try < stride { continue }
     since_last_try = 0.0
-    if @try_gate(Place { ring: id, position }, side, size) {
+    if @try_place(Place { ring: id, position }, attempt.aim, size) {
       has_opened = true
       if how_many is :one { break }
     }
@@ -101,8 +113,23 @@ fn Joiner.open_gates(edit self, id: Size, side: Side, size: GateSize, how_many: 
   has_opened
 }
 
-fn Joiner.try_gate(edit self, near: Place, side: Side, size: GateSize) -> Bool {
-  far = fitting.place_across(@arrangement, near, side, size) else return false
+fn Joiner.try_place(edit self, near: Place, aim: Aim, size: GateSize) -> Bool {
+  match aim {
+    :across(side) => {
+      far = fitting.place_across(@arrangement, near, side, size) else return false
+      @try_gate(near, far, size)
+    }
+    :anywhere => {
+      for far in @arrangement.neighbors_within(near, size.reach) {
+        if @try_gate(near, far, size) { return true }
+      }
+
+      false
+    }
+  }
+}
+
+fn Joiner.try_gate(edit self, near: Place, far: Place, size: GateSize) -> Bool {
   part = @arrangement.part_of_ring[near.ring]
   if @arrangement.part_of_ring[far.ring] != part { return false }
   if @loops.find(near.ring) == @loops.find(far.ring) { return false }

@@ -58,3 +58,9 @@ pub fn slant(seed: Int, side: Size) -> Mask {
     (F64(x - side / 2) * angle.sin() + F64(y - side / 2) * angle.cos()).abs() < half_width
   })
 }
+
+// A sheet with rows of one-pixel holes, each row shifted from the last. It leaves small rings
+// between the holes, and little room for their gates.
+pub fn perforated(across: Int, down: Int, shift: Int) -> Mask {
+  Mask.new(24, 24, (x, y) => (x + shift * (y / down)) % across != 0 or y % down != 0)
+}

@@ -32,3 +32,20 @@ test "the rules hold for every mask of 3 by 3" {
     expect_all_rules(Mask.new(3, 3, (x, y) => ((bits >> (3 * y + x)) & 1) == 1), spacing)
   }
 }
+
+type Pitch = Int where 2 <= it <= 9
+
+test "the rules hold for perforated sheets" (across: Pitch, down: Pitch, shift: u8, seed: Int) {
+  set_time_limit(120s)
+  expect_all_rules(shapes.perforated(across, down, shift), spacing_between(seed, 1.0, 4.0))
+}
+
+test "a small ring is joined even if no ring is straight across from it" {
+  expect_all_rules(shapes.perforated(8, 4, 5), 2.05)
+}
+
+test "rings are joined where only narrow gates fit" {
+  (across, down, shift, spacing) =
+    each((5, 6, 0, 1.95), (5, 5, 0, 1.7), (7, 3, 4, 2.8), (8, 8, 4, 2.6))
+  expect_all_rules(shapes.perforated(across, down, shift), spacing)
+}
