@@ -38,7 +38,8 @@ pub data Gate { rings: (Size, Size), corners: [Point; 4] }
 // they were made.
 pub data Fill { paths: List<ToolPath>, slivers: List<Sliver>, rings: List<Ring>, gates: List<Gate> }
 
-// How many samples of the distance from the edge a fill may take. Each costs about 5 bytes.
+// How many samples of the distance from the edge a fill may take. Each costs 5 to 25 bytes, and the
+// most at a fine spacing.
 pub type SampleLimit = Int where 1 <= it < 1 << 32
 
 pub type FillError = bad_spacing(F64) | too_many_samples(SampleLimit)
@@ -57,7 +58,7 @@ pub FillError is Shown {
 //
 // It takes 4 samples for each pixel, or more if the spacing is under 2. `max_samples` turns a
 // spacing that's far too small into a failure, where it would otherwise use up all the memory.
-pub fn fill(mask: Mask, spacing: F64, max_samples: SampleLimit = 1 << 30) -> Fill fails FillError {
+pub fn fill(mask: Mask, spacing: F64, max_samples: SampleLimit = 1 << 28) -> Fill fails FillError {
   if not (spacing.is_finite() and spacing > 0.0) { fail :bad_spacing(spacing) }
   cells = cells_per_pixel(mask, spacing, max_samples) else fail :too_many_samples(max_samples)
 
