@@ -1,7 +1,7 @@
 # Notes
 
 ## Open questions
-- **What if a ring has no room for any gate?** The spec wants one path for each part, and also allows a gate only where it clears the others. Gates are narrowed until they fit. If even the narrowest fits nowhere, clearance wins, and the part gets one more path. `Path.part` shows it.
+- **What if a ring has no room for any gate?** The spec wants one path for each part, and also allows a gate only where it clears the others. Gates are narrowed until they fit. If even the narrowest fits nowhere, clearance wins, and the part gets one more path. Two paths then have the same `part`. No mask is known to cause that.
 - **Is a speck a ring?** Where a shape is barely deep enough for one more ring, the contour breaks up into specks. One that's shorter than a spacing isn't traced, so it costs no gate and no lift of the tool. What it would have covered is reported as a sliver.
 - **Should a path be open or closed?** It's closed: it winds inward on every other ring, and comes back out on the rest. A path that ended in the middle couldn't come back out of a lobe.
 
@@ -12,3 +12,11 @@
 4. A gate is only placed where it clears all the other gates.
 5. The tool is lifted only between parts, and parts that a narrow neck separates never share a path.
 6. Whatever the paths leave uncovered is reported as a sliver, and nothing else is.
+
+## Other rules
+- Everything beyond the mask's border counts as empty.
+- A neck has to be wider than the spacing to be passed. That's exact to the pixel for a straight neck that's level or upright. Any other may need up to a pixel more.
+- A gate is about a spacing wide, and narrower on a small ring or where there's little room.
+- Paths are in the order that a scan from the top meets their parts.
+- A mask with no room for a ring isn't an error. It has no paths, and all of it is slivers.
+- The same mask and spacing always give the same fill.
