@@ -48,10 +48,12 @@ pub proof fn no_contact_is_missed(a: Segment, b: Segment, s: Int, t: Int, n: Int
 
   claim a.touches(b)
 
+  // The shared point is within the bounds of both.
   blend_is_between(a.from.x, a.to.x, s, n)
   blend_is_between(a.from.y, a.to.y, s, n)
   blend_is_between(b.from.x, b.to.x, t, n)
   blend_is_between(b.from.y, b.to.y, t, n)
+
   contact_reaches_line(a, b, s, t, n)
   contact_reaches_line(b, a, t, s, n)
 }
@@ -70,6 +72,8 @@ proof fn contact_reaches_line(a: Segment, b: Segment, s: Int, t: Int, n: Int) {
   spec second = dx * (a.to.y - b.from.y) - dy * (a.to.x - b.from.x)
   spec x = (a.from.x - b.from.x) * (n - s) + (a.to.x - b.from.x) * s
   spec y = (a.from.y - b.from.y) * (n - s) + (a.to.y - b.from.y) * s
+
+  // (x, y) is the shared point, from b's start and scaled by n.
   prove x == dx * t and y == dy * t
   prove first * (n - s) + second * s == dx * y - dy * x
   prove dx * y - dy * x == 0

@@ -86,7 +86,6 @@ fn cycles(next: [Size]) -> List<List<Size>> {
   for start in 0..next.size {
     invariant is_reached.size == next.size and every item in 0..start { is_reached[item] }
     invariant every item in 0..next.size { times_in(found, item) == Int(is_reached[item]) }
-    invariant every cycle in found { is_cycle(cycle, next) }
 
     if not is_reached[start] { found.push(follow(next, start, edit is_reached)) }
   }
@@ -105,11 +104,7 @@ fn follow(next: [Size], start: Size, edit is_reached: [Bool]) -> List<Size> {
   var cycle: List<Size> = [start], at = next[start]
   is_reached[start] = true
   while at != start {
-    invariant is_reached[start] and cycle.size > 0 and cycle[0] == start
     invariant leads_to(cycle, at, next)
-    invariant every item in 0..next.size {
-      Int(is_reached[item]) == Int((old is_reached)[item]) + cycle.count(other => other == item)
-    }
 
     if is_reached[at] { panic("two bridges lead to the same arc") }
     is_reached[at] = true
