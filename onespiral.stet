@@ -4,10 +4,9 @@
 
 pub module
 
-import arrays
 import ./src/arrangement
 import ./src/field
-import ./src/fitting
+import ./src/fitting { Frame }
 import ./src/geometry { Spot, units_per_cell }
 import ./src/joining
 import ./src/mask
@@ -89,10 +88,7 @@ pub fn fill(mask: Mask, spacing: F64, max_samples: SampleLimit = 1 << 28) -> Fil
     }),
     gates: gates.map(gate => Gate {
       rings: (gate.near.ring, gate.far.ring),
-      corners: arrays.map(
-        fitting.frame_of(gate, layout.rings).sides,
-        side => to_point(side.from, unit),
-      ),
+      corners: corners_of(fitting.frame_of(gate, layout.rings), unit),
     }),
   }
 }
@@ -114,3 +110,8 @@ fn to_point(spot: Spot, unit: F64) -> Point {
 }
 
 fn in_pixels(spots: [Spot], unit: F64) -> List<Point> { spots.map(spot => to_point(spot, unit)) }
+
+fn corners_of(frame: Frame, unit: F64) -> [Point; 4] {
+  [a, b, c, d] = frame.sides
+  [to_point(a.from, unit), to_point(b.from, unit), to_point(c.from, unit), to_point(d.from, unit)]
+}

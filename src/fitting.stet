@@ -1,6 +1,5 @@
 // Shapes one gate at a given place, and tests it against the rings around it.
 
-import arrays
 import ./arrangement { Arrangement, Place }
 import ./gates { Gap, Gate }
 import ./geometry { Bounds, Segment, Spot }
@@ -45,14 +44,15 @@ fn Frame.is_well_shaped(self, reach: F64) -> Bool {
 pub fn frame_of(gate: Gate, rings: [Ring]) -> Frame {
   near = rings[gate.near.ring]
   far = rings[gate.far.ring]
-  corners = [
-    near.point(gate.near.first),
-    near.point(gate.near.last()),
-    far.point(gate.far.first),
-    far.point(gate.far.last()),
-  ]
+  (a, b) = (near.point(gate.near.first), near.point(gate.near.last()))
+  (c, d) = (far.point(gate.far.first), far.point(gate.far.last()))
   Frame {
-    sides: arrays.map([0, 1, 2, 3], at => Segment { from: corners[at], to: corners[(at + 1) % 4] }),
+    sides: [
+      Segment { from: a, to: b },
+      Segment { from: b, to: c },
+      Segment { from: c, to: d },
+      Segment { from: d, to: a },
+    ],
   }
 }
 
