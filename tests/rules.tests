@@ -1,7 +1,11 @@
 import onespiral { Mask }
 import random
 import ../src/shapes
-import ./checks { expect_all_rules }
+import ./checks
+
+fn expect_all_rules(mask: Mask, spacing: F64) {
+  expect checks.all_rules(onespiral.fill(mask, spacing), mask, spacing) succeeds
+}
 
 // Half are multiples of a half, which put rings exactly on samples.
 fn spacing_between(seed: Int, low: F64, high: F64) -> F64 {

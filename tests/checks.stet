@@ -1,0 +1,198 @@
+// The rules in NOTES.md, as checks of a finished fill. They see only what a caller sees, and share
+// no code with the package. They aren't in a .tests file, so that scripts can use them too.
+
+import onespiral { Fill, Mask, Point }
+import ./lines { Line, distance, lines_of, round_down, sides_of, turn }
+
+pub data Fault { problem: Text, near: Point }
+
+fn insist(holds: Bool, problem: Str, near: Point) {
+  if not holds { fail Fault { problem, near } }
+}
+
+pub fn all_rules(filled: Fill, mask: Mask, spacing: F64) {
+  each_ring_drawn_once(filled)
+  no_crossing(filled)
+  inside(filled, mask, spacing)
+  gates_clear(filled, spacing)
+  one_path_for_each_part(filled, spacing)
+  slivers_uncovered(filled, mask, spacing)
+}
+
+fn key(point: Point) -> (u64, u64) { (point.x.bits(), point.y.bits()) }
+
+fn center_of(x: Int, y: Int) -> Point { Point { x: F64(x) + 0.5, y: F64(y) + 0.5 } }
+
+// Rebuilds the drawing from the rings and gates, and has the paths use up every piece of it.
+fn each_ring_drawn_once(filled: Fill) {
+  var onward = Map<(u64, u64), (Point, Size)>()
+  for ring in filled.rings {
+    for side in sides_of(ring.points) { onward[key(side.a)] = (side.b, ring.path) }
+  }
+
+  for gate in filled.gates {
+    [a, b, c, d] = gate.corners
+    (near, far) = (filled.rings[gate.rings.0], filled.rings[gate.rings.1])
+    insist(near.points.has(a) and far.points.has(c), "a gate isn't on its rings", a)
+    for (from, to) in [(a, b), (c, d)] {
+      var at = from
+      while at != to {
+        (next, _) = onward.swap_remove(key(at))
+          else fail Fault { problem: "two gaps overlap", near: at }
+        at = next
+      }
+    }
+
+    onward[key(a)] = (d, near.path)
+    onward[key(c)] = (b, near.path)
+  }
+
+  for id, path in filled.paths {
+    insist(path.points.first() == path.points.last(), "a path is open", path.points[0])
+    for line in lines_of(path.points) {
+      var at = line.a
+      while at != line.b {
+        (next, owner) = onward.swap_remove(key(at))
+          else fail Fault { problem: "a path leaves the rings", near: at }
+        insist(line.has(next), "a path leaves the rings", at)
+        insist(owner == id, "a ring is in the wrong path", at)
+        at = next
+      }
+    }
+  }
+
+  for _, (point, _) in onward { fail Fault { problem: "a ring isn't drawn", near: point } }
+}
+
+fn no_crossing(filled: Fill) {
+  var lines = filled.paths.flat_map(path => lines_of(path.points))
+  lines.sort_by(line => min(line.a.x, line.b.x))
+  for at, line in lines {
+    for other in lines[at + 1..] {
+      if min(other.a.x, other.b.x) > max(line.a.x, line.b.x) { break }
+      insist(keep_apart(line, other), "two lines touch", line.a)
+    }
+  }
+}
+
+// One line may start where the other ends, as long as it doesn't double back.
+fn keep_apart(line: Line, other: Line) -> Bool {
+  if line.b == other.a { return not line.has(other.b) and not other.has(line.a) }
+  if line.a == other.b { return not line.has(other.a) and not other.has(line.b) }
+  not line.meets(other)
+}
+
+// The distance to the nearest empty pixel, or `limit` if that's less.
+fn depth_at(mask: Mask, point: Point, limit: F64) -> F64 {
+  var depth = limit
+  for y in round_down(point.y - limit)..=round_down(point.y + limit) {
+    for x in round_down(point.x - limit)..=round_down(point.x + limit) {
+      if mask.is_filled(x, y) { continue }
+      nearest = Point { x: point.x.clamp(F64(x), F64(x + 1)), y: point.y.clamp(F64(y), F64(y + 1)) }
+      depth = min(depth, distance(point, nearest))
+    }
+  }
+
+  depth
+}
+
+// The points that are tried are closer together than their depth, so all between are inside too.
+fn inside(filled: Fill, mask: Mask, spacing: F64) {
+  for line in filled.paths.flat_map(path => lines_of(path.points)) {
+    steps = round_down(4.0 * distance(line.a, line.b) / spacing) + 1
+    for step in 0..steps {
+      point = line.at(F64(step) / F64(steps))
+      is_inside = depth_at(mask, point, spacing / 2.0) > 0.42 * spacing
+      insist(is_inside, "a path is too near the edge", point)
+    }
+  }
+
+  // A ring is at its depth to within a quarter of a pixel, and less for a fine spacing.
+  for ring in filled.rings {
+    point = ring.points[ring.points.size / 2]
+    depth = depth_at(mask, point, ring.depth + 1.0)
+    insist(depth.is_near(ring.depth, min(0.25, spacing / 8.0)), "a ring isn't at its depth", point)
+  }
+}
+
+fn width_of(corners: [Point; 4]) -> F64 {
+  min(distance(corners[0], corners[1]), distance(corners[2], corners[3]))
+}
+
+fn gates_clear(filled: Fill, spacing: F64) {
+  for at, gate in filled.gates {
+    corner = gate.corners[0]
+    sides = sides_of(gate.corners)
+    insist(sides.all(side => distance(side.a, side.b) < 3.01 * spacing), "a gate is huge", corner)
+    rise = filled.rings[gate.rings.0].depth - filled.rings[gate.rings.1].depth
+    insist(rise.abs() < 1.01 * spacing, "a gate skips a level", corner)
+    for other in filled.gates[..at] {
+      if distance(corner, other.corners[0]) > 12.0 * spacing { continue }
+      clearance = 0.4999 * min(width_of(gate.corners), width_of(other.corners))
+      for side in sides {
+        for other_side in sides_of(other.corners) {
+          apart = min(side.distance_to(other_side.a), other_side.distance_to(side.a))
+          insist(not side.meets(other_side) and apart > clearance, "two gates are too near", corner)
+        }
+      }
+    }
+  }
+}
+
+// Each part has one outline. That's an outermost ring that runs clockwise, as a hole's doesn't.
+fn one_path_for_each_part(filled: Fill, spacing: F64) {
+  outlines = filled.rings.filter(ring => {
+    var area = 0.0
+    for side in sides_of(ring.points) { area += turn(ring.points[0], side.a, side.b) }
+    ring.depth < spacing and area > 0.0
+  })
+
+  for part, ring in outlines {
+    insist(ring.path == part, "an outline isn't in its part's path", ring.points[0])
+  }
+
+  for id, path in filled.paths {
+    insist(path.part == id and id < outlines.size, "a part has a second path", path.points[0])
+  }
+
+  is_tree = filled.gates.size == filled.rings.size - filled.paths.size
+  insist(is_tree, "the gates don't add up", Point { x: 0.0, y: 0.0 })
+}
+
+fn slivers_uncovered(filled: Fill, mask: Mask, spacing: F64) {
+  var sliver_at = Map<(Int, Int), Int>()
+  for id, sliver in filled.slivers {
+    for pixel in sliver.pixels {
+      is_new = mask.is_filled(pixel.x, pixel.y) and not sliver_at.has((pixel.x, pixel.y))
+      insist(is_new, "a sliver's pixel is empty or repeated", center_of(pixel.x, pixel.y))
+      sliver_at[(pixel.x, pixel.y)] = id
+    }
+  }
+
+  for (x, y), id in sliver_at {
+    for neighbor in [(x + 1, y), (x - 1, y + 1), (x, y + 1), (x + 1, y + 1)] {
+      if sliver_at.get(neighbor) is some(other) {
+        insist(other == id, "two slivers touch", center_of(x, y))
+      }
+    }
+  }
+
+  lines = filled.paths.flat_map(path => lines_of(path.points))
+  for y in 0..mask.height {
+    nearby = lines.filter(
+      line => min(line.a.y, line.b.y) - spacing <= F64(y) + 0.5 <= max(line.a.y, line.b.y) + spacing
+    )
+    for x in 0..mask.width {
+      if not mask.is_filled(x, y) { continue }
+      center = center_of(x, y)
+      nearest = nearby.map(line => line.distance_to(center)).min() else F64.infinity()
+
+      // A center that's exactly at the limit may be rounded either way.
+      if sliver_at.has((x, y)) {
+        insist(nearest > 0.55 * spacing - 1e-9, "a sliver is covered", center)
+      } else {
+        insist(nearest < 0.55 * spacing + 1e-9, "a bare pixel isn't reported", center)
+      }
+    }
+  }
+}
