@@ -12,6 +12,7 @@
 4. A gate is only placed where it clears all the other gates.
 5. The tool is lifted only between parts, and parts that a narrow neck separates never share a path.
 6. Whatever the paths leave uncovered is reported as a sliver, and nothing else is.
+7. Rings are traced half a spacing from the edge and at each spacing further in, wherever the shape is deeper than that. Only specks are left out.
 
 ## Other rules
 - Everything beyond the mask's border counts as empty.

@@ -3,6 +3,7 @@
 
 import onespiral { Fill, Mask, Point }
 import ./lines { Line, distance, lines_of, round_down, sides_of, turn }
+import ./survey { Sample, Survey }
 
 pub data Fault { problem: Text, near: Point }
 
@@ -11,6 +12,7 @@ fn insist(holds: Bool, problem: Str, near: Point) {
 }
 
 pub fn all_rules(filled: Fill, mask: Mask, spacing: F64) {
+  every_due_ring_traced(filled, Survey.new(mask, spacing))
   each_ring_drawn_once(filled)
   no_crossing(filled)
   inside(filled, mask, spacing)
@@ -22,6 +24,60 @@ pub fn all_rules(filled: Fill, mask: Mask, spacing: F64) {
 fn key(point: Point) -> (u64, u64) { (point.x.bits(), point.y.bits()) }
 
 fn center_of(x: Int, y: Int) -> Point { Point { x: F64(x) + 0.5, y: F64(y) + 0.5 } }
+
+// Where a ring crosses a row of samples.
+data Crossing { x: F64, ring: Size }
+
+// For each row, from the left.
+fn crossings_of(filled: Fill, survey: Survey) -> List<List<Crossing>> {
+  var rows = List.filled(survey.rows, List<Crossing>())
+  scale = F64(survey.per_pixel)
+  for id, ring in filled.rings {
+    for side in sides_of(ring.points) {
+      (from, to) = (side.a.y * scale, side.b.y * scale)
+      for row in round_down(min(from, to)) + 1..=round_down(max(from, to)) {
+        rows[row].push(Crossing { x: side.at((F64(row) - from) / (to - from)).x, ring: id })
+      }
+    }
+  }
+
+  for edit row in rows { row.sort_by(crossing => crossing.x) }
+  rows
+}
+
+// Reads each row of samples from the left, and counts the levels that the rings lead into. A sample
+// has to be inside just the levels that it's deeper than, unless it's in a speck.
+fn every_due_ring_traced(filled: Fill, survey: Survey) {
+  levels = filled.rings.map(ring => round_down(ring.depth / survey.spacing))
+  for id, ring in filled.rings {
+    is_regular = ring.depth.is_near((F64(levels[id]) + 0.5) * survey.spacing, 1e-9)
+    insist(is_regular, "a ring is between levels", ring.points[0])
+    length = sides_of(ring.points).map(side => distance(side.a, side.b)).sum()
+    insist(length > survey.spacing - 1e-9, "a speck is traced", ring.points[0])
+  }
+
+  var specks = Set<Sample>()
+  for y, crossings in crossings_of(filled, survey) {
+    var entered = 0, passed = 0
+    for x in 0..survey.columns {
+      sample = Sample { x, y }
+      point = survey.point(sample)
+      while crossings.get(passed) is some(crossing) and crossing.x < point.x {
+        level = levels[crossing.ring]
+        insist(entered - 1 <= level <= entered, "a ring is missing", point)
+        entered = if level == entered { level + 1 } else { level }
+        passed += 1
+      }
+
+      insist(entered == 0 or survey.is_within(entered - 1, sample), "a ring isn't due", point)
+      if survey.is_within(entered, sample) and not specks.has(sample) {
+        speck = survey.speck_at(entered, sample)
+          else fail Fault { problem: "a ring is missing", near: point }
+        specks.add_all(speck)
+      }
+    }
+  }
+}
 
 // Rebuilds the drawing from the rings and gates, and has the paths use up every piece of it.
 fn each_ring_drawn_once(filled: Fill) {

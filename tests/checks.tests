@@ -13,6 +13,42 @@ fn closed_path(corners: [(Int, Int)]) -> ToolPath {
 
 fn with_paths(take paths: List<ToolPath>) -> Fill { Fill { ..good_fill(), paths } }
 
+test "the survey agrees with a look at every pixel" (seed: Int) {
+  mask = shapes.noise(seed, 10)
+  survey = Survey.new(mask, each(1.0, 2.0))
+  for y in 0..survey.rows {
+    for x in 0..survey.columns {
+      sample = Sample { x, y }
+      expect survey.depth(sample).is_near(depth_at(mask, survey.point(sample), 6.0), 1e-12)
+    }
+  }
+}
+
+test "a ring that's missing is noticed, whichever it is" {
+  var filled = good_fill()
+  _ = filled.rings.remove(each(0..5))
+  expect every_due_ring_traced(filled, Survey.new(square(), 4.0)) fails Fault {
+    problem: "a ring is missing",
+    ..,
+  }
+}
+
+test "a ring that's missing from a thin ridge is noticed" {
+  strip = shapes.rectangle(20, 5)
+  expect every_due_ring_traced(onespiral.fill(strip, 5.0), Survey.new(strip, 4.99)) fails Fault {
+    problem: "a ring is missing",
+    ..,
+  }
+}
+
+test "a ring that isn't due is noticed" {
+  notched = Mask.new(40, 40, (x, y) => (x, y) != (20, 0))
+  expect every_due_ring_traced(good_fill(), Survey.new(notched, 4.0)) fails Fault {
+    problem: "a ring isn't due",
+    ..,
+  }
+}
+
 test "a ring that no path draws is noticed" {
   expect each_ring_drawn_once(with_paths([])) fails Fault { problem: "a ring isn't drawn", .. }
 }

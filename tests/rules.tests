@@ -29,6 +29,12 @@ test "the rules hold for slanting strips" (seed: Int) {
   expect_all_rules(shapes.slant(seed, 32), spacing_between(seed, 1.5, 6.0))
 }
 
+test "the rules hold for shapes with many levels" {
+  set_time_limit(120s)
+  expect_all_rules(shapes.rectangle(70, 66), 2.0)
+  expect_all_rules(Mask.new(64, 64, (x, y) => shapes.is_in_disc(x, y, 32, 32, 32)), 1.3)
+}
+
 test "the rules hold for every mask of 3 by 3" {
   set_time_limit(120s)
   spacing = each(0.9, 1.0)
