@@ -12,12 +12,13 @@ fn insist(holds: Bool, problem: Str, near: Point) {
 }
 
 pub fn all_rules(filled: Fill, mask: Mask, spacing: F64) {
-  every_due_ring_traced(filled, Survey.new(mask, spacing))
+  survey = Survey.new(mask, spacing)
+  every_due_ring_traced(filled, survey)
   each_ring_drawn_once(filled)
   no_crossing(filled)
   inside(filled, mask, spacing)
   gates_clear(filled, spacing)
-  one_path_for_each_part(filled, spacing)
+  one_path_for_each_part(filled, survey)
   slivers_uncovered(filled, mask, spacing)
 }
 
@@ -195,20 +196,33 @@ fn gates_clear(filled: Fill, spacing: F64) {
   }
 }
 
-// Each part has one outline. That's an outermost ring that runs clockwise, as a hole's doesn't.
-fn one_path_for_each_part(filled: Fill, spacing: F64) {
-  outlines = filled.rings.filter(ring => {
-    var area = 0.0
-    for side in sides_of(ring.points) { area += turn(ring.points[0], side.a, side.b) }
-    ring.depth < spacing and area > 0.0
-  })
-
-  for part, ring in outlines {
-    insist(ring.path == part, "an outline isn't in its part's path", ring.points[0])
+// A part is a connected area that's more than half a spacing deep. Each ring passes right by a
+// sample of its part, and the parts are numbered as a scan from the top meets them.
+fn one_path_for_each_part(filled: Fill, survey: Survey) {
+  areas = survey.areas()
+  var parts = Map<u32, Int>()
+  for y, crossings in crossings_of(filled, survey) {
+    for crossing in crossings {
+      left = Sample { x: round_down(crossing.x * F64(survey.per_pixel)), y }
+      at = y * survey.columns + left.x
+      part = parts.get_or_insert(max(areas[at], areas[at + 1]), parts.size)
+      path = filled.rings[crossing.ring].path
+      insist(path == part, "a ring isn't in its part's path", survey.point(left))
+    }
   }
 
   for id, path in filled.paths {
-    insist(path.part == id and id < outlines.size, "a part has a second path", path.points[0])
+    insist(path.part == id and id < parts.size, "a part has a second path", path.points[0])
+
+    // The outline comes first of a part's rings, and runs clockwise, as a hole's doesn't.
+    outline = filled.rings.first_where(ring => ring.path == id) else panic("its part has a ring")
+    area = sides_of(outline.points).map(side => turn(outline.points[0], side.a, side.b)).sum()
+    is_outline = outline.depth < survey.spacing and area > 0.0
+    insist(
+      is_outline and outline.points.has(path.points[0]),
+      "a path starts inside",
+      path.points[0],
+    )
   }
 
   is_tree = filled.gates.size == filled.rings.size - filled.paths.size

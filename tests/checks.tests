@@ -88,7 +88,19 @@ test "gates that crowd each other are noticed" {
 
 test "a second path in a part is noticed" {
   filled = with_paths(good_fill().paths + [closed_path([(9, 9), (10, 9), (9, 10)])])
-  expect one_path_for_each_part(filled, 4.0) fails Fault { problem: "a part has a second path", .. }
+  expect one_path_for_each_part(filled, Survey.new(square(), 4.0)) fails Fault {
+    problem: "a part has a second path",
+    ..,
+  }
+}
+
+test "a neck that's wrongly passed, or wrongly not, is noticed" {
+  (drawn, real) = each((4, 5), (5, 4))
+  filled = onespiral.fill(shapes.dumbbell(drawn), 4.0)
+  expect one_path_for_each_part(filled, Survey.new(shapes.dumbbell(real), 4.0)) fails Fault {
+    problem: "a ring isn't in its part's path",
+    ..,
+  }
 }
 
 test "a sliver that's missing or covered is noticed" {

@@ -1,5 +1,5 @@
-// Works out from a mask alone where rings are due. It shares no code with the package, and finds
-// the distances by another method.
+// Works out from a mask alone where rings are due, and what its parts are. It shares no code with
+// the package, and finds the distances by another method.
 
 import onespiral { Mask, Point }
 
@@ -112,4 +112,27 @@ pub fn Survey.speck_at(self, level: Int, start: Sample) -> Set<Sample>? {
   }
 
   found
+}
+
+// Numbers the connected areas that are within level 0, from 1. Returns each sample's number, row
+// after row, or 0 if it's in none.
+pub fn Survey.areas(self) -> List<u32> {
+  var areas = List.filled(@columns * @rows, u32(0)), count: u32 = 0, waiting = List<Sample>()
+  for at in 0..areas.size {
+    start = Sample { x: at % @columns, y: at / @columns }
+    if areas[at] != 0 or not @is_within(0, start) { continue }
+    count += 1
+    areas[at] = count
+    waiting.push(start)
+    while waiting.pop() is some(sample) {
+      for next in sample.neighbors() {
+        if areas[next.y * @columns + next.x] == 0 and @is_within(0, next) {
+          areas[next.y * @columns + next.x] = count
+          waiting.push(next)
+        }
+      }
+    }
+  }
+
+  areas
 }
