@@ -2,7 +2,7 @@
 // no code with the package. They aren't in a .tests file, so that scripts can use them too.
 
 import onespiral { Fill, Mask, Point }
-import ./lines { Line, distance, lines_of, round_down, sides_of, turn }
+import ./lines { Line, LineGrid, distance, lines_of, round_down, sides_of, turn }
 import ./survey { Sample, Survey }
 
 pub data Fault { problem: Text, near: Point }
@@ -13,13 +13,19 @@ fn insist(holds: Bool, problem: Str, near: Point) {
 
 pub fn all_rules(filled: Fill, mask: Mask, spacing: F64) {
   survey = Survey.new(mask, spacing)
+  drawn = drawing_of(filled, mask, spacing)
   every_due_ring_traced(filled, survey)
   each_ring_drawn_once(filled)
-  no_crossing(filled)
-  inside(filled, mask, spacing)
+  no_crossing(drawn)
+  inside(filled, mask, survey)
   gates_clear(filled, spacing)
   one_path_for_each_part(filled, survey)
-  slivers_uncovered(filled, mask, spacing)
+  slivers_uncovered(filled, drawn, mask, spacing)
+}
+
+fn drawing_of(filled: Fill, mask: Mask, spacing: F64) -> LineGrid {
+  lines = filled.paths.flat_map(path => lines_of(path.points))
+  LineGrid.new(lines, mask.width, mask.height, max(spacing / 4.0, min(spacing, 2.0)))
 }
 
 fn key(point: Point) -> (u64, u64) { (point.x.bits(), point.y.bits()) }
@@ -121,13 +127,13 @@ fn each_ring_drawn_once(filled: Fill) {
   for _, (point, _) in onward { fail Fault { problem: "a ring isn't drawn", near: point } }
 }
 
-fn no_crossing(filled: Fill) {
-  var lines = filled.paths.flat_map(path => lines_of(path.points))
-  lines.sort_by(line => min(line.a.x, line.b.x))
-  for at, line in lines {
-    for other in lines[at + 1..] {
-      if min(other.a.x, other.b.x) > max(line.a.x, line.b.x) { break }
-      insist(keep_apart(line, other), "two lines touch", line.a)
+fn no_crossing(drawn: LineGrid) {
+  for square in drawn.squares {
+    for at, id in square {
+      line = drawn.lines[id]
+      for other in square[..at] {
+        insist(keep_apart(line, drawn.lines[other]), "two lines touch", line.a)
+      }
     }
   }
 }
@@ -154,12 +160,14 @@ fn depth_at(mask: Mask, point: Point, limit: F64) -> F64 {
 }
 
 // The points that are tried are closer together than their depth, so all between are inside too.
-fn inside(filled: Fill, mask: Mask, spacing: F64) {
+fn inside(filled: Fill, mask: Mask, survey: Survey) {
+  spacing = survey.spacing
   for line in filled.paths.flat_map(path => lines_of(path.points)) {
     steps = round_down(4.0 * distance(line.a, line.b) / spacing) + 1
     for step in 0..steps {
       point = line.at(F64(step) / F64(steps))
-      is_inside = depth_at(mask, point, spacing / 2.0) > 0.42 * spacing
+      is_inside = survey.least_depth(point) > 0.42 * spacing
+        or depth_at(mask, point, spacing / 2.0) > 0.42 * spacing
       insist(is_inside, "a path is too near the edge", point)
     }
   }
@@ -229,7 +237,7 @@ fn one_path_for_each_part(filled: Fill, survey: Survey) {
   insist(is_tree, "the gates don't add up", Point { x: 0.0, y: 0.0 })
 }
 
-fn slivers_uncovered(filled: Fill, mask: Mask, spacing: F64) {
+fn slivers_uncovered(filled: Fill, drawn: LineGrid, mask: Mask, spacing: F64) {
   var sliver_at = Map<(Int, Int), Int>()
   for id, sliver in filled.slivers {
     for pixel in sliver.pixels {
@@ -247,21 +255,24 @@ fn slivers_uncovered(filled: Fill, mask: Mask, spacing: F64) {
     }
   }
 
-  lines = filled.paths.flat_map(path => lines_of(path.points))
+  reach = 0.55 * spacing
   for y in 0..mask.height {
-    nearby = lines.filter(
-      line => min(line.a.y, line.b.y) - spacing <= F64(y) + 0.5 <= max(line.a.y, line.b.y) + spacing
-    )
+    // A step of one pixel changes the distance by one at most, so it needn't be measured again
+    // until it could have passed the reach.
+    var nearest = 0.0, measured_until = -1.0
     for x in 0..mask.width {
       if not mask.is_filled(x, y) { continue }
       center = center_of(x, y)
-      nearest = nearby.map(line => line.distance_to(center)).min() else F64.infinity()
+      if center.x >= measured_until {
+        nearest = drawn.distance_to(center, 0.65 * spacing)
+        measured_until = center.x + (nearest - reach).abs() - 1e-6
+      }
 
       // A center that's exactly at the limit may be rounded either way.
       if sliver_at.has((x, y)) {
-        insist(nearest > 0.55 * spacing - 1e-9, "a sliver is covered", center)
+        insist(nearest > reach - 1e-9, "a sliver is covered", center)
       } else {
-        insist(nearest < 0.55 * spacing + 1e-9, "a bare pixel isn't reported", center)
+        insist(nearest < reach + 1e-9, "a bare pixel isn't reported", center)
       }
     }
   }

@@ -13,6 +13,16 @@ fn closed_path(corners: [(Int, Int)]) -> ToolPath {
 
 fn with_paths(take paths: List<ToolPath>) -> Fill { Fill { ..good_fill(), paths } }
 
+fn drawing(take paths: List<ToolPath>) -> LineGrid { drawing_of(with_paths(paths), square(), 4.0) }
+
+test "a grid finds the nearest of its lines" (corners: [(u8, u8); 3], x: u8, y: u8) {
+  points = corners.map(((column, row)) => center_of(column % 50 - 5, row % 50 - 5))
+  lines = sides_of(points).filter(line => line.a != line.b)
+  point = center_of(x % 40, y % 40)
+  expect LineGrid.new(lines, 40, 40, 3.0).distance_to(point, 9.0)
+    == min(lines.map(line => line.distance_to(point)).min() else 9.0, 9.0)
+}
+
 test "the survey agrees with a look at every pixel" (seed: Int) {
   mask = shapes.noise(seed, 10)
   survey = Survey.new(mask, each(1.0, 2.0))
@@ -61,7 +71,7 @@ test "a path that cuts a corner is noticed" {
 
 test "paths that cross, touch or double back are noticed" {
   outline = closed_path([(3, 3), (36, 3), (36, 36), (3, 36)])
-  expect no_crossing(with_paths([outline, closed_path([(20, 4), (22, 9), (18, 9)])])) succeeds
+  expect no_crossing(drawing([outline, closed_path([(20, 4), (22, 9), (18, 9)])])) succeeds
 
   other = each(
     closed_path([(20, 2), (22, 9), (18, 9)]),
@@ -70,13 +80,16 @@ test "paths that cross, touch or double back are noticed" {
     closed_path([(9, 9), (30, 30), (30, 9), (9, 30)]),
     closed_path([(9, 9), (30, 9), (20, 9), (20, 20)]),
   )
-  expect no_crossing(with_paths([outline, other])) fails Fault { problem: "two lines touch", .. }
+  expect no_crossing(drawing([outline, other])) fails Fault { problem: "two lines touch", .. }
 }
 
 test "a path that passes over a hole, or near one, is noticed" {
   y = each(2, 3)
   holed = Mask.new(40, 40, (column, row) => (column, row) != (20, y))
-  expect inside(good_fill(), holed, 4.0) fails Fault { problem: "a path is too near the edge", .. }
+  expect inside(good_fill(), holed, Survey.new(holed, 4.0)) fails Fault {
+    problem: "a path is too near the edge",
+    ..,
+  }
 }
 
 test "gates that crowd each other are noticed" {
@@ -106,10 +119,13 @@ test "a neck that's wrongly passed, or wrongly not, is noticed" {
 test "a sliver that's missing or covered is noticed" {
   var filled = good_fill()
   filled.slivers[0].pixels.push(onespiral.Pixel { x: 20, y: 2 })
-  expect slivers_uncovered(filled, square(), 4.0) fails Fault { problem: "a sliver is covered", .. }
+  expect slivers_uncovered(filled, drawing(filled.paths), square(), 4.0) fails Fault {
+    problem: "a sliver is covered",
+    ..,
+  }
 
   _ = filled.slivers.remove(0)
-  expect slivers_uncovered(filled, square(), 4.0) fails Fault {
+  expect slivers_uncovered(filled, drawing(filled.paths), square(), 4.0) fails Fault {
     problem: "a bare pixel isn't reported",
     ..,
   }

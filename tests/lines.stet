@@ -23,11 +23,15 @@ pub fn Line.at(self, t: F64) -> Point {
   Point { x: @a.x + (@b.x - @a.x) * t, y: @a.y + (@b.y - @a.y) * t }
 }
 
-pub fn distance(a: Point, b: Point) -> F64 { (a.x - b.x).hypot(a.y - b.y) }
+pub fn distance(a: Point, b: Point) -> F64 { squared_distance(a, b).sqrt() }
+
+fn squared_distance(a: Point, b: Point) -> F64 {
+  (a.x - b.x) * (a.x - b.x) + (a.y - b.y) * (a.y - b.y)
+}
 
 pub fn Line.distance_to(self, p: Point) -> F64 {
   along = (p.x - @a.x) * (@b.x - @a.x) + (p.y - @a.y) * (@b.y - @a.y)
-  distance(p, @at((along / distance(@a, @b).powi(2)).clamp(0.0, 1.0)))
+  distance(p, @at((along / squared_distance(@a, @b)).clamp(0.0, 1.0)))
 }
 
 pub fn lines_of(points: [Point]) -> List<Line> {
@@ -37,3 +41,62 @@ pub fn lines_of(points: [Point]) -> List<Line> {
 pub fn sides_of(corners: [Point]) -> List<Line> { lines_of(corners + [corners[0]]) }
 
 pub fn round_down(value: F64) -> Int { value.floor().to_int() else panic("it's finite") }
+
+// Lines, sorted into squares. A square lists each line that passes through it, and a few others.
+pub type LineGrid {
+  pub readonly lines: List<Line>,
+  pub readonly squares: List<List<u32>>,
+  side: F64,
+  columns: Int,
+  rows: Int,
+}
+
+// The outermost squares also take whatever is beyond the width and the height.
+pub fn LineGrid.new(take lines: List<Line>, width: Size, height: Size, side: F64) -> LineGrid {
+  (columns, rows) = (round_down(F64(width) / side) + 1, round_down(F64(height) / side) + 1)
+  var grid = LineGrid {
+    lines,
+    squares: List.filled(columns * rows, List<u32>()),
+    side,
+    columns,
+    rows,
+  }
+
+  for id in 0..grid.lines.size {
+    line = grid.lines[id]
+    pieces = round_down(distance(line.a, line.b) / side) + 1
+    for piece in 0..pieces {
+      middle = line.at((F64(piece) + 0.5) / F64(pieces))
+      for square in grid.squares_around(middle, 0.501 * distance(line.a, line.b) / F64(pieces)) {
+        if grid.squares[square].last() != u32(id) { grid.squares[square].push(u32(id)) }
+      }
+    }
+  }
+
+  grid
+}
+
+fn LineGrid.squares_around(self, center: Point, radius: F64) -> List<Int> {
+  var found = List<Int>()
+  for row in @index(center.y - radius, @rows)..=@index(center.y + radius, @rows) {
+    for column in @index(center.x - radius, @columns)..=@index(center.x + radius, @columns) {
+      found.push(row * @columns + column)
+    }
+  }
+
+  found
+}
+
+fn LineGrid.index(self, coordinate: F64, count: Int) -> Int {
+  round_down(coordinate / @side).clamp(0, count - 1)
+}
+
+// The distance to the nearest line, or `limit` if that's less.
+pub fn LineGrid.distance_to(self, point: Point, limit: F64) -> F64 {
+  var least = limit
+  for square in @squares_around(point, limit) {
+    for id in @squares[square] { least = min(least, @lines[id].distance_to(point)) }
+  }
+
+  least
+}

@@ -2,6 +2,7 @@
 // the package, and finds the distances by another method.
 
 import onespiral { Mask, Point }
+import ./lines { distance, round_down }
 
 pub data Sample { x: Int, y: Int }
 
@@ -83,6 +84,16 @@ pub fn Survey.point(self, sample: Sample) -> Point {
 
 // In pixels.
 pub fn Survey.depth(self, sample: Sample) -> F64 { @squared_depth(sample).sqrt() }
+
+// A point is at least this deep, going by the nearest sample.
+pub fn Survey.least_depth(self, point: Point) -> F64 {
+  nearest = Sample {
+    x: round_down(point.x * F64(@per_pixel) + 0.5).clamp(0, @columns - 1),
+    y: round_down(point.y * F64(@per_pixel) + 0.5).clamp(0, @rows - 1),
+  }
+
+  @depth(nearest) - distance(point, @point(nearest))
+}
 
 fn Survey.squared_depth(self, sample: Sample) -> F64 {
   F64(@squared_depths[sample.y * @columns + sample.x]) / F64(@per_pixel * @per_pixel)
