@@ -21,7 +21,7 @@ pub type Point = point.Point
 pub type Pixel = slivers.Pixel
 pub type Sliver = slivers.Sliver
 
-// A line to draw without lifting the tool. It starts on its part's outermost ring, and its last
+// A line to draw without lifting the tool. It starts on the outermost of its rings, and its last
 // point is the same as its first. Parts are numbered from 0, from the top of the mask down.
 pub data ToolPath { part: Size, points: List<Point> }
 
@@ -61,13 +61,17 @@ pub fn fill(mask: Mask, spacing: F64, max_samples: SampleLimit = 1 << 28) -> Fil
   if not (spacing.is_finite() and spacing > 0.0) { fail :bad_spacing(spacing) }
   cells = cells_per_pixel(mask, spacing, max_samples) else fail :too_many_samples(max_samples)
 
-  cells_per_spacing = spacing * F64(cells)
-  traced = rings.trace_all(field.measure(mask, cells), cells_per_spacing)
+  traced = rings.trace_all(field.measure(mask, cells), spacing * F64(cells))
+  fill_with(traced, mask, spacing, cells)
+}
+
+// Makes the fill from rings that were traced with this many cells to a pixel.
+fn fill_with(take traced: List<rings.Ring>, mask: Mask, spacing: F64, cells: Size) -> Fill {
   if traced.is_empty() {
     return Fill { paths: [], slivers: slivers.find(mask, [], spacing), rings: [], gates: [] }
   }
 
-  spacing_in_units = (cells_per_spacing * F64(units_per_cell)).round().to_int()
+  spacing_in_units = (spacing * F64(cells * units_per_cell)).round().to_int()
     else panic("a mask with a ring is wider than the spacing")
   layout = arrangement.arrange(traced, spacing_in_units)
   gates = joining.place_gates(layout, spacing_in_units).gates

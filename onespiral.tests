@@ -1,5 +1,6 @@
 import math
 import ./src/shapes
+import ./tests/checks
 
 test "a strip with room for one ring is that ring" {
   filled = fill(shapes.rectangle(12, 6), 4.0)
@@ -81,4 +82,41 @@ test "a disc's path is a double spiral, which winds in on half of the rings and 
   }
 
   expect filled.rings.size == 10 and most - least > 4.0
+}
+
+// No mask is known that leaves a ring without a gate, so these tests start from rings.
+
+test "rings that no gate can reach get a path of their own, after the parts that are met sooner" {
+  mask = Mask.new(70, 50, (x, y) => x < 50 or (x >= 60 and y < 10))
+  var traced = rings.trace_all(field.measure(mask, 2), 8.0)
+  traced.retain(ring => ring.level is not 1..=3)
+
+  filled = fill_with(traced, mask, 4.0, 2)
+  expect filled.rings.map(ring => (ring.depth, ring.path))
+    == [(2.0, 0), (2.0, 1), (18.0, 2), (22.0, 2)]
+  expect filled.paths.map(path => path.part) == [0, 1, 0]
+  expect checks.drawing_rules(filled, mask, 4.0) succeeds
+}
+
+// The corners are in halves of a cell, so only those with an even y are on a row of samples.
+fn polygon(level: Size, corners: [(Int, Int)]) -> rings.Ring {
+  points = corners.map(((x, y)) => Spot { x: x * units_per_cell / 2, y: y * units_per_cell / 2 })
+  var ring = rings.Ring { level, points, length: 0.0 }
+  for at in 0..points.size { ring.length += ring.segment(at).length() }
+  ring
+}
+
+test "a ring gets a path of its own if every gate to it would crowd another" {
+  mask = shapes.rectangle(20, 20)
+
+  // A gate takes two points of a ring, so the diamond has room for two, and a triangle for one.
+  diamond = polygon(0, [(4, 20), (30, 1), (56, 20), (30, 39)])
+  triangles = [14, 26, 38].map(x => polygon(1, [(x, 20), (x + 8, 20), (x + 4, 17)]))
+  for triangle in triangles {
+    expect fill_with([diamond, triangle], mask, 4.0, 2).paths.size == 1
+  }
+
+  filled = fill_with([diamond] + triangles, mask, 4.0, 2)
+  expect filled.paths.map(path => path.part) == [0, 0]
+  expect checks.drawing_rules(filled, mask, 4.0) succeeds
 }

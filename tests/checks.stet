@@ -13,13 +13,18 @@ fn insist(holds: Bool, problem: Str, near: Point) {
 
 pub fn all_rules(filled: Fill, mask: Mask, spacing: F64) {
   survey = Survey.new(mask, spacing)
-  drawn = drawing_of(filled, mask, spacing)
   every_due_ring_traced(filled, survey)
+  drawing_rules(filled, mask, spacing)
+  inside(filled, mask, survey)
+  one_path_for_each_part(filled, survey)
+}
+
+// The rules that hold whichever rings were traced, and even if a part couldn't be joined up.
+pub fn drawing_rules(filled: Fill, mask: Mask, spacing: F64) {
+  drawn = drawing_of(filled, mask, spacing)
   each_ring_drawn_once(filled)
   no_crossing(drawn)
-  inside(filled, mask, survey)
   gates_clear(filled, spacing)
-  one_path_for_each_part(filled, survey)
   slivers_uncovered(filled, drawn, mask, spacing)
 }
 
