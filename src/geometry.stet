@@ -1,6 +1,8 @@
 // Points and segments with whole coordinates, so that whether two lines touch is never a matter of
 // rounding. Only distances are floats.
 
+part proofs/contact
+
 // How many units of a Spot's coordinates make one cell of the distance field.
 pub const units_per_cell = 1024
 
@@ -37,53 +39,6 @@ fn Segment.reaches_line_of(self, other: Segment) -> Bool {
   first = other.offset_of(@from)
   second = other.offset_of(@to)
   min(first, second) <= 0 <= max(first, second)
-}
-
-// No contact is missed: if the point s/n of the way along one segment is also t/n of the way along
-// another, then they touch.
-pub proof fn no_contact_is_missed(a: Segment, b: Segment, s: Int, t: Int, n: Int) {
-  require n > 0, 0 <= s <= n, 0 <= t <= n
-  require a.from.x * (n - s) + a.to.x * s == b.from.x * (n - t) + b.to.x * t
-  require a.from.y * (n - s) + a.to.y * s == b.from.y * (n - t) + b.to.y * t
-
-  claim a.touches(b)
-
-  // The shared point is within the bounds of both.
-  blend_is_between(a.from.x, a.to.x, s, n)
-  blend_is_between(a.from.y, a.to.y, s, n)
-  blend_is_between(b.from.x, b.to.x, t, n)
-  blend_is_between(b.from.y, b.to.y, t, n)
-
-  contact_reaches_line(a, b, s, t, n)
-  contact_reaches_line(b, a, t, s, n)
-}
-
-// The shared point's offset from b is 0, and is a blend of the offsets of a's ends.
-proof fn contact_reaches_line(a: Segment, b: Segment, s: Int, t: Int, n: Int) {
-  require n > 0, 0 <= s <= n
-  require a.from.x * (n - s) + a.to.x * s == b.from.x * (n - t) + b.to.x * t
-  require a.from.y * (n - s) + a.to.y * s == b.from.y * (n - t) + b.to.y * t
-
-  claim a.reaches_line_of(b)
-
-  spec dx = b.to.x - b.from.x
-  spec dy = b.to.y - b.from.y
-  spec first = dx * (a.from.y - b.from.y) - dy * (a.from.x - b.from.x)
-  spec second = dx * (a.to.y - b.from.y) - dy * (a.to.x - b.from.x)
-  spec x = (a.from.x - b.from.x) * (n - s) + (a.to.x - b.from.x) * s
-  spec y = (a.from.y - b.from.y) * (n - s) + (a.to.y - b.from.y) * s
-
-  // (x, y) is the shared point, from b's start and scaled by n.
-  prove x == dx * t and y == dy * t
-  prove first * (n - s) + second * s == dx * y - dy * x
-  prove dx * y - dy * x == 0
-  blend_is_between(first, second, s, n)
-}
-
-proof fn blend_is_between(p: Int, q: Int, s: Int, n: Int) {
-  require 0 <= s <= n
-
-  claim min(p, q) * n <= p * (n - s) + q * s <= max(p, q) * n
 }
 
 // The distance between the closest points of two segments.
