@@ -15,12 +15,32 @@ pub type Arrangement {
   pub readonly part_count: Size,
   places: Buckets<Place>,
 }
+  // Every segment can be found by where it is.
+  claim every id in 0..@rings.size { holds_up_to(@places, @rings[id], id, @rings[id].points.size) }
+
+spec fn holds_up_to(places: Buckets<Place>, ring: Ring, id: Size, end: Size) -> Bool {
+  every position in 0..end {
+    places.holds(ring.segment(position).bounds(), Place { ring: id, position })
+  }
+}
 
 // The spacing is in units.
 pub fn arrange(take rings: List<Ring>, spacing: Int) -> Arrangement {
+  claim identical(result.rings, old rings)
+
   var places = Buckets<Place>.new(spacing)
   for id, ring in rings {
+    invariant every done in 0..id {
+      holds_up_to(places, rings[done], done, rings[done].points.size)
+    }
+
     for position in 0..ring.points.size {
+      invariant every done in 0..id {
+        holds_up_to(places, rings[done], done, rings[done].points.size)
+      }
+
+      invariant holds_up_to(places, ring, id, position)
+
       places.add(ring.segment(position).bounds(), Place { ring: id, position })
     }
   }
@@ -33,24 +53,29 @@ pub fn Arrangement.segment(self, place: Place) -> Segment {
   @rings[place.ring].segment(place.position)
 }
 
-// Whether any segment that overlaps the bounds matches.
-pub fn Arrangement.any_in(self, bounds: Bounds, matches: fn(Place, Segment) -> Bool) -> Bool {
-  @places.any_near(bounds, place => {
-    segment = @segment(place)
-    segment.bounds().overlaps(bounds) and matches(place, segment)
-  })
+// Returns every place whose segment overlaps the bounds, and some others nearby.
+pub fn Arrangement.places_near(self, bounds: Bounds) -> List<Place> {
+  claim every id, ring in @rings {
+    every position in 0..ring.points.size {
+      if ring.segment(position).bounds().shares_a_point_with(bounds) {
+        result.has(Place { ring: id, position })
+      }
+    }
+  }
+
+  @places.near(bounds)
 }
 
 // Looks along a line of sight that starts on a ring, and returns where it first meets another.
 pub fn Arrangement.neighbor_along(self, ring: Size, sight: Segment) -> Place? {
   var nearest: Place? = none, least_distance = F64.infinity()
-  @places.each_near(sight.bounds(), place => {
-    if place.ring == ring { return }
+  for place in @places_near(sight.bounds()) {
+    if place.ring == ring { continue }
     segment = @segment(place)
-    if not sight.touches(segment) { return }
+    if not sight.touches(segment) { continue }
     distance = sight.from.distance_to(segment.from.halfway_to(segment.to))
     if distance < least_distance { (nearest, least_distance) = (place, distance) }
-  })
+  }
 
   nearest
 }
@@ -59,11 +84,11 @@ pub fn Arrangement.neighbor_along(self, ring: Size, sight: Segment) -> Place? {
 pub fn Arrangement.neighbors_within(self, place: Place, distance: F64) -> List<Place> {
   segment = @segment(place)
   var found = Map<Place, F64>()
-  @places.each_near(segment.bounds().grown_by(distance), other => {
-    if other.ring == place.ring { return }
+  for other in @places_near(segment.bounds().grown_by(distance)) {
+    if other.ring == place.ring { continue }
     apart = segment.distance_to(@segment(other))
     if apart <= distance { found[other] = apart }
-  })
+  }
 
   found.entry_list().sorted_by(entry => entry.value).map(entry => entry.key)
 }

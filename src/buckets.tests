@@ -5,9 +5,9 @@ fn Block.bounds(self) -> Bounds {
 }
 
 test "whatever overlaps is found" (blocks: List<Block>, wanted: Block) {
-  var buckets = Buckets<Int>.new(50), found = Set<Int>()
+  var buckets = Buckets<Int>.new(50)
   for id, block in blocks { buckets.add(block.bounds(), id) }
-  buckets.each_near(wanted.bounds(), id => { found.add(id) })
+  found = buckets.near(wanted.bounds())
   for id, block in blocks {
     if block.bounds().overlaps(wanted.bounds()) { expect found.has(id) }
   }
@@ -16,5 +16,5 @@ test "whatever overlaps is found" (blocks: List<Block>, wanted: Block) {
 test "what's far away isn't looked at" {
   var buckets = Buckets<Int>.new(10)
   buckets.add(Bounds { left: 0, top: 0, right: 5, bottom: 5 }, 1)
-  expect not buckets.any_near(Bounds { left: 30, top: 0, right: 35, bottom: 5 }, _ => true)
+  expect buckets.near(Bounds { left: 30, top: 0, right: 35, bottom: 5 }).is_empty()
 }

@@ -12,7 +12,9 @@ pub data GateSize { width: F64, reach: F64 }
 
 // The four sides of a gate in order: across the near gap, a bridge, across the far gap, and the
 // other bridge.
-pub data Frame { sides: [Segment; 4] }
+pub type Frame { pub readonly sides: [Segment; 4] }
+  claim @sides[0].to == @sides[1].from and @sides[1].to == @sides[2].from
+  claim @sides[2].to == @sides[3].from and @sides[3].to == @sides[0].from
 
 pub fn Frame.bounds(self) -> Bounds { @sides[0].bounds().joined_with(@sides[2].bounds()) }
 
@@ -83,8 +85,31 @@ fn scaled(units: Int, scale: F64) -> Int {
   (F64(units) * scale).round().to_int() else panic("a gap's ends are apart")
 }
 
+// The bridges touch no segment of any ring, apart from those that they start and end on.
+pub spec fn Frame.bridges_cross_no_ring(self, rings: [Ring]) -> Bool {
+  every ring in rings {
+    every position in 0..ring.points.size {
+      keeps_off(@sides[1], ring.segment(position)) and keeps_off(@sides[3], ring.segment(position))
+    }
+  }
+}
+
+spec fn keeps_off(bridge: Segment, segment: Segment) -> Bool {
+  not bridge.touches(segment)
+    or segment.from == bridge.from
+    or segment.from == bridge.to
+    or segment.to == bridge.from
+    or segment.to == bridge.to
+}
+
 // Returns a gate between two places, if it's well shaped and no ring is in its way.
 pub fn fit_gate(arrangement: Arrangement, near: Place, far: Place, size: GateSize) -> Gate? {
+  claim if result is some(gate) { gate.near.ring == near.ring and gate.far.ring == far.ring }
+  claim if result is some(gate) { gate.is_on(arrangement.rings) }
+  claim if result is some(gate) {
+    frame_of(gate, arrangement.rings).bridges_cross_no_ring(arrangement.rings)
+  }
+
   rings = arrangement.rings
   width = min(width_on(rings[near.ring], size.width), width_on(rings[far.ring], size.width))
   gate = Gate {
@@ -94,14 +119,22 @@ pub fn fit_gate(arrangement: Arrangement, near: Place, far: Place, size: GateSiz
 
   frame = frame_of(gate, rings)
   if not frame.is_well_shaped(size.reach) { return none }
-  is_blocked = arrangement.any_in(frame.bounds(), (place, segment) => {
+  if is_blocked(frame, arrangement, near.ring, far.ring) { none } else { gate }
+}
+
+// Whether any ring is in the way of a frame between these two.
+fn is_blocked(frame: Frame, arrangement: Arrangement, near: Size, far: Size) -> Bool {
+  claim result or frame.bridges_cross_no_ring(arrangement.rings)
+
+  bounds = frame.bounds()
+  arrangement.places_near(bounds).any(place => {
+    segment = arrangement.segment(place)
+    if not segment.bounds().overlaps(bounds) { return false }
+
     // A ring between the bridges would be walled in, and could never get a gate of its own.
-    is_walled_in =
-      place.ring != near.ring and place.ring != far.ring and frame.surrounds(segment.from)
+    is_walled_in = place.ring != near and place.ring != far and frame.surrounds(segment.from)
     is_walled_in or runs_into(frame.sides[1], segment) or runs_into(frame.sides[3], segment)
   })
-
-  if is_blocked { none } else { gate }
 }
 
 // The segments that a bridge starts and ends on don't count. If it runs along one of those, it also
@@ -117,6 +150,8 @@ type Lean = forward | backward
 
 // Grows a gap from one segment, evenly in both directions, until it's as near the width as it gets.
 fn gap_around(arrangement: Arrangement, place: Place, width: F64, lean: Lean) -> Gap {
+  claim result.ring == place.ring and result.is_on(arrangement.rings)
+
   ring = arrangement.rings[place.ring]
   var first: Int = place.position, last: Int = place.position + 1
   var behind = ring.segment(first).length() / 2.0, ahead = behind

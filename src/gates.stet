@@ -1,6 +1,7 @@
 // Gates, and the list that keeps them clear of each other.
 
 import ./arrangement { Place }
+import ./rings { Ring }
 
 // The stretch of a ring that a gate takes out. It runs forward from the point at `first`, and may
 // go on past the ring's last point to its first.
@@ -16,6 +17,12 @@ pub fn Gap.last(self) -> Size { @position_after(@steps) }
 fn Gap.position_after(self, steps: Size) -> Size {
   if @first + steps < @ring_size { @first + steps } else { @first + steps - @ring_size }
 }
+
+pub spec fn Gap.is_on(self, rings: [Ring]) -> Bool {
+  @ring < rings.size and rings[@ring].points.size == @ring_size
+}
+
+pub spec fn Gate.is_on(self, rings: [Ring]) -> Bool { @near.is_on(rings) and @far.is_on(rings) }
 
 // Whether the point at a place is in the gap, or is one of its ends.
 spec fn Gap.has(self, place: Place) -> Bool {

@@ -72,6 +72,12 @@ pub fn Bounds.overlaps(self, other: Bounds) -> Bool {
   @left <= other.right and other.left <= @right and @top <= other.bottom and other.top <= @bottom
 }
 
+// Unlike `overlaps`, it's false of bounds that are inside out.
+pub spec fn Bounds.shares_a_point_with(self, other: Bounds) -> Bool {
+  max(@left, other.left) <= min(@right, other.right)
+    and max(@top, other.top) <= min(@bottom, other.bottom)
+}
+
 pub fn Bounds.joined_with(self, other: Bounds) -> Bounds {
   Bounds {
     left: min(@left, other.left),

@@ -136,7 +136,7 @@ fn Joiner.try_gate(edit self, near: Place, far: Place, size: GateSize) -> Bool {
 
   gate = fitting.fit_gate(@arrangement, near, far, size) else return false
   frame = fitting.frame_of(gate, @arrangement.rings)
-  if @frames.any_near(frame.surroundings(), other => not frame.clears(other)) { return false }
+  if @frames.near(frame.surroundings()).any(other => not frame.clears(other)) { return false }
   if not @gates.add(gate) { return false }
 
   @frames.add(frame.bounds(), frame)

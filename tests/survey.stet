@@ -74,6 +74,8 @@ fn measure_row(
   }
 
   squared_depths[x] = u32(least)
+
+  // allow(may-not-terminate): Each call has at most half of the samples.
   measure_row(heights, edit squared_depths, (samples.0, x), (columns.0, nearest + 1))
   measure_row(heights, edit squared_depths, (x + 1, samples.1), (nearest, columns.1))
 }
