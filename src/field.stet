@@ -31,8 +31,8 @@ pub fn Field.squared_depth(self, x: Int, y: Int) -> Int { @squared_depths[y * @c
 
 pub fn Field.depth(self, x: Int, y: Int) -> F64 { F64(@squared_depth(x, y)).sqrt() }
 
-pub fn Field.greatest_depth(self) -> F64 {
-  F64(@squared_depths.max() else panic("a field has at least one sample")).sqrt()
+pub fn Field.greatest_squared_depth(self) -> Int {
+  @squared_depths.max() else panic("a field has at least one sample")
 }
 
 // Returns each sample's distance to the nearest one in its own column that touches an empty pixel.

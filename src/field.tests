@@ -28,10 +28,10 @@ test "every depth is the distance to the nearest empty pixel" (seed: Int) {
 }
 
 test "a rectangle is deepest along its middle" {
-  expect measure(shapes.rectangle(9, 5), 2).greatest_depth() == 5.0
+  expect measure(shapes.rectangle(9, 5), 2).greatest_squared_depth() == 25
 }
 
 test "a mask with no pixels has no depth" {
-  expect measure(shapes.rectangle(each(0, 3), 0), 2).greatest_depth() == 0.0
-  expect measure(shapes.rectangle(0, 3), 2).greatest_depth() == 0.0
+  expect measure(shapes.rectangle(each(0, 3), 0), 2).greatest_squared_depth() == 0
+  expect measure(shapes.rectangle(0, 3), 2).greatest_squared_depth() == 0
 }

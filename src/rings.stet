@@ -64,11 +64,13 @@ pub fn trace_all(field: Field, cells_per_spacing: F64) -> List<Ring> {
 data Contour { level: Size, depth: F64, squared_depth: Int }
 
 fn contours_of(field: Field, cells_per_spacing: F64) -> List<Contour> {
-  greatest_depth = field.greatest_depth()
+  deepest = field.greatest_squared_depth()
   var contours = List<Contour>()
   loop {
     depth = depth_of_level(contours.size, cells_per_spacing)
-    if depth >= greatest_depth { return contours }
+
+    // Squares are compared, as in `surrounds`, since a root could round to the level's own depth.
+    if depth * depth >= F64(deepest) { return contours }
     squared_depth = (depth * depth).floor().to_int() else panic("it's less than a sample's")
     contours.push(Contour { level: contours.size, depth, squared_depth })
   }

@@ -59,3 +59,8 @@ test "rings are joined where only narrow gates fit" {
     each((5, 6, 0, 1.95), (5, 5, 0, 1.7), (7, 3, 4, 2.8), (8, 8, 4, 2.6))
   expect_all_rules(shapes.perforated(across, down, shift), spacing)
 }
+
+test "a ring is traced where the deepest place only just passes its level" {
+  // The strip is the square root of 13 wide, and this is rounded down from that.
+  expect_all_rules(shapes.slant(10_127_528, 48), 3.605551275463989)
+}
