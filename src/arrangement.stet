@@ -84,7 +84,8 @@ pub fn Arrangement.neighbor_along(self, ring: Size, sight: Segment) -> Place? {
 pub fn Arrangement.neighbors_within(self, place: Place, distance: F64) -> List<Place> {
   segment = @segment(place)
   var found = Map<Place, F64>()
-  for other in @places_near(segment.bounds().grown_by(distance)) {
+  margin = distance.ceil().to_int() else panic("a distance within the mask fits")
+  for other in @places_near(segment.bounds().grown_by(margin)) {
     if other.ring == place.ring { continue }
     apart = segment.distance_to(@segment(other))
     if apart <= distance { found[other] = apart }

@@ -2,7 +2,7 @@
 
 import ./arrangement { Arrangement, Place }
 import ./gates { Gap, Gate }
-import ./geometry { Bounds, Segment, Spot }
+import ./geometry { Bounds, Segment, Spot, share_a_point, stay_apart }
 import ./rings { Ring }
 
 pub type Side = shallower | deeper
@@ -19,16 +19,69 @@ pub type Frame { pub readonly sides: [Segment; 4] }
 pub fn Frame.bounds(self) -> Bounds { @sides[0].bounds().joined_with(@sides[2].bounds()) }
 
 // Gates keep half of the narrower one's width between them, so that the line between them isn't
-// pinched.
-pub fn Frame.clears(self, other: Frame) -> Bool {
-  clearance = min(@clearance(), other.clearance())
-  @sides.all(side => other.sides.all(other_side => side.distance_to(other_side) >= clearance))
+// pinched. A gate's width is that of its narrower gap.
+pub spec fn Frame.stays_apart_from(self, other: Frame) -> Bool {
+  opaque
+  every side in @sides {
+    every other_side in other.sides {
+      stay_apart(side, other_side, min(@exact_squared_width(), other.exact_squared_width()))
+    }
+  }
 }
 
-// Any frame that this one doesn't clear overlaps these bounds.
-pub fn Frame.surroundings(self) -> Bounds { @bounds().grown_by(@clearance()) }
+spec fn Frame.exact_squared_width(self) -> Int {
+  min(@sides[0].exact_squared_length(), @sides[2].exact_squared_length())
+}
 
-fn Frame.clearance(self) -> F64 { min(@sides[0].length(), @sides[2].length()) / 2.0 }
+pub fn Frame.clears(self, other: Frame) -> Bool {
+  claim result == @stays_apart_from(other)
+
+  squared_width = min(@squared_width(), other.squared_width())
+  @sides.all(side => other.sides.all(other_side => side.clears(other_side, squared_width)))
+}
+
+pub fn Frame.surroundings(self) -> Bounds {
+  // Any frame that this one doesn't clear overlaps these bounds.
+  claim every other: Frame {
+    other.bounds().shares_a_point_with(result) or @stays_apart_from(other)
+  }
+
+  margin = @squared_width().isqrt() / 2 + 1
+  surroundings = @bounds().grown_by(margin)
+  prove 4 * margin * margin >= @exact_squared_width()
+  prove every other: Frame {
+    other.bounds().shares_a_point_with(surroundings) or @stays_apart_from(other)
+  } by {
+    far_frames_stay_apart(self, other, margin)
+  }
+
+  surroundings
+}
+
+proof fn far_frames_stay_apart(frame: Frame, other: Frame, margin: Int) {
+  spec (p, q) = (frame.bounds(), other.bounds())
+
+  require margin >= 0, 4 * margin * margin >= frame.exact_squared_width()
+  require p.right + margin < q.left
+    or q.right + margin < p.left
+    or p.bottom + margin < q.top
+    or q.bottom + margin < p.top
+
+  claim frame.stays_apart_from(other)
+
+  spec squared_width = min(frame.exact_squared_width(), other.exact_squared_width())
+  prove every side in frame.sides {
+    every other_side in other.sides { stay_apart(side, other_side, squared_width) }
+  } by {
+    geometry.bounds_keep_apart(side, other_side, margin, squared_width)
+  }
+}
+
+fn Frame.squared_width(self) -> Int {
+  claim result == @exact_squared_width()
+
+  min(@sides[0].squared_length(), @sides[2].squared_length())
+}
 
 // It's only meaningful for a convex frame.
 fn Frame.surrounds(self, spot: Spot) -> Bool {
@@ -40,7 +93,7 @@ fn Frame.is_well_shaped(self, reach: F64) -> Bool {
   turns = [0, 1, 2, 3].map(at => @sides[at].offset_of(@sides[(at + 1) % 4].to).sign())
   turns.sum().abs() == 4
     and max(@sides[1].length(), @sides[3].length()) <= reach
-    and @sides[1].distance_to(@sides[3]) >= @clearance()
+    and @sides[1].clears(@sides[3], @squared_width())
 }
 
 pub fn frame_of(gate: Gate, rings: [Ring]) -> Frame {
@@ -87,6 +140,7 @@ fn scaled(units: Int, scale: F64) -> Int {
 
 // The bridges touch no segment of any ring, apart from those that they start and end on.
 pub spec fn Frame.bridges_cross_no_ring(self, rings: [Ring]) -> Bool {
+  opaque
   every ring in rings {
     every position in 0..ring.points.size {
       keeps_off(@sides[1], ring.segment(position)) and keeps_off(@sides[3], ring.segment(position))
@@ -95,7 +149,8 @@ pub spec fn Frame.bridges_cross_no_ring(self, rings: [Ring]) -> Bool {
 }
 
 spec fn keeps_off(bridge: Segment, segment: Segment) -> Bool {
-  not bridge.touches(segment)
+  opaque
+  not share_a_point(bridge, segment)
     or segment.from == bridge.from
     or segment.from == bridge.to
     or segment.to == bridge.from
@@ -127,6 +182,14 @@ fn is_blocked(frame: Frame, arrangement: Arrangement, near: Size, far: Size) -> 
   claim result or frame.bridges_cross_no_ring(arrangement.rings)
 
   bounds = frame.bounds()
+  prove every segment: Segment {
+    segment.bounds().shares_a_point_with(bounds)
+      or (keeps_off(frame.sides[1], segment) and keeps_off(frame.sides[3], segment))
+  } by {
+    geometry.contact_is_within_bounds(frame.sides[1], segment)
+    geometry.contact_is_within_bounds(frame.sides[3], segment)
+  }
+
   arrangement.places_near(bounds).any(place => {
     segment = arrangement.segment(place)
     if not segment.bounds().overlaps(bounds) { return false }
@@ -140,6 +203,8 @@ fn is_blocked(frame: Frame, arrangement: Arrangement, near: Size, far: Size) -> 
 // The segments that a bridge starts and ends on don't count. If it runs along one of those, it also
 // touches the next.
 fn runs_into(bridge: Segment, segment: Segment) -> Bool {
+  claim result == not keeps_off(bridge, segment)
+
   ends = [bridge.from, bridge.to]
   not ends.has(segment.from) and not ends.has(segment.to) and bridge.touches(segment)
 }

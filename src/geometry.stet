@@ -1,7 +1,7 @@
-// Points and segments with whole coordinates, so that whether two lines touch is never a matter of
-// rounding. Only distances are floats.
+// Points and segments with whole coordinates, so that whether two lines touch or keep clear is
+// never a matter of rounding. Only distances are floats.
 
-part proofs/contact
+part proofs/contact, proofs/clearance
 
 // How many units of a Spot's coordinates make one cell of the distance field.
 pub const units_per_cell = 1024
@@ -32,14 +32,49 @@ pub fn Segment.offset_of(self, spot: Spot) -> Int {
 
 // Whether two segments have any point in common, even an end.
 pub fn Segment.touches(self, other: Segment) -> Bool {
+  claim result == share_a_point(self, other)
+
+  proof straddling_is_contact(self, other)
   @bounds().overlaps(other.bounds()) and @reaches_line_of(other) and other.reaches_line_of(self)
 }
 
 fn Segment.reaches_line_of(self, other: Segment) -> Bool {
+  claim result == straddles(self, other)
+
   first = other.offset_of(@from)
   second = other.offset_of(@to)
   min(first, second) <= 0 <= max(first, second)
 }
+
+// Whether no point of one segment is on the other, or nearer to it than half a width. The width is
+// given by its square.
+pub fn Segment.clears(self, other: Segment, squared_width: Int) -> Bool {
+  claim result == stay_apart(self, other, squared_width)
+
+  if @touches(other) { return false }
+  proof ends_are_nearest(self, other, squared_width)
+  @clears_spot(other.from, squared_width)
+    and @clears_spot(other.to, squared_width)
+    and other.clears_spot(@from, squared_width)
+    and other.clears_spot(@to, squared_width)
+}
+
+fn Segment.clears_spot(self, spot: Spot, squared_width: Int) -> Bool {
+  claim result == stays_off(self, spot, squared_width)
+
+  proof nearest_point_decides(self, spot, squared_width)
+  along = (spot.x - @from.x) * (@to.x - @from.x) + (spot.y - @from.y) * (@to.y - @from.y)
+  if along <= 0 { return 4 * spot.squared_distance_to(@from) >= squared_width }
+  if along >= @squared_length() { return 4 * spot.squared_distance_to(@to) >= squared_width }
+  offset = i128(@offset_of(spot))
+  4 * offset * offset >= i128(squared_width) * @squared_length()
+}
+
+fn Spot.squared_distance_to(self, other: Spot) -> Int {
+  (other.x - @x) * (other.x - @x) + (other.y - @y) * (other.y - @y)
+}
+
+pub fn Segment.squared_length(self) -> Int { @from.squared_distance_to(@to) }
 
 // The distance between the closest points of two segments.
 pub fn Segment.distance_to(self, other: Segment) -> F64 {
@@ -87,8 +122,7 @@ pub fn Bounds.joined_with(self, other: Bounds) -> Bounds {
   }
 }
 
-pub fn Bounds.grown_by(self, distance: F64) -> Bounds {
-  margin = distance.ceil().to_int() else panic("a distance within the mask fits")
+pub fn Bounds.grown_by(self, margin: Int) -> Bounds {
   Bounds {
     left: @left - margin,
     top: @top - margin,

@@ -29,3 +29,13 @@ test "the distance between segments is between their closest points" {
   expect floor.distance_to(segment(-3, -9, -3, 9)) == 3.0
   expect floor.distance_to(segment(17, -9, 17, 9)) == 7.0
 }
+
+test "segments clear each other at exactly half a width" {
+  floor = segment(0, 0, 10, 0)
+  slope = segment(0, 0, 8, 6)
+  for (a, b) in [(floor, segment(13, 4, 20, 4)), (slope, segment(1, 7, 1, 20))] {
+    expect a.clears(b, 100) and b.clears(a, 100) and not a.clears(b, 101) and not b.clears(a, 101)
+  }
+
+  expect not floor.clears(segment(5, -90, 5, 90), 0)
+}

@@ -4,8 +4,9 @@
 import graph { UnionFind }
 import ./arrangement { Arrangement, Place }
 import ./buckets { Buckets }
-import ./fitting { Frame, GateSize, Side }
-import ./gates { GateList }
+import ./fitting { Frame, GateSize, Side, frame_of }
+import ./gates { Gate, GateList }
+import ./rings { Ring }
 
 // Where to look for a gate's other end. Straight across makes the neatest gate, but a ring of only
 // a few segments faces only a few ways.
@@ -32,8 +33,22 @@ const joining_attempts = [
   Attempt { aim: :anywhere, width: 0.0, reach: 3.0 },
 ]
 
+// Each gate is on its rings, crosses no ring, and clears all the other gates.
+pub spec fn are_clear(gates: [Gate], rings: [Ring]) -> Bool {
+  (every gate in gates {
+    gate.is_on(rings) and frame_of(gate, rings).bridges_cross_no_ring(rings)
+  })
+    and every j in 0..gates.size {
+      every i in 0..j {
+        frame_of(gates[j], rings).stays_apart_from(frame_of(gates[i], rings))
+      }
+    }
+}
+
 // The spacing is in units.
 pub fn place_gates(arrangement: Arrangement, spacing: Int) -> GateList {
+  claim are_clear(result.gates, arrangement.rings)
+
   var joiner = Joiner.new(arrangement, spacing)
 
   // The deepest rings are the smallest, so they get the first choice of room.
@@ -69,6 +84,11 @@ type Joiner {
   // For each ring, where its first gate is.
   seams: List<Size?>,
 }
+  claim are_clear(@gates.gates, @arrangement.rings)
+  claim every gate in @gates.gates {
+    @frames.holds(frame_of(gate, @arrangement.rings).bounds(), frame_of(gate, @arrangement.rings))
+  }
+  claim every method { identical(@arrangement, old @arrangement) }
 
 fn Joiner.new(arrangement: Arrangement, spacing: Int) -> Joiner {
   var loops_in_part = List.filled(arrangement.part_count, 0)
@@ -135,13 +155,36 @@ fn Joiner.try_gate(edit self, near: Place, far: Place, size: GateSize) -> Bool {
   if @loops.find(near.ring) == @loops.find(far.ring) { return false }
 
   gate = fitting.fit_gate(@arrangement, near, far, size) else return false
-  frame = fitting.frame_of(gate, @arrangement.rings)
-  if @frames.near(frame.surroundings()).any(other => not frame.clears(other)) { return false }
+  frame = frame_of(gate, @arrangement.rings)
+  if not clears_all(frame, @frames) { return false }
+
+  spec before = @gates.gates
+  prove every other in before { frame.stays_apart_from(frame_of(other, @arrangement.rings)) }
   if not @gates.add(gate) { return false }
+  proof one_more_is_clear(before, gate, @arrangement.rings)
 
   @frames.add(frame.bounds(), frame)
   _ = @loops.union(near.ring, far.ring)
   @loops_in_part[part] -= 1
   if @seams[far.ring] is none { @seams[far.ring] = far.position }
   true
+}
+
+fn clears_all(frame: Frame, frames: Buckets<Frame>) -> Bool {
+  claim every other: Frame {
+    if result and frames.holds(other.bounds(), other) { frame.stays_apart_from(other) }
+  }
+
+  frames.near(frame.surroundings()).all(other => frame.clears(other))
+}
+
+proof fn one_more_is_clear(gates: [Gate], gate: Gate, rings: [Ring]) {
+  require are_clear(gates, rings),
+    gate.is_on(rings),
+    frame_of(gate, rings).bridges_cross_no_ring(rings)
+  require every other in gates {
+    frame_of(gate, rings).stays_apart_from(frame_of(other, rings))
+  }
+
+  claim are_clear(gates + [gate], rings)
 }

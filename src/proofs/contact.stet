@@ -11,11 +11,46 @@ spec fn meet_at(a: Segment, b: Segment, s: Int, t: Int, n: Int) -> Bool {
     and a.from.y * (n - s) + a.to.y * s == b.from.y * (n - t) + b.to.y * t
 }
 
-// No contact is missed.
-pub proof fn no_contact_is_missed(a: Segment, b: Segment, s: Int, t: Int, n: Int) {
+spec data Contact { s: Int, t: Int, n: Int }
+
+pub spec fn share_a_point(a: Segment, b: Segment) -> Bool {
+  any contact: Contact { meet_at(a, b, contact.s, contact.t, contact.n) }
+}
+
+spec fn offset(line: Segment, spot: Spot) -> Int {
+  (line.to.x - line.from.x) * (spot.y - line.from.y)
+    - (line.to.y - line.from.y) * (spot.x - line.from.x)
+}
+
+spec fn straddles(a: Segment, b: Segment) -> Bool {
+  is_between(0, offset(b, a.from), offset(b, a.to))
+}
+
+spec fn straddle_each_other(a: Segment, b: Segment) -> Bool {
+  a.bounds().overlaps(b.bounds()) and straddles(a, b) and straddles(b, a)
+}
+
+pub proof fn contact_is_within_bounds(a: Segment, b: Segment) {
+  claim if share_a_point(a, b) { a.bounds().overlaps(b.bounds()) }
+
+  straddling_is_contact(a, b)
+}
+
+proof fn straddling_is_contact(a: Segment, b: Segment) {
+  claim straddle_each_other(a, b) == share_a_point(a, b)
+
+  every_contact_is_real(a, b)
+  prove every contact: Contact {
+    if meet_at(a, b, contact.s, contact.t, contact.n) { straddle_each_other(a, b) }
+  } by {
+    no_contact_is_missed(a, b, contact.s, contact.t, contact.n)
+  }
+}
+
+proof fn no_contact_is_missed(a: Segment, b: Segment, s: Int, t: Int, n: Int) {
   require meet_at(a, b, s, t, n)
 
-  claim a.touches(b)
+  claim straddle_each_other(a, b)
 
   // The shared point is within the bounds of both.
   blend_is_between(a.from.x, a.to.x, s, n)
@@ -33,7 +68,7 @@ proof fn contact_reaches_line(a: Segment, b: Segment, s: Int, t: Int, n: Int) {
   require a.from.x * (n - s) + a.to.x * s == b.from.x * (n - t) + b.to.x * t
   require a.from.y * (n - s) + a.to.y * s == b.from.y * (n - t) + b.to.y * t
 
-  claim a.reaches_line_of(b)
+  claim straddles(a, b)
 
   spec dx = b.to.x - b.from.x
   spec dy = b.to.y - b.from.y
@@ -55,17 +90,10 @@ proof fn blend_is_between(p: Int, q: Int, s: Int, n: Int) {
   claim min(p, q) * n <= p * (n - s) + q * s <= max(p, q) * n
 }
 
-spec data Contact { s: Int, t: Int, n: Int }
+proof fn every_contact_is_real(a: Segment, b: Segment) {
+  claim if straddle_each_other(a, b) { share_a_point(a, b) }
 
-spec fn share_a_point(a: Segment, b: Segment) -> Bool {
-  any contact: Contact { meet_at(a, b, contact.s, contact.t, contact.n) }
-}
-
-// No contact is made up.
-pub proof fn every_contact_is_real(a: Segment, b: Segment) {
-  claim if a.touches(b) { share_a_point(a, b) }
-
-  if not a.touches(b) { return }
+  if not straddle_each_other(a, b) { return }
   if offset(b, a.from) != offset(b, a.to) {
     slanting_lines_meet(a, b)
   } else {
@@ -78,16 +106,10 @@ pub proof fn every_contact_is_real(a: Segment, b: Segment) {
   }
 }
 
-spec fn offset(line: Segment, spot: Spot) -> Int {
-  (line.to.x - line.from.x) * (spot.y - line.from.y)
-    - (line.to.y - line.from.y) * (spot.x - line.from.x)
-}
-
 // Each is divided in the ratio of its ends' offsets from the other.
 proof fn slanting_lines_meet(a: Segment, b: Segment) {
   require offset(b, a.from) != offset(b, a.to)
-  require min(offset(b, a.from), offset(b, a.to)) <= 0 <= max(offset(b, a.from), offset(b, a.to))
-  require min(offset(a, b.from), offset(a, b.to)) <= 0 <= max(offset(a, b.from), offset(a, b.to))
+  require straddles(a, b), straddles(b, a)
 
   claim share_a_point(a, b)
 
