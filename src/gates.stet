@@ -1,5 +1,8 @@
-// Gates, and the list that keeps them clear of each other.
+// Gates, and the list that only takes those that can all be spliced.
 
+part proofs/loops
+
+import graph { UnionFind }
 import ./arrangement { Place }
 import ./rings { Ring }
 
@@ -25,7 +28,7 @@ pub spec fn Gap.is_on(self, rings: [Ring]) -> Bool {
 pub spec fn Gate.is_on(self, rings: [Ring]) -> Bool { @near.is_on(rings) and @far.is_on(rings) }
 
 // Whether the point at a place is in the gap, or is one of its ends.
-spec fn Gap.has(self, place: Place) -> Bool {
+pub spec fn Gap.has(self, place: Place) -> Bool {
   place.ring == @ring
     and place.position < @ring_size
     and (@first <= place.position <= @first + @steps
@@ -40,29 +43,66 @@ fn Gap.places(self) -> List<Place> {
   List.filled_by(@steps + 1, step => Place { ring: @ring, position: @position_after(step) })
 }
 
-pub type GateList { pub readonly gates: List<Gate>, taken: Set<Place> }
+// The lowest ring that the gates join this one to, which names their loop.
+pub spec fn loop_of(gates: [Gate], ring: Int) -> Int {
+  last = gates.last() else return ring
+  earlier = gates[..gates.size - 1]
+  (near, far) = (loop_of(earlier, last.near.ring), loop_of(earlier, last.far.ring))
+  own = loop_of(earlier, ring)
+  if own == near or own == far { min(near, far) } else { own }
+}
+
+// Each gate joins two loops that were separate until then.
+pub spec fn join_separate_loops(gates: [Gate]) -> Bool {
+  last = gates.last() else return true
+  earlier = gates[..gates.size - 1]
+  join_separate_loops(earlier)
+    and loop_of(earlier, last.near.ring) != loop_of(earlier, last.far.ring)
+}
+
+pub type GateList { pub readonly gates: List<Gate>, taken: Set<Place>, loops: UnionFind }
   // No two gates share any point of a ring.
   claim every j in 0..@gates.size {
     every i in 0..j {
       every place: Place { not (@gates[i].has(place) and @gates[j].has(place)) }
     }
   }
+  // No two rings are joined by more than one route.
+  claim join_separate_loops(@gates)
   claim every place: Place {
     @taken.has(place) == any gate in @gates { gate.has(place) }
   }
+  claim every ring: Size { @loops.smallest_in_set(ring) == loop_of(@gates, ring) }
 
-pub fn GateList.new() -> GateList { GateList { gates: [], taken: Set() } }
+pub fn GateList.new() -> GateList {
+  claim result.gates.is_empty()
 
-// Adds a gate and returns true, unless it shares a point of a ring with one that's already there.
+  GateList { gates: [], taken: Set(), loops: UnionFind.new() }
+}
+
+// Whether two rings are already in one loop. It edits only to make the next lookup shorter.
+pub fn GateList.joins(edit self, ring: Size, other: Size) -> Bool {
+  claim result == (loop_of(@gates, ring) == loop_of(@gates, other))
+  claim @gates == old @gates
+
+  @loops.find(ring) == @loops.find(other)
+}
+
+// Adds a gate and returns true, unless its rings are already in one loop, or it shares a point of a
+// ring with a gate that's already there.
 pub fn GateList.add(edit self, gate: Gate) -> Bool {
-  claim result == every place: Place {
-    not (gate.has(place) and any other in old @gates { other.has(place) })
-  }
+  spec is_new = loop_of(old @gates, gate.near.ring) != loop_of(old @gates, gate.far.ring)
+
+  claim result
+    == (is_new and every place: Place {
+      not (gate.has(place) and any other in old @gates { other.has(place) })
+    })
 
   claim @gates == if result { old @gates + [gate] } else { old @gates }
 
   places = gate.near.places() + gate.far.places()
   if places.any(place => @taken.has(place)) { return false }
+  if not @loops.union(gate.near.ring, gate.far.ring) { return false }
   @taken.extend(places)
   @gates.push(gate)
   true

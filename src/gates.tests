@@ -16,7 +16,15 @@ test "a gate is refused if it shares so much as an end with another" {
   expect list.add(gate(0, 8, 3, 1))
   expect not list.add(gate(0, 1, 2, 2))
   expect not list.add(gate(0, 6, 2, 2))
-  expect not list.add(gate(0, 3, 2, 1))
+  expect not list.add(gate(3, 3, 2, 1))
   expect list.add(gate(0, 2, 5, 2))
   expect list.gates.size == 2
+}
+
+test "a gate is refused if its rings are already in one loop" {
+  var list = GateList.new()
+  expect list.add(gate(0, 2, 1, 1)) and list.add(gate(1, 2, 1, 2))
+  expect list.joins(0, 2) and not list.joins(0, 3)
+  expect not list.add(gate(2, 4, 1, 0)) and not list.add(gate(3, 4, 1, 3))
+  expect list.add(gate(2, 4, 1, 3))
 }

@@ -1,7 +1,6 @@
 // Chooses where the gates go. A gate only ever joins two loops that are still separate, so each one
 // leaves a part with one loop fewer.
 
-import graph { UnionFind }
 import ./arrangement { Arrangement, Place }
 import ./buckets { Buckets }
 import ./fitting { Frame, GateSize, Side, frame_of }
@@ -45,9 +44,16 @@ pub spec fn are_clear(gates: [Gate], rings: [Ring]) -> Bool {
     }
 }
 
+pub spec fn keep_within_parts(gates: [Gate], part_of_ring: [Size]) -> Bool {
+  every gate in gates {
+    part_of_ring.get(gate.near.ring) is some(part) and part_of_ring.get(gate.far.ring) == part
+  }
+}
+
 // The spacing is in units.
 pub fn place_gates(arrangement: Arrangement, spacing: Int) -> GateList {
   claim are_clear(result.gates, arrangement.rings)
+  claim keep_within_parts(result.gates, arrangement.part_of_ring)
 
   var joiner = Joiner.new(arrangement, spacing)
 
@@ -77,14 +83,14 @@ type Joiner {
   gates: GateList,
   frames: Buckets<Frame>,
 
-  // The sets of rings that have been joined into one loop, and how many loops each part still has.
-  loops: UnionFind,
+  // How many separate loops each part still has.
   loops_in_part: List<Int>,
 
   // For each ring, where its first gate is.
   seams: List<Size?>,
 }
   claim are_clear(@gates.gates, @arrangement.rings)
+  claim keep_within_parts(@gates.gates, @arrangement.part_of_ring)
   claim every gate in @gates.gates {
     @frames.holds(frame_of(gate, @arrangement.rings).bounds(), frame_of(gate, @arrangement.rings))
   }
@@ -98,7 +104,6 @@ fn Joiner.new(arrangement: Arrangement, spacing: Int) -> Joiner {
     spacing: F64(spacing),
     gates: GateList.new(),
     frames: Buckets.new(2 * spacing),
-    loops: UnionFind.new(),
     loops_in_part,
     seams: List.filled(arrangement.rings.size, none),
   }
@@ -152,7 +157,7 @@ fn Joiner.try_place(edit self, near: Place, aim: Aim, size: GateSize) -> Bool {
 fn Joiner.try_gate(edit self, near: Place, far: Place, size: GateSize) -> Bool {
   part = @arrangement.part_of_ring[near.ring]
   if @arrangement.part_of_ring[far.ring] != part { return false }
-  if @loops.find(near.ring) == @loops.find(far.ring) { return false }
+  if @gates.joins(near.ring, far.ring) { return false }
 
   gate = fitting.fit_gate(@arrangement, near, far, size) else return false
   frame = frame_of(gate, @arrangement.rings)
@@ -164,7 +169,6 @@ fn Joiner.try_gate(edit self, near: Place, far: Place, size: GateSize) -> Bool {
   proof one_more_is_clear(before, gate, @arrangement.rings)
 
   @frames.add(frame.bounds(), frame)
-  _ = @loops.union(near.ring, far.ring)
   @loops_in_part[part] -= 1
   if @seams[far.ring] is none { @seams[far.ring] = far.position }
   true
