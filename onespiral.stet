@@ -74,7 +74,7 @@ fn fill_with(take traced: List<rings.Ring>, mask: Mask, spacing: F64, cells: Siz
   spacing_in_units = (spacing * F64(cells * units_per_cell)).round().to_int()
     else panic("a mask with a ring is wider than the spacing")
   layout = arrangement.arrange(traced, spacing_in_units)
-  gates = joining.place_gates(layout, spacing_in_units).gates
+  gates = joining.place_gates(layout, spacing_in_units)
   spliced = splicing.splice(layout.rings, gates)
 
   unit = 1.0 / F64(cells * units_per_cell)
@@ -90,7 +90,7 @@ fn fill_with(take traced: List<rings.Ring>, mask: Mask, spacing: F64, cells: Siz
       path: spliced.path_of_ring[id],
       points: in_pixels(layout.rings[id].points, unit),
     }),
-    gates: gates.map(gate => Gate {
+    gates: gates.gates.map(gate => Gate {
       rings: (gate.near.ring, gate.far.ring),
       corners: corners_of(fitting.frame_of(gate, layout.rings), unit),
     }),

@@ -35,6 +35,11 @@ pub spec fn Gap.has(self, place: Place) -> Bool {
       or place.position + @ring_size <= @first + @steps)
 }
 
+// A gap's two ends are still drawn.
+pub spec fn Gap.takes_out(self, place: Place) -> Bool {
+  @has(place) and place.position != @first and place.position != @last()
+}
+
 spec fn Gate.has(self, place: Place) -> Bool { @near.has(place) or @far.has(place) }
 
 fn Gap.places(self) -> List<Place> {

@@ -1,18 +1,28 @@
-// Cuts the rings at their gates, and follows the pieces into closed paths.
+// Follows the arcs that the rings were cut into, and makes closed paths of them.
 
-import ./gates { Gate }
+import ./cutting
+import ./gates { GateList }
 import ./geometry { Segment, Spot }
 import ./rings { Ring }
 
 // Each path ends where it began. The paths are in the order of their first rings, and start there.
 pub data Spliced { paths: List<List<Spot>>, first_rings: List<Size>, path_of_ring: List<Size> }
 
-// The gates must not share points, and must not join any two rings by more than one route.
-pub fn splice(rings: [Ring], gates: [Gate]) -> Spliced {
-  arcs = cut(rings, gates)
+pub fn splice(rings: [Ring], gates: GateList) -> Spliced {
+  proved require every gate in gates.gates { gate.is_on(rings) }
+
+  cut = cutting.cut(rings, gates)
+  arcs = cut.arcs
+  next = cut.next_arcs()
+  prove every j in 0..next.size {
+    every i in 0..=j { next[j] < next.size and (i == j or next[i] != next[j]) }
+  } by {
+    cutting.arcs_lead_on_one_to_one(cut, rings, j, i)
+  }
+
   var paths = List<List<Spot>>(), first_rings = List<Size>()
   var path_of_ring: List<Size?> = List.filled(rings.size, none)
-  for id, cycle in cycles(arcs.map(arc => arc.next)) {
+  for id, cycle in cycles(next) {
     var path = List<Spot>()
     for index in cycle {
       arc = arcs[index]
@@ -38,44 +48,12 @@ pub fn splice(rings: [Ring], gates: [Gate]) -> Spliced {
   }
 }
 
-// The points of a ring from one gap to the next, and the arc that a bridge leads to from there.
-data Arc { ring: Size, first: Size, size: Size, next: Size }
-
-// Gate g's gaps are numbered 2g and 2g + 1.
-data Opening { number: Size, first: Size, last: Size }
-
-fn cut(rings: [Ring], gates: [Gate]) -> List<Arc> {
-  var openings = List.filled(rings.size, List<Opening>())
-  for id, gate in gates {
-    for side, gap in [gate.near, gate.far] {
-      openings[gap.ring].push(Opening { number: 2 * id + side, first: gap.first, last: gap.last() })
-    }
-  }
-
-  var arcs = List<Arc>(), arc_after = List.filled(2 * gates.size, Size(0))
-  var ends = List<(Size, Size)>()  // Each arc that has been cut, and the opening that it runs into.
-  for id, ring in rings {
-    ring_size = ring.points.size
-    in_order = openings[id].sorted_by(opening => opening.first)
-    if in_order.is_empty() {
-      arcs.push(Arc { ring: id, first: 0, size: ring_size, next: arcs.size })
-    }
-
-    for at, opening in in_order {
-      following = in_order[(at + 1) % in_order.size]
-      arc_after[opening.number] = arcs.size
-      ends.push((arcs.size, following.number))
-      size = (following.first - opening.last).floor_mod(ring_size) + 1
-      arcs.push(Arc { ring: id, first: opening.last, size, next: arcs.size })
-    }
-  }
-
-  for (arc, opening) in ends { arcs[arc].next = arc_after[opening ^ 1] }
-  arcs
-}
-
 // Follows `next` from each item that hasn't been reached yet, until it comes back.
 fn cycles(next: [Size]) -> List<List<Size>> {
+  proved require is_one_to_one(next)
+
+  claim never panics
+
   // Every item is in exactly one cycle, and only once.
   claim every item in 0..next.size { times_in(result, item) == 1 }
 
@@ -86,6 +64,7 @@ fn cycles(next: [Size]) -> List<List<Size>> {
   for start in 0..next.size {
     invariant is_reached.size == next.size and every item in 0..start { is_reached[item] }
     invariant every item in 0..next.size { times_in(found, item) == Int(is_reached[item]) }
+    invariant is_whole_cycles(is_reached, next)
 
     if not is_reached[start] { found.push(follow(next, start, edit is_reached)) }
   }
@@ -95,8 +74,10 @@ fn cycles(next: [Size]) -> List<List<Size>> {
 
 fn follow(next: [Size], start: Size, edit is_reached: [Bool]) -> List<Size> {
   require is_reached.size == next.size, start < next.size, not is_reached[start]
+  proved require is_one_to_one(next), is_whole_cycles(is_reached, next)
 
-  claim is_reached[start] and is_cycle(result, next)
+  claim never panics
+  claim is_reached[start] and is_cycle(result, next) and is_whole_cycles(is_reached, next)
   claim every item in 0..next.size {
     Int(is_reached[item]) == Int((old is_reached)[item]) + result.count(other => other == item)
   }
@@ -105,6 +86,11 @@ fn follow(next: [Size], start: Size, edit is_reached: [Bool]) -> List<Size> {
   is_reached[start] = true
   while at != start {
     invariant leads_to(cycle, at, next)
+      and cycle.last() is some(last)
+      and is_reached[last]
+      and every item in 0..next.size {
+        if is_reached[next[item]] and next[item] != start { is_reached[item] and item != last }
+      }
 
     if is_reached[at] { panic("two bridges lead to the same arc") }
     is_reached[at] = true
@@ -113,6 +99,19 @@ fn follow(next: [Size], start: Size, edit is_reached: [Bool]) -> List<Size> {
   }
 
   cycle
+}
+
+spec fn is_one_to_one(next: [Size]) -> Bool {
+  every j in 0..next.size {
+    next[j] < next.size and every i in 0..j { next[i] != next[j] }
+  }
+}
+
+// Nothing that's still to be reached leads to what has been.
+spec fn is_whole_cycles(is_reached: [Bool], next: [Size]) -> Bool {
+  every item, following in next {
+    if is_reached.get(following) == true { is_reached.get(item) == true }
+  }
 }
 
 spec fn times_in(cycles: [List<Size>], item: Int) -> Int {

@@ -1,4 +1,4 @@
-import ./gates { Gap }
+import ./gates { Gap, Gate }
 
 fn spots(points: [(Int, Int)]) -> List<Spot> { points.map(((x, y)) => Spot { x, y }) }
 
@@ -18,8 +18,14 @@ fn gate_after(box: Size) -> Gate {
   }
 }
 
+fn gates_after(boxes: [Size]) -> GateList {
+  var gates = GateList.new()
+  for box in boxes { expect gates.add(gate_after(box)) }
+  gates
+}
+
 test "a gate makes one path of two rings, and a ring with no gate is a path of its own" {
-  spliced = splice(boxes(), [gate_after(0)])
+  spliced = splice(boxes(), gates_after([0]))
   expect spliced.path_of_ring == [0, 0, 1] and spliced.first_rings == [0, 2]
   expect spliced.paths[0] == spots([
     (5, 4),
@@ -40,12 +46,12 @@ test "a gate makes one path of two rings, and a ring with no gate is a path of i
 }
 
 test "a path goes out along one side of a ring with two gates, and back along the other" {
-  spliced = splice(boxes(), [gate_after(1), gate_after(0)])
+  spliced = splice(boxes(), gates_after([1, 0]))
   expect spliced.path_of_ring == [0, 0, 0]
   expect spliced.paths.map(path => path.map(point => point.x))
     == [[5, 5, 0, 0, 5, 5, 10, 10, 15, 15, 20, 20, 25, 25, 20, 20, 15, 15, 10, 10, 5]]
 }
 
 test "no rings make no paths" {
-  expect splice([], []) == Spliced { paths: [], first_rings: [], path_of_ring: [] }
+  expect splice([], GateList.new()) == Spliced { paths: [], first_rings: [], path_of_ring: [] }
 }
