@@ -49,7 +49,7 @@ pub spec fn Cut.next_arc(self, id: Int) -> Int {
 }
 
 // The gap on the other side of the same gate.
-fn other_gap(number: Size) -> Int {
+pub fn other_gap(number: Size) -> Int {
   if number % 2 == 0 { number + 1 } else { number - 1 }
 }
 
@@ -158,7 +158,7 @@ fn in_order(numbers: [Size], ring: Int, gaps: [Gap]) -> List<Size> {
 }
 
 // How far it is forward around a ring of this size.
-spec fn steps_between(from: Int, to: Int, size: Int) -> Int {
+pub spec fn steps_between(from: Int, to: Int, size: Int) -> Int {
   if from <= to { to - from } else { to - from + size }
 }
 
@@ -175,7 +175,7 @@ spec fn is_followed_by(gap: Gap, following: Gap, gaps: [Gap]) -> Bool {
   }
 }
 
-spec fn Arc.is_cut_from(self, rings: [Ring], gaps: [Gap]) -> Bool {
+pub spec fn Arc.is_cut_from(self, rings: [Ring], gaps: [Gap]) -> Bool {
   if @ring >= rings.size { return false }
   ring_size = rings[@ring].points.size
   Ends { after, before } = @ends

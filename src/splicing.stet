@@ -1,18 +1,86 @@
 // Follows the arcs that the rings were cut into, and makes closed paths of them.
 
-import ./cutting
-import ./gates { GateList }
+part proofs/routes
+
+import ./cutting { Cut, are_gaps_of }
+import ./gates {
+  Gate, GateList, gate_joins_its_rings, is_beyond, loop_of, loop_shares_label,
+  no_other_gate_leads_beyond,
+}
 import ./geometry { Segment, Spot }
 import ./rings { Ring }
 
 // Each path ends where it began. The paths are in the order of their first rings, and start there.
-pub data Spliced { paths: List<List<Spot>>, first_rings: List<Size>, path_of_ring: List<Size> }
+// A path's route is the arcs that it follows.
+pub data Spliced {
+  cut: Cut,
+  routes: List<List<Size>>,
+  paths: List<List<Spot>>,
+  first_rings: List<Size>,
+  path_of_ring: List<Size>,
+}
+
+// The arcs are all of the rings but their gaps. Each is followed once, by a route that goes from
+// arc to arc over the bridges and back to its start, and that's the route of its ring's path.
+pub spec fn Spliced.has_each_ring_once(self, rings: [Ring], gates: [Gate]) -> Bool {
+  are_gaps_of(@cut.gaps, gates)
+    and @cut.is_of(rings)
+    and @cut.covers(rings)
+    and are_routes_of(@routes, @cut)
+    and @path_of_ring.size == rings.size
+    and (every path in @path_of_ring { path < @routes.size })
+    and every id, route in @routes {
+      every arc in route {
+        @cut.arcs.get(arc) is some(followed) and @path_of_ring.get(followed.ring) == id
+      }
+    }
+}
+
+spec fn are_routes_of(routes: [List<Size>], cut: Cut) -> Bool {
+  (every arc in 0..cut.arcs.size { times_in(routes, arc) == 1 })
+    and every route in routes { is_route(route, cut) }
+}
+
+spec fn is_route(route: [Size], cut: Cut) -> Bool {
+  route.size > 0 and every at, arc in route {
+    arc < cut.arcs.size and cut.next_arc(arc) == route[if at + 1 < route.size { at + 1 } else { 0 }]
+  }
+}
 
 pub fn splice(rings: [Ring], gates: GateList) -> Spliced {
   proved require every gate in gates.gates { gate.is_on(rings) }
 
+  claim result.has_each_ring_once(rings, gates.gates)
+
+  // Two rings share a path exactly when gates join them.
+  claim every a, path in result.path_of_ring {
+    every b, other in result.path_of_ring {
+      (path == other) == (loop_of(gates.gates, a) == loop_of(gates.gates, b))
+    }
+  }
+
+  claim result.first_rings.size == result.routes.size
+    and every id, ring in result.first_rings { result.path_of_ring.get(ring) == id }
+
   cut = cutting.cut(rings, gates)
-  arcs = cut.arcs
+  routes = routes_of(cut, rings)
+  proof rings_are_whole(routes, cut, rings, gates)
+  path_of_ring = paths_of_rings(routes, cut, rings)
+  proof paths_are_loops(path_of_ring, routes, cut, rings, gates)
+  Spliced {
+    paths: routes.map(route => draw(route, cut, rings)),
+    first_rings: routes.map(route => cut.arcs[route[0]].ring),
+    path_of_ring,
+    routes,
+    cut,
+  }
+}
+
+fn routes_of(cut: Cut, rings: [Ring]) -> List<List<Size>> {
+  proved require cut.is_of(rings), cut.gaps.size % 2 == 0
+
+  claim are_routes_of(result, cut)
+
   next = cut.next_arcs()
   prove every j in 0..next.size {
     every i in 0..=j { next[j] < next.size and (i == j or next[i] != next[j]) }
@@ -20,32 +88,73 @@ pub fn splice(rings: [Ring], gates: GateList) -> Spliced {
     cutting.arcs_lead_on_one_to_one(cut, rings, j, i)
   }
 
-  var paths = List<List<Spot>>(), first_rings = List<Size>()
-  var path_of_ring: List<Size?> = List.filled(rings.size, none)
-  for id, cycle in cycles(next) {
-    var path = List<Spot>()
-    for index in cycle {
-      arc = arcs[index]
-      if path_of_ring[arc.ring] is some(other) and other != id {
-        panic("a ring is split between two paths")
-      }
+  cycles(next)
+}
 
-      path_of_ring[arc.ring] = id
-      for step in 0..arc.size {
-        extend_path(edit path, rings[arc.ring].point(arc.first + step))
+spec fn visits(cut: Cut, route: [Size], ring: Int) -> Bool {
+  any arc in route { cut.arcs.get(arc)?.ring == ring }
+}
+
+// Each ring is visited by just one route.
+spec fn share_out_rings(routes: [List<Size>], cut: Cut, ring_count: Int) -> Bool {
+  every ring in 0..ring_count {
+    (any route in routes { visits(cut, route, ring) }) and every j in 0..routes.size {
+      every i in 0..j {
+        not (visits(cut, routes[i], ring) and visits(cut, routes[j], ring))
+      }
+    }
+  }
+}
+
+spec fn are_paths_of(path_of_ring: [Size], routes: [List<Size>], cut: Cut) -> Bool {
+  every ring, path in path_of_ring {
+    path < routes.size and every id, route in routes { visits(cut, route, ring) == (id == path) }
+  }
+}
+
+fn paths_of_rings(routes: [List<Size>], cut: Cut, rings: [Ring]) -> List<Size> {
+  proved require share_out_rings(routes, cut, rings.size)
+
+  claim result.size == rings.size and are_paths_of(result, routes, cut)
+
+  var path_of_ring = List.filled(rings.size, Size(0))
+  for id, route in routes {
+    invariant path_of_ring.size == rings.size and every ring, path in path_of_ring {
+      every done in 0..id {
+        if visits(cut, routes[done], ring) { path == done }
       }
     }
 
-    extend_path(edit path, path[0])
-    paths.push(path)
-    first_rings.push(arcs[cycle[0]].ring)
+    for at, arc in route {
+      invariant path_of_ring.size == rings.size and every ring, path in path_of_ring {
+        every done in 0..id {
+          if visits(cut, routes[done], ring) { path == done }
+        }
+      }
+
+      invariant every i in 0..at {
+        cut.arcs.get(route[i]) is some(followed) and path_of_ring.get(followed.ring) == id
+      }
+
+      prove if arc < cut.arcs.size { visits(cut, route, cut.arcs[arc].ring) }
+      path_of_ring[cut.arcs[arc].ring] = id
+    }
   }
 
-  Spliced {
-    paths,
-    first_rings,
-    path_of_ring: path_of_ring.map(path => path else panic("a ring is in no path")),
+  path_of_ring
+}
+
+fn draw(route: [Size], cut: Cut, rings: [Ring]) -> List<Spot> {
+  var path = List<Spot>()
+  for index in route {
+    arc = cut.arcs[index]
+    for step in 0..arc.size {
+      extend_path(edit path, rings[arc.ring].point(arc.first + step))
+    }
   }
+
+  extend_path(edit path, path[0])
+  path
 }
 
 // Follows `next` from each item that hasn't been reached yet, until it comes back.

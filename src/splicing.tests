@@ -1,4 +1,4 @@
-import ./gates { Gap, Gate }
+import ./gates { Gap }
 
 fn spots(points: [(Int, Int)]) -> List<Spot> { points.map(((x, y)) => Spot { x, y }) }
 
@@ -53,5 +53,6 @@ test "a path goes out along one side of a ring with two gates, and back along th
 }
 
 test "no rings make no paths" {
-  expect splice([], GateList.new()) == Spliced { paths: [], first_rings: [], path_of_ring: [] }
+  spliced = splice([], GateList.new())
+  expect spliced.paths == [] and spliced.first_rings == [] and spliced.path_of_ring == []
 }
