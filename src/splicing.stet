@@ -3,11 +3,12 @@
 part proofs/routes
 
 import ./cutting { Cut, are_gaps_of }
+import ./drawing
 import ./gates {
   Gate, GateList, gate_joins_its_rings, is_beyond, loop_of, loop_shares_label,
   no_other_gate_leads_beyond,
 }
-import ./geometry { Segment, Spot }
+import ./geometry { Spot }
 import ./rings { Ring }
 
 // Each path ends where it began. The paths are in the order of their first rings, and start there.
@@ -21,12 +22,14 @@ pub data Spliced {
 }
 
 // The arcs are all of the rings but their gaps. Each is followed once, by a route that goes from
-// arc to arc over the bridges and back to its start, and that's the route of its ring's path.
+// arc to arc over the bridges and back to its start. That route is drawn by its ring's path.
 pub spec fn Spliced.has_each_ring_once(self, rings: [Ring], gates: [Gate]) -> Bool {
   are_gaps_of(@cut.gaps, gates)
     and @cut.is_of(rings)
     and @cut.covers(rings)
     and are_routes_of(@routes, @cut)
+    and @paths.size == @routes.size
+    and (every id, path in @paths { drawing.is_line_of(path, @routes[id], @cut.arcs, rings) })
     and @path_of_ring.size == rings.size
     and (every path in @path_of_ring { path < @routes.size })
     and every id, route in @routes {
@@ -65,10 +68,11 @@ pub fn splice(rings: [Ring], gates: GateList) -> Spliced {
   cut = cutting.cut(rings, gates)
   routes = routes_of(cut, rings)
   proof rings_are_whole(routes, cut, rings, gates)
+  prove every arc in cut.arcs { drawing.fits(arc, rings) }
   path_of_ring = paths_of_rings(routes, cut, rings)
   proof paths_are_loops(path_of_ring, routes, cut, rings, gates)
   Spliced {
-    paths: routes.map(route => draw(route, cut, rings)),
+    paths: List.filled_by(routes.size, id => drawing.draw(routes[id], cut.arcs, rings)),
     first_rings: routes.map(route => cut.arcs[route[0]].ring),
     path_of_ring,
     routes,
@@ -142,19 +146,6 @@ fn paths_of_rings(routes: [List<Size>], cut: Cut, rings: [Ring]) -> List<Size> {
   }
 
   path_of_ring
-}
-
-fn draw(route: [Size], cut: Cut, rings: [Ring]) -> List<Spot> {
-  var path = List<Spot>()
-  for index in route {
-    arc = cut.arcs[index]
-    for step in 0..arc.size {
-      extend_path(edit path, rings[arc.ring].point(arc.first + step))
-    }
-  }
-
-  extend_path(edit path, path[0])
-  path
 }
 
 // Follows `next` from each item that hasn't been reached yet, until it comes back.
@@ -235,13 +226,4 @@ spec fn leads_to(items: [Size], end: Int, next: [Size]) -> Bool {
   every at, item in items {
     item < next.size and next[item] == if at + 1 < items.size { items[at + 1] } else { end }
   }
-}
-
-// A point that's in the middle of a straight run is dropped, which leaves the line where it was.
-fn extend_path(edit path: List<Spot>, point: Spot) {
-  if path.last_items(2) is [from, to] and Segment { from, to }.offset_of(point) == 0 {
-    _ = path.pop()
-  }
-
-  path.push(point)
 }
