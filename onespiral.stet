@@ -4,16 +4,19 @@
 
 pub module
 
-import ./src/arrangement
+part src/proofs/fill
+
+import ./src/arrangement { Arrangement }
 import ./src/field
 import ./src/fitting { Frame }
+import ./src/gates as gating { GateList }
 import ./src/geometry { Spot, units_per_cell }
 import ./src/joining
 import ./src/mask
 import ./src/point
 import ./src/rings
 import ./src/slivers
-import ./src/splicing
+import ./src/splicing { Spliced }
 
 pub type Mask = mask.Mask
 pub type WrongPixelCount = mask.WrongPixelCount
@@ -58,6 +61,24 @@ pub FillError is Shown {
 // It takes 4 samples for each pixel, or more if the spacing is under 2. `max_samples` turns a
 // spacing that's far too small into a failure, where it would otherwise use up all the memory.
 pub fn fill(mask: Mask, spacing: F64, max_samples: SampleLimit = 1 << 28) -> Fill fails FillError {
+  // Every ring that's traced is spliced into exactly one path, by gates that all clear each other.
+  claim if succeeds {
+    any rings.trace_all(_, _) returned traced {
+      cells_per_pixel(mask, spacing, max_samples) is some(cells)
+        and is_fill_of(result, traced, cells)
+    }
+  }
+
+  // Each ring names a path, and each gate is within one path.
+  claim if succeeds { is_linked_up(result) }
+
+  // A path only has rings that were found to be in its part.
+  claim if succeeds {
+    every arrangement.arrange(_, _) returned layout {
+      keeps_parts_apart(result, layout.part_of_ring)
+    }
+  }
+
   if not (spacing.is_finite() and spacing > 0.0) { fail :bad_spacing(spacing) }
   cells = cells_per_pixel(mask, spacing, max_samples) else fail :too_many_samples(max_samples)
 
@@ -67,6 +88,11 @@ pub fn fill(mask: Mask, spacing: F64, max_samples: SampleLimit = 1 << 28) -> Fil
 
 // Makes the fill from rings that were traced with this many cells to a pixel.
 fn fill_with(take traced: List<rings.Ring>, mask: Mask, spacing: F64, cells: Size) -> Fill {
+  claim is_fill_of(result, old traced, cells) and is_linked_up(result)
+  claim every arrangement.arrange(_, _) returned layout {
+    keeps_parts_apart(result, layout.part_of_ring)
+  }
+
   if traced.is_empty() {
     return Fill { paths: [], slivers: slivers.find(mask, [], spacing), rings: [], gates: [] }
   }
@@ -77,7 +103,24 @@ fn fill_with(take traced: List<rings.Ring>, mask: Mask, spacing: F64, cells: Siz
   gates = joining.place_gates(layout, spacing_in_units)
   spliced = splicing.splice(layout.rings, gates)
 
-  unit = 1.0 / F64(cells * units_per_cell)
+  filled = to_fill(layout, gates.gates, spliced, mask, spacing, cells)
+  proof gates_stay_in_paths(filled, layout, gates.gates, spliced, cells)
+  proof paths_stay_in_parts(filled, layout, gates.gates, spliced, cells)
+  proof is_witness(filled, layout, gates, spliced, cells)
+  filled
+}
+
+fn to_fill(
+  layout: Arrangement,
+  gates: [gating.Gate],
+  spliced: Spliced,
+  mask: Mask,
+  spacing: F64,
+  cells: Size,
+) -> Fill {
+  claim shows(result, layout, gates, spliced, cells)
+
+  unit = unit_of(cells)
   lines = spliced.paths.map(path => in_pixels(path, unit))
   Fill {
     slivers: slivers.find(mask, lines, spacing),
@@ -90,12 +133,15 @@ fn fill_with(take traced: List<rings.Ring>, mask: Mask, spacing: F64, cells: Siz
       path: spliced.path_of_ring[id],
       points: in_pixels(layout.rings[id].points, unit),
     }),
-    gates: gates.gates.map(gate => Gate {
+    gates: gates.map(gate => Gate {
       rings: (gate.near.ring, gate.far.ring),
       corners: corners_of(fitting.frame_of(gate, layout.rings), unit),
     }),
   }
 }
+
+// The size of a Spot's unit, in pixels.
+fn unit_of(cells: Size) -> F64 { 1.0 / F64(cells * units_per_cell) }
 
 // Returns none if the grid would have too many samples. It's at least 2, so that there are samples
 // along the middle of a strip of any width, and it's a power of 2, so that points convert exactly.

@@ -15,6 +15,7 @@ pub type Arrangement {
   pub readonly part_count: Size,
   places: Buckets<Place>,
 }
+  claim @part_of_ring.size == @rings.size
   // Every segment can be found by where it is.
   claim every id in 0..@rings.size { holds_up_to(@places, @rings[id], id, @rings[id].points.size) }
 
@@ -101,6 +102,8 @@ data RowCrossing { x: Int, y: Int, ring: Size }
 // that's met in between belongs to that part. A ring around a hole is first met on the way out, so
 // a new one that leads in is the outline of a new part.
 fn number_parts(rings: [Ring]) -> (List<Size>, Size) {
+  claim result.0.size == rings.size
+
   var parts: List<Size?> = List.filled(rings.size, none), count: Size = 0, inside: Size? = none
   for crossing in row_crossings(rings) {
     if inside is some(part) {

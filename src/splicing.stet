@@ -39,6 +39,17 @@ pub spec fn Spliced.has_each_ring_once(self, rings: [Ring], gates: [Gate]) -> Bo
     }
 }
 
+// Two rings share a path exactly when gates join them.
+pub spec fn Spliced.has_a_path_for_each_loop(self, gates: [Gate]) -> Bool {
+  @first_rings.size == @paths.size
+    and (every id, ring in @first_rings { @path_of_ring.get(ring) == id })
+    and every a, path in @path_of_ring {
+      every b, other in @path_of_ring {
+        (path == other) == (loop_of(gates, a) == loop_of(gates, b))
+      }
+    }
+}
+
 spec fn are_routes_of(routes: [List<Size>], cut: Cut) -> Bool {
   (every arc in 0..cut.arcs.size { times_in(routes, arc) == 1 })
     and every route in routes { is_route(route, cut) }
@@ -54,16 +65,7 @@ pub fn splice(rings: [Ring], gates: GateList) -> Spliced {
   proved require every gate in gates.gates { gate.is_on(rings) }
 
   claim result.has_each_ring_once(rings, gates.gates)
-
-  // Two rings share a path exactly when gates join them.
-  claim every a, path in result.path_of_ring {
-    every b, other in result.path_of_ring {
-      (path == other) == (loop_of(gates.gates, a) == loop_of(gates.gates, b))
-    }
-  }
-
-  claim result.first_rings.size == result.routes.size
-    and every id, ring in result.first_rings { result.path_of_ring.get(ring) == id }
+  claim result.has_a_path_for_each_loop(gates.gates)
 
   cut = cutting.cut(rings, gates)
   routes = routes_of(cut, rings)

@@ -1,0 +1,131 @@
+// What's claimed of a finished fill. The rules are about whole units, which it shows in pixels.
+
+part of onespiral
+
+// There's a way to join the traced rings that keeps the rules, and the fill shows it.
+spec fn is_fill_of(filled: Fill, traced: [rings.Ring], cells: Size) -> Bool {
+  if traced.is_empty() {
+    return filled.rings.is_empty() and filled.paths.is_empty() and filled.gates.is_empty()
+  }
+
+  any work: Work {
+    identical(work.layout.rings, traced)
+      and keeps_the_rules(work.layout.rings, work.gates.gates, work.spliced)
+      and shows(filled, work.layout, work.gates.gates, work.spliced, cells)
+  }
+}
+
+spec data Work { layout: Arrangement, gates: GateList, spliced: Spliced }
+
+spec fn keeps_the_rules(traced: [rings.Ring], gates: [gating.Gate], spliced: Spliced) -> Bool {
+  joining.are_clear(gates, traced)
+    and spliced.has_each_ring_once(traced, gates)
+    and spliced.has_a_path_for_each_loop(gates)
+}
+
+// The fill has just these rings, gates and paths, in the same order.
+spec fn shows(
+  filled: Fill,
+  layout: Arrangement,
+  gates: [gating.Gate],
+  spliced: Spliced,
+  cells: Size,
+) -> Bool {
+  filled.rings.size == layout.rings.size
+    and filled.gates.size == gates.size
+    and filled.paths.size == spliced.paths.size
+    and (every id, ring in filled.rings {
+      spliced.path_of_ring.get(id) == ring.path
+        and are_in_pixels(ring.points, layout.rings[id].points, cells)
+    })
+    and (every id, path in filled.paths {
+      are_in_pixels(path.points, spliced.paths[id], cells)
+        and spliced.first_rings.get(id) is some(first)
+        and layout.part_of_ring.get(first) == path.part
+    })
+    and every id, gate in filled.gates {
+      gate.rings == (gates[id].near.ring, gates[id].far.ring)
+        and every at, side in fitting.frame_of(gates[id], layout.rings).sides {
+          is_in_pixels(gate.corners[at], side.from, cells)
+        }
+    }
+}
+
+spec fn are_in_pixels(points: [Point], spots: [Spot], cells: Size) -> Bool {
+  points.size == spots.size and every at, point in points { is_in_pixels(point, spots[at], cells) }
+}
+
+spec fn is_in_pixels(point: Point, spot: Spot, cells: Size) -> Bool {
+  identical(point.x, F64(spot.x) * unit_of(cells))
+    and identical(point.y, F64(spot.y) * unit_of(cells))
+}
+
+spec fn is_linked_up(filled: Fill) -> Bool {
+  (every ring in filled.rings { ring.path < filled.paths.size }) and every gate in filled.gates {
+    filled.rings.get(gate.rings.0) is some(near)
+      and filled.rings.get(gate.rings.1)?.path == near.path
+  }
+}
+
+spec fn keeps_parts_apart(filled: Fill, part_of_ring: [Size]) -> Bool {
+  every id, ring in filled.rings {
+    filled.paths.get(ring.path) is some(path) and part_of_ring.get(id) == path.part
+  }
+}
+
+proof fn gates_stay_in_paths(
+  filled: Fill,
+  layout: Arrangement,
+  gates: [gating.Gate],
+  spliced: Spliced,
+  cells: Size,
+) {
+  require keeps_the_rules(layout.rings, gates, spliced),
+    shows(filled, layout, gates, spliced, cells)
+
+  claim is_linked_up(filled)
+
+  prove every id, gate in gates {
+    spliced.path_of_ring[gate.near.ring] == spliced.path_of_ring[gate.far.ring]
+  } by {
+    gating.gate_joins_its_rings(gates, id)
+  }
+}
+
+proof fn paths_stay_in_parts(
+  filled: Fill,
+  layout: Arrangement,
+  gates: [gating.Gate],
+  spliced: Spliced,
+  cells: Size,
+) {
+  require keeps_the_rules(layout.rings, gates, spliced),
+    shows(filled, layout, gates, spliced, cells)
+  require joining.keep_within_parts(gates, layout.part_of_ring)
+
+  claim keeps_parts_apart(filled, layout.part_of_ring)
+
+  prove every id, path in spliced.path_of_ring {
+    layout.part_of_ring[id] == layout.part_of_ring[spliced.first_rings[path]]
+  } by {
+    gating.loop_shares_label(gates, layout.part_of_ring, id)
+    gating.loop_shares_label(gates, layout.part_of_ring, spliced.first_rings[path])
+  }
+}
+
+proof fn is_witness(
+  filled: Fill,
+  layout: Arrangement,
+  gates: GateList,
+  spliced: Spliced,
+  cells: Size,
+) {
+  require not layout.rings.is_empty(), keeps_the_rules(layout.rings, gates.gates, spliced)
+  require shows(filled, layout, gates.gates, spliced, cells)
+
+  claim is_fill_of(filled, layout.rings, cells)
+
+  spec work = Work { layout, gates, spliced }
+  prove identical(work.layout.rings, layout.rings)
+    and keeps_the_rules(work.layout.rings, work.gates.gates, work.spliced)
+}
