@@ -61,11 +61,13 @@ pub FillError is Shown {
 // It takes 4 samples for each pixel, or more if the spacing is under 2. `max_samples` turns a
 // spacing that's far too small into a failure, where it would otherwise use up all the memory.
 pub fn fill(mask: Mask, spacing: F64, max_samples: SampleLimit = 1 << 28) -> Fill fails FillError {
-  // Every ring that's traced is spliced into exactly one path, by gates that all clear each other.
+  // Every ring that's traced is inside the shape, and is spliced into exactly one path, by gates
+  // that all clear each other.
   claim if succeeds {
     any rings.trace_all(_, _) returned traced {
       cells_per_pixel(mask, spacing, max_samples) is some(cells)
         and is_fill_of(result, traced, cells)
+        and every ring in traced { ring.stays_inside(mask, cells) }
     }
   }
 

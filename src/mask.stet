@@ -37,5 +37,11 @@ pub fn Mask.from_text(drawing: Str) -> Mask {
 
 // Everything beyond the mask's border is empty.
 pub fn Mask.is_filled(self, x: Int, y: Int) -> Bool {
+  claim result == @has(x, y)
+
   0 <= x < @width and 0 <= y < @height and @pixels[y * @width + x]
+}
+
+pub spec fn Mask.has(self, x: Int, y: Int) -> Bool {
+  0 <= x < @width and 0 <= y < @height and @pixels.get(y * @width + x) == true
 }

@@ -1,7 +1,10 @@
 // Traces closed rings at regular depths in a distance field, by marching squares.
 
-import ./field { Field }
+part proofs/tracing
+
+import ./field { Field, is_interior }
 import ./geometry { Segment, Spot, units_per_cell }
+import ./mask { Mask }
 
 // A spacing of this many cells keeps two levels out of any one cell, so that rings can't cross, and
 // gives a gate several points of each ring to choose from.
@@ -27,10 +30,38 @@ pub fn Ring.is_deeper_on_right(self) -> Bool { @level % 2 == 0 }
 
 pub fn depth_of_level(level: Int, spacing: F64) -> F64 { (F64(level) + 0.5) * spacing }
 
+spec data Sample { x: Int, y: Int }
+
+// Whether a spot is in one of the four cells that meet at a sample.
+spec fn is_by(spot: Spot, x: Int, y: Int) -> Bool {
+  (spot.x - x * units_per_cell).abs() <= units_per_cell
+    and (spot.y - y * units_per_cell).abs() <= units_per_cell
+}
+
+// Each segment is within a square of four cells, and all of those are in filled pixels.
+pub spec fn Ring.stays_inside(self, mask: Mask, cells_per_pixel: Int) -> Bool {
+  every at, from in @points {
+    any sample: Sample {
+      is_interior(mask, cells_per_pixel, sample.x, sample.y)
+        and is_by(from, sample.x, sample.y)
+        and is_by(@points[if at + 1 < @points.size { at + 1 } else { 0 }], sample.x, sample.y)
+    }
+  }
+}
+
+// Each segment is by a sample that has some depth.
+pub spec fn keeps_by_depth(points: [Spot], field: Field) -> Bool {
+  every at, from in points {
+    is_step_by_depth(from, points[if at + 1 < points.size { at + 1 } else { 0 }], field)
+  }
+}
+
 // Returns the rings in the order that a scan from the top meets them, so a ring comes before all
 // those that it surrounds. Specks that are shorter than one spacing are left out.
 pub fn trace_all(field: Field, cells_per_spacing: F64) -> List<Ring> {
   require cells_per_spacing >= least_cells_per_spacing
+
+  claim every ring in result { keeps_by_depth(ring.points, field) }
 
   contours = contours_of(field, cells_per_spacing)
   var rings = List<Ring>()
@@ -61,7 +92,7 @@ pub fn trace_all(field: Field, cells_per_spacing: F64) -> List<Ring> {
 }
 
 // All the places at one level's depth, which is in cells.
-data Contour { level: Size, depth: F64, squared_depth: Int }
+data Contour { level: Size, depth: F64, squared_depth: Size }
 
 fn contours_of(field: Field, cells_per_spacing: F64) -> List<Contour> {
   deepest = field.greatest_squared_depth()
@@ -84,17 +115,48 @@ fn Contour.surrounds(self, field: Field, x: Int, y: Int) -> Bool {
 data Crossing { x: Int, y: Int, dx: Int, dy: Int }
 
 fn Contour.follow(self, field: Field, start: Crossing, edit is_traced: [Bool]) -> Ring {
+  require 0 <= start.x < field.columns,
+    0 <= start.y < field.rows,
+    @surrounds(field, start.x, start.y)
+  proved require start.dx.abs() + start.dy.abs() == 1
+
+  claim keeps_by_depth(result.points, field)
+
   var ring = Ring { level: @level, points: [], length: 0.0 }, crossing = start
   loop {
+    invariant crossing.is_in(field)
+      and if ring.points.is_empty() { crossing == start } else { start.has(ring.points[0]) }
+    invariant every at in 1..ring.points.size {
+      is_step_by_depth(ring.points[at - 1], ring.points[at], field)
+    }
+
+    invariant if ring.points.last() is some(last) {
+      every spot: Spot {
+        if crossing.has(spot) { is_step_by_depth(last, spot, field) }
+      }
+    }
+
     if crossing.dy == 0 {
       is_traced[crossing.y * field.columns + max(crossing.x, crossing.x + crossing.dx)] = true
     }
 
-    ring.points.push(@locate(field, crossing))
+    point = @locate(field, crossing)
+    ring.points.push(point)
+    spec sample = Sample { x: crossing.x, y: crossing.y }
     crossing = @next_crossing(field, crossing)
+    prove every spot: Spot {
+      if crossing.has(spot) { is_step_by_depth(point, spot, field) }
+    } by {
+      prove field.has_depth(sample.x, sample.y)
+        and is_by(point, sample.x, sample.y)
+        and is_by(spot, sample.x, sample.y)
+    }
+
     if crossing == start { break }
   }
 
+  prove keeps_by_depth(ring.points, field)
+  proof either_way_keeps_by_depth(ring.points, field)
   if not ring.is_deeper_on_right() { ring.points.reverse() }
   for position in 0..ring.points.size { ring.length += ring.segment(position).length() }
   ring
@@ -103,6 +165,13 @@ fn Contour.follow(self, field: Field, start: Crossing, edit is_traced: [Bool]) -
 // Goes through one cell, with the inside on the right. Two inside samples that only meet at a
 // diagonal count as joined, since that makes fewer rings.
 fn Contour.next_crossing(self, field: Field, crossing: Crossing) -> Crossing {
+  proved require crossing.is_in(field)
+
+  claim result.is_in(field)
+  claim every spot: Spot {
+    if result.has(spot) { is_by(spot, crossing.x, crossing.y) }
+  }
+
   Crossing { x, y, dx, dy } = crossing
   (ahead_x, ahead_y) = (-dy, dx)
   if @surrounds(field, x + dx + ahead_x, y + dy + ahead_y) {
@@ -115,6 +184,10 @@ fn Contour.next_crossing(self, field: Field, crossing: Crossing) -> Crossing {
 }
 
 fn Contour.locate(self, field: Field, crossing: Crossing) -> Spot {
+  proved require crossing.is_in(field)
+
+  claim crossing.has(result)
+
   Crossing { x, y, dx, dy } = crossing
   inside = field.depth(x, y)
   fraction = (inside - @depth) / (inside - field.depth(x + dx, y + dy))
