@@ -31,10 +31,6 @@ pub fn arrange(take rings: List<Ring>, spacing: Int) -> Arrangement {
 
   var places = Buckets<Place>.new(spacing)
   for id, ring in rings {
-    invariant every done in 0..id {
-      holds_up_to(places, rings[done], done, rings[done].points.size)
-    }
-
     for position in 0..ring.points.size {
       invariant every done in 0..id {
         holds_up_to(places, rings[done], done, rings[done].points.size)

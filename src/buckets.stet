@@ -72,10 +72,6 @@ pub fn Buckets.near(self, bounds: Bounds) -> List<T> {
   (top, bottom) = (bounds.top.floor_div(@side), bounds.bottom.floor_div(@side))
   var found = List<T>()
   for row in top..bottom + 1 {
-    invariant every y in top..row {
-      every x in left..=right { @is_among(x, y, found) }
-    }
-
     for column in left..right + 1 {
       invariant every y in top..row {
         every x in left..=right { @is_among(x, y, found) }
@@ -93,12 +89,8 @@ pub fn Buckets.near(self, bounds: Bounds) -> List<T> {
       if @holds(held, item) and held.shares_a_point_with(bounds) { found.has(item) }
     }
   } by {
-    spec column = max(held.left, bounds.left).floor_div(@side)
-    spec row = max(held.top, bounds.top).floor_div(@side)
     square_is_in_both(held.left, held.right, bounds.left, bounds.right, @side)
     square_is_in_both(held.top, held.bottom, bounds.top, bounds.bottom, @side)
-    prove @lists(column, row, item)
-    prove @is_among(column, row, found)
   }
 
   found

@@ -23,13 +23,8 @@ pub fn cut(rings: [Ring], gates: GateList) -> Cut {
 
   gaps = gaps_of(gates, rings)
   by_ring = gaps_by_ring(gaps, rings.size)
-  spec all_gaps = gaps
   var cut = Cut { gaps, arcs: [], arc_after: List.filled(gaps.size, Size(0)) }
-  for id in 0..rings.size {
-    invariant cut.gaps == all_gaps and cut.is_done_before(id, rings)
-
-    cut.add_ring(id, rings, by_ring[id])
-  }
+  for id in 0..rings.size { cut.add_ring(id, rings, by_ring[id]) }
 
   proof arcs_cover_rings(cut, rings)
   cut
@@ -130,7 +125,6 @@ fn gaps_by_ring(gaps: [Gap], ring_count: Size) -> List<List<Size>> {
 
   var by_ring = List.filled(ring_count, List<Size>())
   for number, gap in gaps {
-    invariant by_ring.size == ring_count
     invariant every ring, numbers in by_ring { lists_in_turn(numbers, ring, gaps, number) }
 
     by_ring[gap.ring].push(number)
@@ -222,7 +216,6 @@ fn Cut.add_ring(edit self, id: Size, rings: [Ring], numbers: [Size]) {
 
   start = @arcs.size
   for at, number in numbers {
-    invariant @gaps == old @gaps and @arcs == old @arcs and @arc_after.size == @gaps.size
     invariant every i in 0..at { @arc_after[numbers[i]] == start + i }
     invariant every other, gap in @gaps {
       gap.ring == id or @arc_after[other] == (old @arc_after)[other]
@@ -246,13 +239,7 @@ fn arcs_between(numbers: [Size], ring: Size, gaps: [Gap], rings: [Ring]) -> List
 
   var arcs = List<Arc>()
   for at, after in numbers {
-    invariant arcs.size == at
-    invariant every i, arc in arcs {
-      arc.ring == ring and arc.ends?.after == numbers[i] and arc.is_cut_from(rings, gaps)
-    }
-
     before = numbers[if at + 1 < numbers.size { at + 1 } else { 0 }]
-    prove is_followed_by(gaps[after], gaps[before], gaps)
     first = gaps[after].last()
     steps = gaps[before].first - first
     size = if steps >= 0 { steps + 1 } else { steps + 1 + rings[ring].points.size }

@@ -53,15 +53,10 @@ pub fn draw(route: [Size], arcs: [Arc], rings: [Ring]) -> List<Spot> {
 
   var line = List<Spot>()
   for at, id in route {
-    invariant line == straightened(points_of_route(route[..at], arcs, rings))
-
     draw_arc(edit line, arcs[id], rings, proof_only(points_of_route(route[..at], arcs, rings)))
   }
 
-  spec points = points_of_route(route, arcs, rings)
-  prove line == straightened(points)
   extend(edit line, line[0])
-  prove (points + [points[0]])[..points.size] == points
   line
 }
 
@@ -75,8 +70,6 @@ fn draw_arc(edit line: List<Spot>, arc: Arc, rings: [Ring], drawn: ProofOnly<Lis
     invariant line == straightened(drawn + points[..step])
 
     point = rings[arc.ring].point(arc.first + step)
-    prove point == points[step]
-    prove (drawn + points[..step + 1])[..drawn.size + step] == drawn + points[..step]
     extend(edit line, point)
   }
 }

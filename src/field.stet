@@ -49,8 +49,6 @@ pub fn measure(mask: Mask, cells_per_pixel: Size) -> Field {
       y * columns + x < depths.size
         and (depths[y * columns + x] == 0 or is_interior(mask, cells_per_pixel, x, y))
     }
-  } by {
-    index_splits(x, y, columns)
   }
 
   Field { cells_per_pixel, columns, rows, squared_depths: depths }
@@ -95,24 +93,16 @@ fn column_depths(mask: Mask, cells_per_pixel: Size, columns: Size, rows: Size) -
 
   var depths = List.filled(columns * rows, u32(0))
   for y in 1..rows - 1 {
-    invariant depths.size == columns * rows
-      and is_zero_outside(depths, mask, cells_per_pixel, columns)
-
     above = (y - 1) / cells_per_pixel
     below = y / cells_per_pixel
     var is_left_filled = false
     for pixel in 0..mask.width {
-      invariant depths.size == columns * rows
-        and is_zero_outside(depths, mask, cells_per_pixel, columns)
       invariant is_left_filled == (mask.has(pixel - 1, above) and mask.has(pixel - 1, below))
 
       is_filled = mask.is_filled(pixel, above) and mask.is_filled(pixel, below)
       if is_filled {
         // A pixel's first sample also touches the pixel to its left.
         for cell in Int(not is_left_filled)..cells_per_pixel {
-          invariant depths.size == columns * rows
-            and is_zero_outside(depths, mask, cells_per_pixel, columns)
-
           at = y * columns + pixel * cells_per_pixel + cell
           proof {
             index_splits(pixel * cells_per_pixel + cell, y, columns)
@@ -133,9 +123,6 @@ fn column_depths(mask: Mask, cells_per_pixel: Size, columns: Size, rows: Size) -
   }
 
   for at in reverse 0..depths.size - columns {
-    invariant depths.size == columns * rows
-      and is_zero_outside(depths, mask, cells_per_pixel, columns)
-
     depths[at] = min(depths[at], depths[at + columns] + 1)
   }
 
@@ -166,8 +153,6 @@ fn spread_along_row(edit row: [u32]) {
 
   var envelope = List<Parabola>()
   for column, height in row {
-    invariant keeps_zeros(envelope, row, column)
-
     var next = Parabola { column, squared_height: Int(height) * Int(height), from: 0 }
     while envelope.last() is some(last) and next.at(last.from) < last.at(last.from) {
       invariant keeps_zeros(envelope, row, column)
@@ -178,7 +163,6 @@ fn spread_along_row(edit row: [u32]) {
 
     if envelope.last() is some(last) {
       next.from = last.overtaken_at(next)
-      prove next.value(last.from) >= last.value(last.from) and next.from > last.from
       prove if last.squared_height == 0 {
         next.value(last.column) >= last.value(last.column) and next.from > last.column
       }
@@ -194,21 +178,8 @@ fn spread_along_row(edit row: [u32]) {
   var end = row.size
   for at, parabola in reverse envelope {
     invariant end == if at < envelope.size { envelope[at].from } else { row.size }
-    invariant every done in envelope[at..] {
-      if done.squared_height == 0 { row[done.column] == 0 }
-    }
 
-    for x in parabola.from..end {
-      invariant every done in envelope[at + 1..] {
-        if done.squared_height == 0 { row[done.column] == 0 }
-      }
-
-      invariant if parabola.squared_height == 0 and parabola.column < x {
-        row[parabola.column] == 0
-      }
-
-      row[x] = u32(parabola.at(x))
-    }
+    for x in parabola.from..end { row[x] = u32(parabola.at(x)) }
 
     end = parabola.from
   }

@@ -48,7 +48,6 @@ pub fn Frame.surroundings(self) -> Bounds {
 
   margin = @squared_width().isqrt() / 2 + 1
   surroundings = @bounds().grown_by(margin)
-  prove 4 * margin * margin >= @exact_squared_width()
   prove every other: Frame {
     other.bounds().shares_a_point_with(surroundings) or @stays_apart_from(other)
   } by {

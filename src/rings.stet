@@ -142,20 +142,14 @@ fn Contour.follow(self, field: Field, start: Crossing, edit is_traced: [Bool]) -
 
     point = @locate(field, crossing)
     ring.points.push(point)
-    spec sample = Sample { x: crossing.x, y: crossing.y }
     crossing = @next_crossing(field, crossing)
     prove every spot: Spot {
       if crossing.has(spot) { is_step_by_depth(point, spot, field) }
-    } by {
-      prove field.has_depth(sample.x, sample.y)
-        and is_by(point, sample.x, sample.y)
-        and is_by(spot, sample.x, sample.y)
     }
 
     if crossing == start { break }
   }
 
-  prove keeps_by_depth(ring.points, field)
   proof either_way_keeps_by_depth(ring.points, field)
   if not ring.is_deeper_on_right() { ring.points.reverse() }
   for position in 0..ring.points.size { ring.length += ring.segment(position).length() }

@@ -70,7 +70,6 @@ pub fn splice(rings: [Ring], gates: GateList) -> Spliced {
   cut = cutting.cut(rings, gates)
   routes = routes_of(cut, rings)
   proof rings_are_whole(routes, cut, rings, gates)
-  prove every arc in cut.arcs { drawing.fits(arc, rings) }
   path_of_ring = paths_of_rings(routes, cut, rings)
   proof paths_are_loops(path_of_ring, routes, cut, rings, gates)
   Spliced {
@@ -88,6 +87,8 @@ fn routes_of(cut: Cut, rings: [Ring]) -> List<List<Size>> {
   claim are_routes_of(result, cut)
 
   next = cut.next_arcs()
+
+  // No two bridges lead to the same arc.
   prove every j in 0..next.size {
     every i in 0..=j { next[j] < next.size and (i == j or next[i] != next[j]) }
   } by {
@@ -125,24 +126,13 @@ fn paths_of_rings(routes: [List<Size>], cut: Cut, rings: [Ring]) -> List<Size> {
 
   var path_of_ring = List.filled(rings.size, Size(0))
   for id, route in routes {
-    invariant path_of_ring.size == rings.size and every ring, path in path_of_ring {
-      every done in 0..id {
-        if visits(cut, routes[done], ring) { path == done }
-      }
-    }
-
-    for at, arc in route {
+    for arc in route {
       invariant path_of_ring.size == rings.size and every ring, path in path_of_ring {
         every done in 0..id {
           if visits(cut, routes[done], ring) { path == done }
         }
       }
 
-      invariant every i in 0..at {
-        cut.arcs.get(route[i]) is some(followed) and path_of_ring.get(followed.ring) == id
-      }
-
-      prove if arc < cut.arcs.size { visits(cut, route, cut.arcs[arc].ring) }
       path_of_ring[cut.arcs[arc].ring] = id
     }
   }
@@ -166,6 +156,8 @@ fn cycles(next: [Size]) -> List<List<Size>> {
   for start in 0..next.size {
     invariant is_reached.size == next.size and every item in 0..start { is_reached[item] }
     invariant every item in 0..next.size { times_in(found, item) == Int(is_reached[item]) }
+
+    // So a new cycle can't run into an old one.
     invariant is_whole_cycles(is_reached, next)
 
     if not is_reached[start] { found.push(follow(next, start, edit is_reached)) }

@@ -83,7 +83,6 @@ proof fn far_in_one_direction(dx: Int, dy: Int, n: Int, margin: Int, squared_wid
   claim is_far(dx, dy, n, squared_width)
 
   prove squared(dx, dy) >= (margin * n) * (margin * n)
-  prove 4 * margin * margin * (n * n) >= squared_width * (n * n)
 }
 
 spec data Fraction { s: Int, n: Int }
@@ -127,7 +126,6 @@ proof fn nearest_point_decides(a: Segment, spot: Spot, squared_width: Int) {
         far_behind_start(x, y, dx, dy, at.s, at.n, squared_width)
       } else if along >= squared(dx, dy) {
         far_behind_start(dx - x, dy - y, dx, dy, at.n - at.s, at.n, squared_width)
-        far_either_way(dx * at.s - x * at.n, dy * at.s - y * at.n, at.n, squared_width)
       } else {
         far_across(x, y, dx, dy, at.s, at.n, squared_width)
       }
@@ -147,19 +145,10 @@ proof fn nearest_point_decides(a: Segment, spot: Spot, squared_width: Int) {
   }
 }
 
-proof fn far_either_way(dx: Int, dy: Int, n: Int, squared_width: Int) {
-  claim is_far(dx, dy, n, squared_width) == is_far(-dx, -dy, n, squared_width)
-}
-
 proof fn far_behind_start(x: Int, y: Int, dx: Int, dy: Int, s: Int, n: Int, squared_width: Int) {
   require s >= 0, n > 0, x * dx + y * dy <= 0, 4 * squared(x, y) >= squared_width
 
   claim is_far(dx * s - x * n, dy * s - y * n, n, squared_width)
-
-  prove squared(dx * s - x * n, dy * s - y * n)
-    == squared(dx * s, dy * s) - 2 * (s * n) * (x * dx + y * dy) + squared(x, y) * (n * n)
-  prove (s * n) * (x * dx + y * dy) <= 0
-  prove 4 * squared(x, y) * (n * n) >= squared_width * (n * n)
 }
 
 // By Pythagoras, a distance has a part across the segment and a part along it.
@@ -175,6 +164,7 @@ proof fn far_across(x: Int, y: Int, dx: Int, dy: Int, s: Int, n: Int, squared_wi
     not is_far(dx * s - x * n, dy * s - y * n, n, squared_width)
   }
 
+  // Both sides are the squared distance, scaled up by n and the segment's length.
   prove squared(dx * s - x * n, dy * s - y * n) * squared(dx, dy)
     == across * across * (n * n) + along * along
   parts_decide(
@@ -241,8 +231,6 @@ proof fn pair_at_end(a: Segment, b: Segment, pair: Pair, squared_width: Int) {
   claim if pair.t == pair.n { far == is_far_at(a, b.to, pair.s, pair.n, squared_width) }
   claim if pair.s == 0 { far == is_far_at(b, a.from, pair.t, pair.n, squared_width) }
   claim if pair.s == pair.n { far == is_far_at(b, a.to, pair.t, pair.n, squared_width) }
-
-  far_either_way(pair.dx(a, b), pair.dy(a, b), pair.n, squared_width)
 }
 
 proof fn end_is_far(a: Segment, b: Segment, pair: Pair, squared_width: Int) {
@@ -251,8 +239,6 @@ proof fn end_is_far(a: Segment, b: Segment, pair: Pair, squared_width: Int) {
   claim is_far(pair.dx(a, b), pair.dy(a, b), pair.n, squared_width)
 
   pair_at_end(a, b, pair, squared_width)
-  spec at = Fraction { s: if pair.t == 0 or pair.t == pair.n { pair.s } else { pair.t }, n: pair.n }
-  prove at.n > 0 and 0 <= at.s <= at.n
 }
 
 spec fn Pair.has_an_end(self) -> Bool { @s == 0 or @s == @n or @t == 0 or @t == @n }
@@ -340,8 +326,6 @@ proof fn far_when_scaled(dx: Int, dy: Int, n: Int, scale: Int, m: Int, squared_w
   claim is_far(dx, dy, n, squared_width)
 
   if squared_width > 0 {
-    prove m * m >= (scale * n) * (scale * n)
-    prove squared_width * (m * m) >= squared_width * ((scale * n) * (scale * n))
     prove (scale * scale) * (4 * squared(dx, dy)) >= (scale * scale) * (squared_width * n * n)
   }
 }

@@ -12,12 +12,6 @@ proof fn rings_are_whole(routes: [List<Size>], cut: Cut, rings: [Ring], gates: G
 
   claim share_out_rings(routes, cut, rings.size)
 
-  prove every id, arc in cut.arcs {
-    any route in routes { visits(cut, route, arc.ring) }
-  } by {
-    is_on_one_route(routes, id)
-  }
-
   prove every j in 0..routes.size {
     every i in 0..j {
       every arc in routes[i] { not visits(cut, routes[j], cut.arcs[arc].ring) }
@@ -49,8 +43,6 @@ proof fn route_has_whole_ring(route: [Size], cut: Cut, rings: [Ring], gates: Gat
   prove every other in route {
     if cut.arcs[other].ring == cut.arcs[arc].ring { route.has(arc) }
   } by {
-    prove cut.arcs[arc].is_cut_from(rings, cut.gaps)
-      and cut.arcs[other].is_cut_from(rings, cut.gaps)
     if cut.arcs[other].ends is some(from) and cut.arcs[arc].ends is some(to) {
       route_goes_around(route, cut, rings, gates, from.after, to.after)
     }
@@ -74,7 +66,6 @@ proof fn route_goes_around(
   claim route.has(cut.arc_after[to])
 
   spec arc = cut.arc_after[from]
-  prove cut.arcs[arc].is_cut_from(rings, cut.gaps)
   if from != to and cut.arcs[arc].ends is some(ends) {
     route_comes_back(route, cut, rings, gates, arc, ends.before)
     route_goes_around(route, cut, rings, gates, ends.before, to)
@@ -99,6 +90,8 @@ proof fn route_comes_back(
     bridge_changes_side(cut, rings, gates, arc, gap / 2)
     spec back = turning_back(sides, out)
     bridge_changes_side(cut, rings, gates, route[back], gap / 2)
+
+    // It changes back at the gate's other gap, whose bridge ends where this one began.
     prove cut.next_arc(route[back]) == cut.arc_after[gap]
   }
 }
@@ -115,7 +108,6 @@ proof fn bridge_changes_side(cut: Cut, rings: [Ring], gates: GateList, arc: Size
 
   claim changes == (cut.arcs[arc].ends is some(ends) and ends.before / 2 == gate)
 
-  bridge_is_a_gates(cut, rings, gates, arc)
   if cut.arcs[arc].ends is some(ends) {
     no_other_gate_leads_beyond(gates.gates, gate, ends.before / 2)
   }
@@ -135,11 +127,6 @@ proof fn bridge_is_a_gates(cut: Cut, rings: [Ring], gates: GateList, arc: Size) 
           (gate.far.ring, gate.near.ring)
         }
   }
-
-  prove cut.arcs[arc].is_cut_from(rings, cut.gaps)
-
-  cutting.arcs_lead_on_one_to_one(cut, rings, arc, arc)
-  prove cut.arcs[cut.next_arc(arc)].is_cut_from(rings, cut.gaps)
 }
 
 spec fn after(at: Int, size: Int) -> Int {
@@ -202,8 +189,6 @@ proof fn paths_are_loops(
     loop_shares_label(gates.gates, path_of_ring, a)
     loop_shares_label(gates.gates, path_of_ring, b)
     route_stays_in_loop(routes[path], cut, rings, gates, routes[path].size - 1)
-    prove visits(cut, routes[path], a)
-    prove if path == other { visits(cut, routes[path], b) }
   }
 }
 
@@ -250,6 +235,5 @@ proof fn gate_is_on_one_path(
     prove cut.next_arc(earlier) == arc
     bridge_is_a_gates(cut, rings, gates, earlier)
     prove cut.arcs[earlier].ends?.before == 2 * id + 1
-    prove visits(cut, route, gate.near.ring) and visits(cut, route, gate.far.ring)
   }
 }

@@ -24,12 +24,4 @@ proof fn either_way_keeps_by_depth(points: [Spot], field: Field) {
   require keeps_by_depth(points, field)
 
   claim keeps_by_depth(points.reversed(), field)
-
-  spec back = points.reversed()
-  prove every at, from in back {
-    is_step_by_depth(from, back[if at + 1 < back.size { at + 1 } else { 0 }], field)
-  } by {
-    spec before = if at + 1 < back.size { back.size - 2 - at } else { back.size - 1 }
-    prove is_step_by_depth(points[before], from, field)
-  }
 }
