@@ -96,6 +96,12 @@ fn Frame.is_well_shaped(self, reach: F64) -> Bool {
 }
 
 pub fn frame_of(gate: Gate, rings: [Ring]) -> Frame {
+  // Each bridge goes from the last point of one gap to the first of the other, as a path's does.
+  claim if gate.is_on(rings) {
+    result.sides[1] == bridge_between(gate.near, gate.far, rings)
+      and result.sides[3] == bridge_between(gate.far, gate.near, rings)
+  }
+
   near = rings[gate.near.ring]
   far = rings[gate.far.ring]
   (a, b) = (near.point(gate.near.first), near.point(gate.near.last()))
@@ -108,6 +114,12 @@ pub fn frame_of(gate: Gate, rings: [Ring]) -> Frame {
       Segment { from: d, to: a },
     ],
   }
+}
+
+spec fn bridge_between(gap: Gap, other: Gap, rings: [Ring]) -> Segment {
+  require gap.is_on(rings), other.is_on(rings)
+
+  Segment { from: rings[gap.ring].points[gap.last()], to: rings[other.ring].points[other.first] }
 }
 
 // A small ring gets small gates, to leave room for more of them.
