@@ -1,7 +1,7 @@
 // The rules in NOTES.md, as checks of a finished fill. They see only what a caller sees, and share
 // no code with the package. They aren't in a .tests file, so that scripts can use them too.
 
-import onespiral { Fill, Mask, Point }
+import onespiral { Fill, Mask, Pixel, Point }
 import ./lines { Line, LineGrid, distance, lines_of, round_down, sides_of, turn }
 import ./survey { Sample, Survey }
 
@@ -245,6 +245,8 @@ fn one_path_for_each_part(filled: Fill, survey: Survey) {
 fn slivers_uncovered(filled: Fill, drawn: LineGrid, mask: Mask, spacing: F64) {
   var sliver_at = Map<(Int, Int), Int>()
   for id, sliver in filled.slivers {
+    first = sliver.pixels[0]
+    insist(is_connected(sliver.pixels), "a sliver is in pieces", center_of(first.x, first.y))
     for pixel in sliver.pixels {
       is_new = mask.is_filled(pixel.x, pixel.y) and not sliver_at.has((pixel.x, pixel.y))
       insist(is_new, "a sliver's pixel is empty or repeated", center_of(pixel.x, pixel.y))
@@ -281,4 +283,17 @@ fn slivers_uncovered(filled: Fill, drawn: LineGrid, mask: Mask, spacing: F64) {
       }
     }
   }
+}
+
+fn is_connected(pixels: [Pixel]) -> Bool {
+  var unreached = Set.of(pixels[1..]), waiting: List<Pixel> = [pixels[0]]
+  while waiting.pop() is some(pixel) {
+    for y in pixel.y - 1..=pixel.y + 1 {
+      for x in pixel.x - 1..=pixel.x + 1 {
+        if unreached.swap_remove(Pixel { x, y }) { waiting.push(Pixel { x, y }) }
+      }
+    }
+  }
+
+  unreached.is_empty()
 }

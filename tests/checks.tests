@@ -118,7 +118,7 @@ test "a neck that's wrongly passed, or wrongly not, is noticed" {
 
 test "a sliver that's missing or covered is noticed" {
   var filled = good_fill()
-  filled.slivers[0].pixels.push(onespiral.Pixel { x: 20, y: 2 })
+  filled.slivers.push(onespiral.Sliver { pixels: [Pixel { x: 20, y: 2 }] })
   expect slivers_uncovered(filled, drawing(filled.paths), square(), 4.0) fails Fault {
     problem: "a sliver is covered",
     ..,
@@ -127,6 +127,16 @@ test "a sliver that's missing or covered is noticed" {
   _ = filled.slivers.remove(0)
   expect slivers_uncovered(filled, drawing(filled.paths), square(), 4.0) fails Fault {
     problem: "a bare pixel isn't reported",
+    ..,
+  }
+}
+
+test "slivers that are lumped together are noticed" {
+  var filled = good_fill()
+  second = filled.slivers.remove(1)
+  filled.slivers[0].pixels.extend(second.pixels)
+  expect slivers_uncovered(filled, drawing(filled.paths), square(), 4.0) fails Fault {
+    problem: "a sliver is in pieces",
     ..,
   }
 }
