@@ -86,6 +86,13 @@ test "a disc's path is a double spiral, which winds in on half of the rings and 
 
 // No mask is known that leaves a ring without a gate, so these tests start from rings.
 
+test "as a last resort, a narrow gate reaches across three spacings" {
+  mask = shapes.rectangle(40, 40)
+  var traced = rings.trace_all(field.measure(mask, 2), 8.0)
+  traced.retain(ring => ring.level is 0 | 3)
+  expect fill_with(traced, mask, 4.0, 2).paths.size == 1
+}
+
 test "rings that no gate can reach get a path of their own, after the parts that are met sooner" {
   mask = Mask.new(70, 50, (x, y) => x < 50 or (x >= 60 and y < 10))
   var traced = rings.trace_all(field.measure(mask, 2), 8.0)
