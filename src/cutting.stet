@@ -15,7 +15,7 @@ pub data Arc { ring: Size, first: Size, size: Size, ends: Ends? }
 // `arc_after` has the arc that starts at each gap.
 pub data Cut { gaps: List<Gap>, arcs: List<Arc>, arc_after: List<Size> }
 
-pub fn cut(rings: [Ring], gates: GateList) -> Cut {
+internal fn cut(rings: [Ring], gates: GateList) -> Cut {
   proved require every gate in gates.gates { gate.is_on(rings) }
 
   claim are_gaps_of(result.gaps, gates.gates) and result.is_of(rings)

@@ -46,7 +46,7 @@ spec fn extended(line: [Spot], point: Spot) -> [Spot] {
   if is_on_the_way { line[..line.size - 1] + [point] } else { line + [point] }
 }
 
-pub fn draw(route: [Size], arcs: [Arc], rings: [Ring]) -> List<Spot> {
+internal fn draw(route: [Size], arcs: [Arc], rings: [Ring]) -> List<Spot> {
   proved require every arc in arcs { fits(arc, rings) }
 
   claim is_line_of(result, route, arcs, rings) and result.first() == result.last()

@@ -21,11 +21,11 @@ fn Gap.position_after(self, steps: Size) -> Size {
   if @first + steps < @ring_size { @first + steps } else { @first + steps - @ring_size }
 }
 
-pub spec fn Gap.is_on(self, rings: [Ring]) -> Bool {
+pub fn Gap.is_on(self, rings: [Ring]) -> Bool {
   @ring < rings.size and rings[@ring].points.size == @ring_size
 }
 
-pub spec fn Gate.is_on(self, rings: [Ring]) -> Bool { @near.is_on(rings) and @far.is_on(rings) }
+pub fn Gate.is_on(self, rings: [Ring]) -> Bool { @near.is_on(rings) and @far.is_on(rings) }
 
 // Whether the point at a place is in the gap, or is one of its ends.
 pub spec fn Gap.has(self, place: Place) -> Bool {

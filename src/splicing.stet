@@ -62,7 +62,9 @@ spec fn is_route(route: [Size], cut: Cut) -> Bool {
 }
 
 pub fn splice(rings: [Ring], gates: GateList) -> Spliced {
-  proved require every gate in gates.gates { gate.is_on(rings) }
+  // `fill` is proved to meet this. As a `proved require`, each importer would have to prove it
+  // again.
+  require gates.gates.all(gate => gate.is_on(rings))
 
   claim result.has_each_ring_once(rings, gates.gates)
   claim result.has_a_path_for_each_loop(gates.gates)

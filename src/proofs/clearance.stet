@@ -82,6 +82,7 @@ proof fn far_in_one_direction(dx: Int, dy: Int, n: Int, margin: Int, squared_wid
 
   claim is_far(dx, dy, n, squared_width)
 
+  square_grows(margin * n, max(dx.abs(), dy.abs()))
   prove squared(dx, dy) >= (margin * n) * (margin * n)
 }
 
@@ -328,4 +329,10 @@ proof fn far_when_scaled(dx: Int, dy: Int, n: Int, scale: Int, m: Int, squared_w
   if squared_width > 0 {
     prove (scale * scale) * (4 * squared(dx, dy)) >= (scale * scale) * (squared_width * n * n)
   }
+}
+
+proof fn square_grows(low: Int, high: Int) {
+  require 0 <= low <= high
+
+  claim low * low <= high * high
 }
