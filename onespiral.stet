@@ -81,6 +81,12 @@ pub fn fill(mask: Mask, spacing: F64, max_samples: SampleLimit = 1 << 28) -> Fil
     }
   }
 
+  // Only a bad spacing, or a grid with too many samples, is refused.
+  claim fails
+    == not (spacing.is_finite()
+      and spacing > 0.0
+      and cells_per_pixel(mask, spacing, max_samples) is not none)
+
   if not (spacing.is_finite() and spacing > 0.0) { fail :bad_spacing(spacing) }
   cells = cells_per_pixel(mask, spacing, max_samples) else fail :too_many_samples(max_samples)
 
