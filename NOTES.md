@@ -17,7 +17,7 @@
 ## Other rules
 - Everything beyond the mask's border counts as empty.
 - A neck has to be wider than the spacing to be passed. That's exact to the pixel for a straight neck that's level or upright. Any other may need up to a pixel more.
-- A gate is about a spacing wide, and narrower on a small ring or where there's little room.
+- A gate is about a spacing wide, and narrower on a small ring or where there's little room. It clears another if they're at least half the narrower one's width apart.
 - Paths are in the order that a scan from the top meets their parts. A part's extra path, if it had one, would come where the scan meets that path's first ring.
 - A mask with no room for a ring isn't an error. It has no paths, and all of it is slivers.
 - The same mask and spacing always give the same fill.

@@ -42,17 +42,34 @@ Everything is in pixels, with (0, 0) at the mask's top left corner. The spacing 
 A fill takes 4 samples for each pixel, and more if the spacing is under 2. The optional `max_samples` defaults to 2^28, which allows 8,191 by 8,191 pixels. A mask of 2,500 by 3,500 takes about 2 seconds at a spacing of 12, and 5 seconds and 850 MB at a spacing of 2.
 
 ## What's proved
-- No two gates share any point of a ring.
-- The test for whether two lines touch, which keeps gates off the rings and off each other, never misses a contact. Finding the lines to test is only tested.
-- Once the rings are cut at their gates, every piece is followed exactly once, in a closed loop. The cutting, and turning the pieces into points, are only tested.
+These hold for every fill that's returned, whatever the mask and the spacing.
+
+| Rule | Where the proof stops |
+|-|-|
+| Every traced ring is drawn by exactly one path, and that's the one that its `path` names. The path comes to each point of the ring once, apart from those that its gates take out. | That the right rings were traced is only tested. |
+| A path is a closed line that follows its rings and goes through their gates, and goes nowhere else. A point is only left out of it where the line runs straight through that point. | |
+| Two rings share a path exactly when gates join them, and rings that were found to be in different parts never do. | Finding the parts, and joining up all of each one, are only tested. |
+| No ring leaves the filled region. | That the lines through a gate don't is only tested, and so is how far from the edge they all stay. |
+| The lines through a gate cross no ring, and touch only the segments that they start and end on. | That rings don't cross each other or themselves is only tested. |
+| Gates never touch. All four sides of one are at least half the narrower gate's width from all four sides of any other. | |
+
+The proofs are about whole coordinates, which are at least 2,048 to a pixel, and show that the fill's points are those times one scale. That this is the right scale, and rounds nothing, is only tested. `fill` is proved to fail only for a bad spacing or too many samples. Counting those is only tested, and so is that it never panics or runs forever.
+
+The tests for whether two lines touch or keep clear are proved exact, so they neither miss a contact nor make one up. The search for nearby lines and gates is proved to miss none.
+
+`stet prove --list-claims` lists the claims. Those on `fill` are defined in src/proofs/fill.stet.
 
 ## What's checked on every call
-- All the pieces of a ring end up in the same path, and no two gates lead to the same piece.
+- Each ring starts at a sample that's deeper than the ring. The proof that rings stay inside relies on this.
 
 ## What's only tested
-These are tested on generated masks, by checks that share no code with the package:
-- The paths are exactly the rings, less their gates' openings, plus the lines through the gates.
+These are tested by checks that share no code with the package. They run on generated masks of up to 40 pixels a side, and on fixed ones of up to 2,500 by 3,500 pixels, or with over 20,000 rings.
+- Every ring that's due is traced, and no other. What's due is worked out from the mask. Only a speck may be missing, which the check takes to be an area less than half a spacing across.
 - Paths never cross or touch, and stay at least 0.42 spacings inside the edge.
-- Gates keep apart by half the width of the narrower one.
-- Each part is one path. NOTES.md says what would happen if a ring had no room for a gate.
-- The slivers are exactly the uncovered pixels, and the distances from the edge are exact.
+- Each of the mask's parts is one path, and they come in order from the top.
+- The slivers are exactly the uncovered pixels, in connected groups.
+
+These are tested on small masks alone:
+- The distances from the edge are exact.
+- A neck that's no wider than the spacing is never passed, and one that's a pixel wider always is, whether it's level, slanting, bent or between two corners.
+- If no gate fits, the part gets another path, and still nothing crosses. No mask is known to cause that, so these tests start from rings that were made or picked by hand.
