@@ -157,7 +157,6 @@ fn spread_along_row(edit row: [u32]) {
     while envelope.last() is some(last) and next.at(last.from) < last.at(last.from) {
       invariant keeps_zeros(envelope, row, column)
 
-      prove last.squared_height != 0
       _ = envelope.pop()
     }
 

@@ -83,7 +83,6 @@ proof fn far_in_one_direction(dx: Int, dy: Int, n: Int, margin: Int, squared_wid
   claim is_far(dx, dy, n, squared_width)
 
   square_grows(margin * n, max(dx.abs(), dy.abs()))
-  prove squared(dx, dy) >= (margin * n) * (margin * n)
 }
 
 spec data Fraction { s: Int, n: Int }

@@ -79,6 +79,8 @@ proof fn contact_reaches_line(a: Segment, b: Segment, s: Int, t: Int, n: Int) {
 
   // (x, y) is the shared point, from b's start and scaled by n.
   prove x == dx * t and y == dy * t
+
+  // The blend of the ends' offsets is that point's own offset.
   prove first * (n - s) + second * s == dx * y - dy * x
   prove dx * y - dy * x == 0
   blend_is_between(first, second, s, n)

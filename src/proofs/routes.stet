@@ -233,6 +233,8 @@ proof fn gate_is_on_one_path(
     spec route = routes[path]
     spec earlier = route[if at > 0 { at - 1 } else { route.size - 1 }]
     prove cut.next_arc(earlier) == arc
+
+    // The arc before it ran into the gate's far gap.
     bridge_is_a_gates(cut, rings, gates, earlier)
     prove cut.arcs[earlier].ends?.before == 2 * id + 1
   }
