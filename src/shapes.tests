@@ -64,3 +64,8 @@ pub fn slant(seed: Int, side: Size) -> Mask {
 pub fn perforated(across: Int, down: Int, shift: Int) -> Mask {
   Mask.new(24, 24, (x, y) => (x + shift * (y / down)) % across != 0 or y % down != 0)
 }
+
+// A square with just these pixels empty.
+pub fn pinholes(side: Size, holes: [(Int, Int)]) -> Mask {
+  Mask.new(side, side, (x, y) => not holes.has((x, y)))
+}

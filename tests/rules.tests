@@ -64,3 +64,9 @@ test "a ring is traced where the deepest place only just passes its level" {
   // The strip is the square root of 13 wide, and this is rounded down from that.
   expect_all_rules(shapes.slant(10_127_528, 48), 3.605551275463989)
 }
+
+test "two small rings aren't shut in by the gates to the holes around them" {
+  above = [(7, 5), (9, 5), (16, 5), (13, 6), (3, 7), (18, 7), (3, 9), (3, 10)]
+  below = [(17, 10), (15, 11), (16, 13), (4, 14), (13, 17), (0, 18), (8, 18)]
+  expect_all_rules(shapes.pinholes(22, above[..] + below), 2.0)
+}
