@@ -1,4 +1,6 @@
+import random
 import ./arrangement
+import ./geometry { Spot, units_per_cell }
 import ./mask { Mask }
 import ./shapes
 
@@ -21,4 +23,46 @@ test "a hole's ring is joined to the outline once, and an island isn't joined to
 test "no gate crosses a neck that's too narrow, however short it is" {
   mask = Mask.new(17, 8, (x, y) => x != 8 or y == 4)
   expect arrangement.arranged(mask).part_count == 2 and joined_rings(mask) == []
+}
+
+fn ring_through(level: Size, take points: List<Spot>) -> Ring {
+  var ring = Ring { level, points, length: 0.0 }
+  for at in 0..ring.points.size { ring.length += ring.segment(at).length() }
+  ring
+}
+
+// A rectangle with its size in cells. Like a traced ring, it passes just inside the samples.
+fn outline(width: Int, height: Int) -> Ring {
+  (right, bottom) = (width * units_per_cell - 1, height * units_per_cell - 1)
+  var points = List<Spot>()
+  for x in 1..width { points.push(Spot { x: x * units_per_cell, y: 1 }) }
+  for y in 1..height { points.push(Spot { x: right, y: y * units_per_cell }) }
+  for x in reverse 1..width { points.push(Spot { x: x * units_per_cell, y: bottom }) }
+  for y in reverse 1..height { points.push(Spot { x: 1, y: y * units_per_cell }) }
+  ring_through(0, points)
+}
+
+// A strip whose middle breaks up into as many small rings as there's room for. Each goes around one
+// sample, and so has only four points for its gates. Masks give a few of these at a time.
+fn crowded_ridge(seed: Int) -> List<Ring> {
+  var rng = random.new(seed), rings: List<Ring> = [outline(40, 8)], columns = List<Int>()
+  for _ in 0..300 {
+    column = rng.between(4, 36)
+    (x, y) = (column * units_per_cell, 4 * units_per_cell)
+    (across, down) = (rng.between(1, units_per_cell - 1), rng.between(1, units_per_cell - 1))
+    corners = [(x, y + down), (x + across, y), (x, y - down), (x - across, y)]
+    ring = ring_through(1, corners.map(corner => Spot { x: corner.0, y: corner.1 }))
+    if ring.length >= 4096.0 and columns.all(other => (other - column).abs() >= 2) {
+      columns.push(column)
+      rings.push(ring)
+    }
+  }
+
+  rings
+}
+
+test "small rings that compete for room are all joined, in whatever order they come" (seed: Int) {
+  set_time_limit(120s)
+  rings = crowded_ridge(seed)
+  expect place_gates(arrangement.arrange(rings, 4096), 4096).gates.size == rings.size - 1
 }
