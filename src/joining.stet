@@ -8,13 +8,13 @@ import ./gates { Gate, GateList }
 import ./rings { Ring }
 
 // Where to look for a gate's other end. Straight across makes the neatest gate, but a ring of only
-// a few segments faces only a few ways.
-type Aim = across(Side) | anywhere
+// a few segments faces only a few ways. The last aim is anywhere but on a favored ring.
+type Aim = across(Side) | anywhere | anywhere_unfavored
 
 // The width and the reach are in spacings. A width of 0 takes out a single segment.
 data Attempt { aim: Aim, width: F64, reach: F64 }
 
-// Both lists go from the best looking gate to the easiest to fit. Rings of successive levels are
+// The lists go from the best looking gate to the easiest to fit. Rings of successive levels are
 // one spacing apart.
 const outward_attempts = [
   Attempt { aim: :across(:shallower), width: 1.0, reach: 1.25 },
@@ -30,6 +30,13 @@ const joining_attempts = [
   Attempt { aim: :across(:deeper), width: 0.5, reach: 2.25 },
   Attempt { aim: :across(:deeper), width: 0.25, reach: 2.25 },
   Attempt { aim: :anywhere, width: 0.0, reach: 3.0 },
+]
+
+// A favored ring takes as little room as it can. It doesn't open onto another, since the two could
+// be left with no room for a way out.
+const favored_attempts = [
+  Attempt { aim: :anywhere_unfavored, width: 0.0, reach: 1.25 },
+  Attempt { aim: :anywhere_unfavored, width: 0.0, reach: 3.0 },
 ]
 
 // Each gate is on its rings, crosses no ring, and clears all the other gates.
@@ -55,33 +62,30 @@ pub fn place_gates(arrangement: Arrangement, spacing: Int) -> GateList {
   claim are_clear(result.gates, arrangement.rings)
   claim keep_within_parts(result.gates, arrangement.part_of_ring)
 
-  var joiner = Joiner.new(arrangement, spacing)
-
-  // The deepest rings are the smallest, so they get the first choice of room.
-  order = List
-    .filled_by(arrangement.rings.size, ring => Size(ring))
-    .sorted_by(ring => -arrangement.rings[ring].level)
-
-  for ring in order {
-    if arrangement.rings[ring].level == 0 { break }
-    for attempt in outward_attempts {
-      if joiner.open_gates(ring, attempt, :one) { break }
+  // Gates that are placed early can shut a ring in. If they do, the work starts again, and that
+  // ring is favored with the first choice of room. Each round favors more rings, so they end.
+  var favored = Set<Size>()
+  loop {
+    var joiner = Joiner.new(arrangement, spacing, favored)
+    joiner.open_all_gates()
+    favored_before = favored.size
+    for ring in 0..arrangement.rings.size {
+      if joiner.is_stranded(ring) { favored.add(ring) }
     }
-  }
 
-  // That leaves a loop for the outline and one for each hole, and any ring that found no room.
-  for attempt in joining_attempts {
-    for ring in order { _ = joiner.open_gates(ring, attempt, :all) }
+    if favored.size == favored_before { return joiner.gates }
   }
-
-  joiner.gates
 }
 
 type Joiner {
   arrangement: read Arrangement,
   spacing: F64,
+  favored: Set<Size>,
   gates: GateList,
   frames: Buckets<Frame>,
+
+  // For each part, its outermost ring, which is its first.
+  outlines: Map<Size, Size>,
 
   // How many separate loops each part still has.
   loops_in_part: List<Int>,
@@ -96,17 +100,52 @@ type Joiner {
   }
   claim every method { identical(@arrangement, old @arrangement) }
 
-fn Joiner.new(arrangement: Arrangement, spacing: Int) -> Joiner {
-  var loops_in_part = List.filled(arrangement.part_count, 0)
-  for part in arrangement.part_of_ring { loops_in_part[part] += 1 }
+fn Joiner.new(arrangement: Arrangement, spacing: Int, take favored: Set<Size>) -> Joiner {
+  var outlines = Map<Size, Size>(), loops_in_part = List.filled(arrangement.part_count, 0)
+  for ring, part in arrangement.part_of_ring {
+    if not outlines.has(part) { outlines[part] = ring }
+    loops_in_part[part] += 1
+  }
+
   Joiner {
     arrangement,
     spacing: F64(spacing),
+    favored,
     gates: GateList.new(),
     frames: Buckets.new(2 * spacing),
+    outlines,
     loops_in_part,
     seams: List.filled(arrangement.rings.size, none),
   }
+}
+
+fn Joiner.open_all_gates(edit self) {
+  for ring in @favored.keys() { @open_one_gate(ring, favored_attempts) }
+
+  // The deepest rings are the smallest, so they choose before the others.
+  order = List
+    .filled_by(@arrangement.rings.size, ring => Size(ring))
+    .sorted_by(ring => -@arrangement.rings[ring].level)
+
+  for ring in order {
+    if @arrangement.rings[ring].level > 0 { @open_one_gate(ring, outward_attempts) }
+  }
+
+  // That leaves a loop for the outline and one for each hole, and any ring that found no room.
+  for attempt in joining_attempts {
+    for ring in order { _ = @open_gates(ring, attempt, :all) }
+  }
+}
+
+fn Joiner.open_one_gate(edit self, ring: Size, attempts: [Attempt]) {
+  for attempt in attempts {
+    if @open_gates(ring, attempt, :one) { return }
+  }
+}
+
+// Whether a ring has yet to be joined to the outline of its part.
+fn Joiner.is_stranded(edit self, ring: Size) -> Bool {
+  not @gates.joins(ring, @outlines[@arrangement.part_of_ring[ring]])
 }
 
 type HowMany = one | all
@@ -144,8 +183,9 @@ fn Joiner.try_place(edit self, near: Place, aim: Aim, size: GateSize) -> Bool {
       far = fitting.place_across(@arrangement, near, side, size) else return false
       @try_gate(near, far, size)
     }
-    :anywhere => {
+    :anywhere | :anywhere_unfavored => {
       for far in @arrangement.neighbors_within(near, size.reach) {
+        if aim is :anywhere_unfavored and @favored.has(far.ring) { continue }
         if @try_gate(near, far, size) { return true }
       }
 
