@@ -2,9 +2,14 @@
 // time is compared with another from the same run, so the machine's speed doesn't matter.
 
 import onespiral { Mask }
+import ../src/arrangement
+import ../src/field
+import ../src/geometry { units_per_cell }
+import ../src/joining
+import ../src/rings
 
-// Hard places cost about 2 to 5 times as much.
-const most_slowdown = 20
+// Hard places cost up to about 8 times as much. The rest is room for a busy machine.
+const most_slowdown = 30
 
 // The best of three runs, since other scripts are running too.
 fn time_of<E>(work: fn() -> Size fails E) -> Duration {
@@ -46,4 +51,27 @@ fn hole_that_only_the_narrowest_gate_reaches() {
   )
 }
 
-fn main() { hole_that_only_the_narrowest_gate_reaches() }
+// No place can be harder than a ring that's out of reach, since every way to join it is then tried
+// to the end. The spacing is in cells, with two to a pixel.
+fn ring_that_no_gate_reaches(mask: Mask, spacing: Int) {
+  traced = rings.trace_all(field.measure(mask, 2), F64(spacing))
+  deepest = traced.map(ring => ring.level).max() else panic("the mask has rings")
+  cut_off = traced.filter(ring => ring.level == deepest or ring.level < deepest - 3)
+  layout = arrangement.arrange(cut_off, spacing * units_per_cell)
+  compare(
+    "a ring out of reach, at {spacing} cells",
+    time_of(() => joining.place_gates(layout, spacing * units_per_cell).gates.size),
+    time_of(() => onespiral.fill(mask, F64(spacing) / 2.0).paths.size),
+  )
+}
+
+fn main() {
+  hole_that_only_the_narrowest_gate_reaches()
+
+  square = Mask.new(600, 600, (_, _) => true)
+  disc = Mask.new(600, 600, (x, y) => F64(x - 300).hypot(F64(y - 300)) < 299.0)
+  for spacing in [14, 40] {
+    ring_that_no_gate_reaches(square, spacing)
+    ring_that_no_gate_reaches(disc, spacing)
+  }
+}
