@@ -133,7 +133,12 @@ fn Joiner.open_all_gates(edit self) {
 
   // That leaves a loop for the outline and one for each hole, and any ring that found no room.
   for attempt in joining_attempts {
-    for ring in order { _ = @open_gates(ring, attempt, :all) }
+    for ring in order {
+      // Looking anywhere is slow, and finds the same gates from either end. Each gate that's still
+      // needed has an end on a stranded ring, and few are left.
+      if attempt.aim is :anywhere and not @is_stranded(ring) { continue }
+      _ = @open_gates(ring, attempt, :all)
+    }
   }
 }
 
