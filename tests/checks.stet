@@ -1,7 +1,7 @@
 // The rules in NOTES.md, as checks of a finished fill. They see only what a caller sees, and share
 // no code with the package. They aren't in a .tests file, so that scripts can use them too.
 
-import onespiral { Fill, Mask, Pixel, Point }
+import onespiral { Fill, Mask, Pixel, Point, Ring }
 import ./lines { Line, LineGrid, distance, lines_of, round_down, sides_of, turn }
 import ./survey { Sample, Survey }
 
@@ -22,7 +22,7 @@ pub fn all_rules(filled: Fill, mask: Mask, spacing: F64) {
 // The rules that hold whichever rings were traced, and even if a part couldn't be joined up.
 pub fn drawing_rules(filled: Fill, mask: Mask, spacing: F64) {
   drawn = drawing_of(filled, mask, spacing)
-  each_ring_drawn_once(filled)
+  each_ring_drawn_once(filled, spacing)
   no_crossing(drawn)
   gates_clear(filled, spacing)
   slivers_uncovered(filled, drawn, mask, spacing)
@@ -36,6 +36,10 @@ fn drawing_of(filled: Fill, mask: Mask, spacing: F64) -> LineGrid {
 fn key(point: Point) -> (u64, u64) { (point.x.bits(), point.y.bits()) }
 
 fn center_of(x: Int, y: Int) -> Point { Point { x: F64(x) + 0.5, y: F64(y) + 0.5 } }
+
+fn length_of(ring: Ring) -> F64 {
+  sides_of(ring.points).map(side => distance(side.a, side.b)).sum()
+}
 
 // Where a ring crosses a row of samples.
 data Crossing { x: F64, ring: Size }
@@ -64,8 +68,7 @@ fn every_due_ring_traced(filled: Fill, survey: Survey) {
   for id, ring in filled.rings {
     is_regular = ring.depth.is_near((F64(levels[id]) + 0.5) * survey.spacing, 1e-9)
     insist(is_regular, "a ring is between levels", ring.points[0])
-    length = sides_of(ring.points).map(side => distance(side.a, side.b)).sum()
-    insist(length > survey.spacing - 1e-9, "a speck is traced", ring.points[0])
+    insist(length_of(ring) > survey.spacing - 1e-9, "a speck is traced", ring.points[0])
   }
 
   var specks = Set<Sample>()
@@ -92,21 +95,26 @@ fn every_due_ring_traced(filled: Fill, survey: Survey) {
 }
 
 // Rebuilds the drawing from the rings and gates, and has the paths use up every piece of it.
-fn each_ring_drawn_once(filled: Fill) {
+fn each_ring_drawn_once(filled: Fill, spacing: F64) {
   var onward = Map<(u64, u64), (Point, Size)>()
   for ring in filled.rings {
     for side in sides_of(ring.points) { onward[key(side.a)] = (side.b, ring.path) }
   }
 
+  // A ring would hardly be drawn if a gate could take out any amount of it. One segment is the
+  // least that it can take, so that's always allowed.
+  longest_gaps = filled.rings.map(ring => min(1.25 * spacing, length_of(ring) / 2.0))
   for gate in filled.gates {
     [a, b, c, d] = gate.corners
     (near, far) = (filled.rings[gate.rings.0], filled.rings[gate.rings.1])
     insist(near.points.has(a) and far.points.has(c), "a gate isn't on its rings", a)
-    for (from, to) in [(a, b), (c, d)] {
-      var at = from
+    for (ring, from, to) in [(gate.rings.0, a, b), (gate.rings.1, c, d)] {
+      var at = from, length = 0.0
       while at != to {
         (next, _) = onward.swap_remove(key(at))
           else fail Fault { problem: "two gaps overlap", near: at }
+        length += distance(at, next)
+        insist(at == from or length < longest_gaps[ring], "a gate takes out too much", from)
         at = next
       }
     }

@@ -60,13 +60,19 @@ test "a ring that isn't due is noticed" {
 }
 
 test "a ring that no path draws is noticed" {
-  expect each_ring_drawn_once(with_paths([])) fails Fault { problem: "a ring isn't drawn", .. }
+  expect each_ring_drawn_once(with_paths([]), 4.0) fails Fault { problem: "a ring isn't drawn", .. }
 }
 
 test "a path that cuts a corner is noticed" {
   var filled = good_fill()
   _ = filled.paths[0].points.remove(3)
-  expect each_ring_drawn_once(filled) fails Fault { problem: "a path leaves the rings", .. }
+  expect each_ring_drawn_once(filled, 4.0) fails Fault { problem: "a path leaves the rings", .. }
+}
+
+test "a gate that's open the long way round is noticed" {
+  var filled = good_fill()
+  filled.gates[0].corners.swap(0, 1)
+  expect each_ring_drawn_once(filled, 4.0) fails Fault { problem: "a gate takes out too much", .. }
 }
 
 test "paths that cross, touch or double back are noticed" {
