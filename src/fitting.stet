@@ -87,8 +87,16 @@ fn Frame.surrounds(self, spot: Spot) -> Bool {
   @sides.all(side => side.offset_of(spot) > 0) or @sides.all(side => side.offset_of(spot) < 0)
 }
 
+// The two bridges never meet, and are at least half the gate's width apart.
+pub spec fn Frame.bridges_stay_apart(self) -> Bool {
+  opaque
+  stay_apart(@sides[1], @sides[3], @exact_squared_width())
+}
+
 // Whether the frame is convex, with short bridges that keep apart.
 fn Frame.is_well_shaped(self, reach: F64) -> Bool {
+  claim if result { @bridges_stay_apart() }
+
   turns = [0, 1, 2, 3].map(at => @sides[at].offset_of(@sides[(at + 1) % 4].to).sign())
   turns.sum().abs() == 4
     and max(@sides[1].length(), @sides[3].length()) <= reach
@@ -175,6 +183,8 @@ pub fn fit_gate(arrangement: Arrangement, near: Place, far: Place, size: GateSiz
   claim if result is some(gate) {
     frame_of(gate, arrangement.rings).bridges_cross_no_ring(arrangement.rings)
   }
+
+  claim if result is some(gate) { frame_of(gate, arrangement.rings).bridges_stay_apart() }
 
   rings = arrangement.rings
   width = min(width_on(rings[near.ring], size.width), width_on(rings[far.ring], size.width))

@@ -39,10 +39,12 @@ const favored_attempts = [
   Attempt { aim: :anywhere_unfavored, width: 0.0, reach: 3.0 },
 ]
 
-// Each gate is on its rings, crosses no ring, and clears all the other gates.
+// Each gate is on its rings, crosses no ring or itself, and clears all the other gates.
 pub spec fn are_clear(gates: [Gate], rings: [Ring]) -> Bool {
   (every gate in gates {
-    gate.is_on(rings) and frame_of(gate, rings).bridges_cross_no_ring(rings)
+    gate.is_on(rings)
+      and frame_of(gate, rings).bridges_cross_no_ring(rings)
+      and frame_of(gate, rings).bridges_stay_apart()
   })
     and every j in 0..gates.size {
       every i in 0..j {
@@ -230,7 +232,8 @@ fn clears_all(frame: Frame, frames: Buckets<Frame>) -> Bool {
 proof fn one_more_is_clear(gates: [Gate], gate: Gate, rings: [Ring]) {
   require are_clear(gates, rings),
     gate.is_on(rings),
-    frame_of(gate, rings).bridges_cross_no_ring(rings)
+    frame_of(gate, rings).bridges_cross_no_ring(rings),
+    frame_of(gate, rings).bridges_stay_apart()
   require every other in gates {
     frame_of(gate, rings).stays_apart_from(frame_of(other, rings))
   }
