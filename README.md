@@ -1,5 +1,5 @@
 # onespiral
-Fills a shape with one unbroken line, for plotters, sand tables and embroidery machines. It traces rings inward from the edge, and joins them through small gates into a spiral that goes into each lobe, around each hole and back to its start. Parts that are separate, or joined only by a neck narrower than the spacing, get a path each.
+Fills a shape with one unbroken line, for plotters, sand tables and embroidery machines. It traces rings inward from the edge, and joins them through small gates into a spiral that goes into each lobe, around each hole and back to its start. Parts that are separate, or joined only by a neck narrower than the spacing, get a path each. A dot that's barely wider than the spacing gets none, and is reported as a sliver.
 
 Add it to a Stet project with `stet add PATH/TO/THIS/FOLDER local/onespiral`, and then:
 
@@ -39,19 +39,19 @@ To see a picture, build the demo with `stet build demo/main.stet -o tmp/demo`, a
 
 Everything is in pixels, with (0, 0) at the mask's top left corner. The spacing may be a fraction. The outermost ring is half a spacing from the edge, and follows the steps of the pixels, so for smooth curves draw the mask large enough that the spacing is 8 or more.
 
-A fill takes 4 samples for each pixel, and more if the spacing is under 2. The optional `max_samples` defaults to 2^28, which allows 8,191 by 8,191 pixels. A mask of 2,500 by 3,500 takes about 2 seconds at a spacing of 12, and 5 seconds and 850 MB at a spacing of 2.
+A fill takes 4 samples for each pixel, and more if the spacing is under 2. The optional `max_samples` defaults to 2^28, which allows 8,191 by 8,191 pixels. A mask of 2,500 by 3,500 takes about 2 seconds at a spacing of 12, and 5 seconds and 850 MB at a spacing of 2. One that's full of pinholes can take ten times as long, and over twice the memory.
 
 ## What's proved
 These hold for every fill that's returned, whatever the mask and the spacing.
 
 | Rule | Where the proof stops |
 |-|-|
-| Every traced ring is drawn by exactly one path, and that's the one that its `path` names. The path comes to each point of the ring once, apart from those that its gates take out. | That the right rings were traced is only tested. |
+| Every traced ring is drawn by exactly one path, and that's the one that its `path` names. The path comes to each point of the ring once, apart from those that its gates take out. | That the right rings were traced is only tested, and so is that a gate takes out only a little of each. |
 | A path is a closed line that follows its rings and goes through their gates, and goes nowhere else. A point is only left out of it where the line runs straight through that point. | |
 | Two rings share a path exactly when gates join them, and rings that were found to be in different parts never do. | Finding the parts, and joining up all of each one, are only tested. |
 | No ring leaves the filled region. | That the lines through a gate don't is only tested, and so is how far from the edge they all stay. |
-| The lines through a gate cross no ring, and touch only the segments that they start and end on. | That rings don't cross each other or themselves is only tested. |
-| Gates never touch. All four sides of one are at least half the narrower gate's width from all four sides of any other. | |
+| The two lines through a gate never touch each other. They cross no ring, and touch only the segments that they start and end on. | That rings don't cross each other or themselves is only tested. |
+| Gates never touch. All four sides of one are at least half the narrower gate's width from all four sides of any other. | A gate has no least width, so that may be a small fraction of a pixel. |
 
 The proofs are about whole coordinates, which are at least 2,048 to a pixel, and show that the fill's points are those times one scale. That this is the right scale, and rounds nothing, is only tested. `fill` is proved to fail only for a bad spacing or too many samples. Counting those is only tested, and so is that it never panics or runs forever.
 
@@ -66,10 +66,14 @@ The tests for whether two lines touch or keep clear are proved exact, so they ne
 These are tested by checks that share no code with the package. They run on generated masks of up to 40 pixels a side, and on fixed ones of up to 2,500 by 3,500 pixels, or with over 20,000 rings.
 - Every ring that's due is traced, and no other. What's due is worked out from the mask. Only a speck may be missing, which the check takes to be an area less than half a spacing across.
 - Paths never cross or touch, and stay at least 0.42 spacings inside the edge.
-- Each of the mask's parts is one path, and they come in order from the top.
+- Each part that's more than a speck is one path, and they come in order from the top.
+- A gate takes out less than half of a ring, and less than 1.25 spacings of it.
 - The slivers are exactly the uncovered pixels, in connected groups.
 
 These are tested on small masks alone:
 - The distances from the edge are exact.
 - A neck that's no wider than the spacing is never passed, and one that's a pixel wider always is, whether it's level, slanting, bent or between two corners.
+- Small rings that compete for room are all joined.
 - If no gate fits, the part gets another path, and still nothing crosses. No mask is known to cause that, so these tests start from rings that were made or picked by hand.
+
+A script also checks that a place where gates are hard to fit doesn't make the whole fill slow.

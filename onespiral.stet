@@ -40,8 +40,8 @@ pub data Gate { rings: (Size, Size), corners: [Point; 4] }
 // they were made.
 pub data Fill { paths: List<ToolPath>, slivers: List<Sliver>, rings: List<Ring>, gates: List<Gate> }
 
-// How many samples of the distance from the edge a fill may take. Each costs 5 to 25 bytes, and the
-// most at a fine spacing.
+// How many samples of the distance from the edge a fill may take. Each costs about 5 bytes at a
+// wide spacing and 25 at a fine one, or 60 if the shape is also full of holes.
 pub type SampleLimit = Int where 1 <= it < 1 << 32
 
 pub type FillError = bad_spacing(F64) | too_many_samples(SampleLimit)
