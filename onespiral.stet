@@ -7,6 +7,7 @@ pub module
 part src/proofs/fill
 
 import ./src/arrangement { Arrangement }
+import ./src/dots
 import ./src/field
 import ./src/fitting { Frame }
 import ./src/gates as gating { GateList }
@@ -21,7 +22,7 @@ import ./src/splicing { Spliced }
 pub type Mask = mask.Mask
 pub type WrongPixelCount = mask.WrongPixelCount
 pub type Point = point.Point
-pub type Pixel = slivers.Pixel
+pub type Pixel = mask.Pixel
 pub type Sliver = slivers.Sliver
 
 // A line to draw without lifting the tool. It starts on the outermost of its rings, and its last
@@ -30,7 +31,8 @@ pub data ToolPath { part: Size, points: List<Point> }
 
 // A ring as it was traced, before any gate was opened in it. Its last point leads back to its
 // first. `depth` is its distance from the edge, and `path` is the index of the path that draws it.
-pub data Ring { depth: F64, path: Size, points: List<Point> }
+// A ring that `is_added` was put there by covering.
+pub data Ring { depth: F64, path: Size, points: List<Point>, is_added: Bool = false }
 
 // `rings` has the indexes of the two rings that a gate joins. The first is open from corner 0 on to
 // corner 1, and the second from 2 on to 3. The path goes from corner 0 to 3, and from 2 to 1.
@@ -60,7 +62,14 @@ pub FillError is Shown {
 //
 // It takes 4 samples for each pixel, or more if the spacing is under 2. `max_samples` turns a
 // spacing that's far too small into a failure, where it would otherwise use up all the memory.
-pub fn fill(mask: Mask, spacing: F64, max_samples: SampleLimit = 1 << 28) -> Fill fails FillError {
+//
+// `covering` adds a ring to each dot that would have no path.
+pub fn fill(
+  mask: Mask,
+  spacing: F64,
+  max_samples: SampleLimit = 1 << 28,
+  covering: Bool = false,
+) -> Fill fails FillError {
   // Every ring that's traced is inside the shape, and is spliced into exactly one path, by gates
   // that all clear each other.
   claim if succeeds {
@@ -90,8 +99,15 @@ pub fn fill(mask: Mask, spacing: F64, max_samples: SampleLimit = 1 << 28) -> Fil
   if not (spacing.is_finite() and spacing > 0.0) { fail :bad_spacing(spacing) }
   cells = cells_per_pixel(mask, spacing, max_samples) else fail :too_many_samples(max_samples)
 
+  if covering { return fill_covered(mask, spacing, cells) }
   traced = rings.trace_all(field.measure(mask, cells), spacing * F64(cells))
   fill_with(traced, mask, spacing, cells)
+}
+
+fn fill_covered(mask: Mask, spacing: F64, cells: Size) -> Fill {
+  depths = field.measure(mask, cells)
+  traced = rings.trace_all(depths, spacing * F64(cells))
+  fill_with(dots.with_dots(traced, mask, depths, spacing), mask, spacing, cells)
 }
 
 // Makes the fill from rings that were traced with this many cells to a pixel.
@@ -140,6 +156,7 @@ fn to_fill(
       depth: rings.depth_of_level(layout.rings[id].level, spacing),
       path: spliced.path_of_ring[id],
       points: in_pixels(layout.rings[id].points, unit),
+      is_added: layout.rings[id].is_added,
     }),
     gates: gates.map(gate => Gate {
       rings: (gate.near.ring, gate.far.ring),

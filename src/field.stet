@@ -5,7 +5,7 @@
 
 part proofs/depths
 
-import ./mask { Mask }
+import ./mask { Mask, Pixel }
 
 pub type Field {
   pub readonly cells_per_pixel: Size,
@@ -80,6 +80,12 @@ pub fn Field.squared_depth(self, x: Int, y: Int) -> Int {
 }
 
 pub fn Field.depth(self, x: Int, y: Int) -> F64 { F64(@squared_depth(x, y)).sqrt() }
+
+// The sample at a pixel's center. There only is one if `cells_per_pixel` is even.
+pub fn Field.center_of(self, pixel: Pixel) -> (Int, Int) {
+  half = @cells_per_pixel / 2
+  (pixel.x * @cells_per_pixel + half, pixel.y * @cells_per_pixel + half)
+}
 
 pub fn Field.greatest_squared_depth(self) -> Int {
   @squared_depths.max() else panic("a field has at least one sample")

@@ -4,6 +4,8 @@
 pub type Mask { pub readonly width: Size, pub readonly height: Size, pixels: List<Bool> }
   where pixels.size == width * height
 
+pub data Pixel { x: Int, y: Int }
+
 pub data WrongPixelCount { width: Size, height: Size, given: Size }
 
 pub WrongPixelCount is Shown {

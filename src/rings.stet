@@ -4,15 +4,16 @@ part proofs/tracing
 
 import ./field { Field, is_interior }
 import ./geometry { Segment, Spot, units_per_cell }
-import ./mask { Mask }
+import ./mask { Mask, Pixel }
 
 // A spacing of this many cells keeps two levels out of any one cell, so that rings can't cross, and
 // gives a gate several points of each ring to choose from.
 pub const least_cells_per_spacing = 4.0
 
 // A closed line at one depth. Level 0 is half a spacing from the edge, and each later level is a
-// spacing further in. The last point leads back to the first.
-pub data Ring { level: Size, points: List<Spot>, length: F64 }
+// spacing further in. The last point leads back to the first. Covering adds rings to the regular
+// ones.
+pub data Ring { level: Size, points: List<Spot>, length: F64, is_added: Bool = false }
 
 // A position counts on around the ring, in either direction.
 pub fn Ring.point(self, position: Int) -> Spot {
@@ -86,6 +87,29 @@ pub fn trace_all(field: Field, cells_per_spacing: F64) -> List<Ring> {
       ring = contours[level].follow(field, start, edit is_traced)
       if ring.length >= cells_per_spacing * F64(units_per_cell) { rings.push(ring) }
     }
+  }
+
+  rings
+}
+
+// Returns an added ring around each pixel's center, however short it is.
+pub fn trace_around(pixels: [Pixel], field: Field, cells_per_spacing: F64) -> List<Ring> {
+  require cells_per_spacing >= least_cells_per_spacing
+
+  claim every ring in result { ring.is_added and keeps_by_depth(ring.points, field) }
+
+  contours = contours_of(field, cells_per_spacing)
+  var rings = List<Ring>(), is_traced = List.filled(field.columns * field.rows, false)
+  for pixel in pixels {
+    (center, y) = field.center_of(pixel)
+    contour = contours.last_where(contour => contour.surrounds(field, center, y))
+      else panic("the pixel is more than half a spacing deep")
+    var x = center
+    while contour.surrounds(field, x - 1, y) { x -= 1 }
+
+    if is_traced[y * field.columns + x] { continue }
+    ring = contour.follow(field, Crossing { x, y, dx: -1, dy: 0 }, edit is_traced)
+    rings.push(Ring { ..ring, is_added: true })
   }
 
   rings

@@ -1,14 +1,12 @@
 // Finds the filled pixels that no path covers.
 
 import ./coverage { Coverage }
-import ./mask { Mask }
+import ./mask { Mask, Pixel }
 import ./point { Point }
 
 // A path covers half a spacing on each side. The little extra keeps a pixel that's right between
 // two rings from being reported because of how they were sampled.
 const reach_in_spacings = 0.55
-
-pub data Pixel { x: Int, y: Int }
 
 // Uncovered pixels that touch at their sides or corners, in reading order.
 pub data Sliver { pixels: List<Pixel> }

@@ -1,0 +1,100 @@
+// Gives a ring to each dot that's too small for a regular one. A dot is a group of filled pixels
+// that touches no other, and fits in an upright square two spacings wide.
+
+import ./field { Field }
+import ./geometry { Bounds, units_per_cell }
+import ./mask { Mask, Pixel }
+import ./rings { Ring }
+
+// Puts the dots' rings among the traced ones, each where a scan from the top meets it. The spacing
+// is in pixels.
+pub fn with_dots(take traced: List<Ring>, mask: Mask, field: Field, spacing: F64) -> List<Ring> {
+  cells_per_spacing = spacing * F64(field.cells_per_pixel)
+  units_per_pixel = field.cells_per_pixel * units_per_cell
+  on_rings = Set.of(traced.map(ring => Pixel {
+    x: ring.points[0].x / units_per_pixel,
+    y: ring.points[0].y / units_per_pixel,
+  }))
+
+  middles = find(mask, 2.0 * spacing)
+    .filter(dot => not dot.any(pixel => on_rings.has(pixel)))
+    .filter_map(dot => middle_of(dot, field, cells_per_spacing))
+  merged(traced, rings.trace_around(middles, field, cells_per_spacing))
+}
+
+// Returns the pixels of each group that fits in a square with this side.
+fn find(mask: Mask, side: F64) -> List<List<Pixel>> {
+  var dots = List<List<Pixel>>(), is_seen = List.filled(mask.width * mask.height, false)
+  for y in 0..mask.height {
+    for x in 0..mask.width {
+      if is_seen[y * mask.width + x] or not mask.is_filled(x, y) { continue }
+      if visit_group(mask, Pixel { x, y }, side, edit is_seen) is some(dot) { dots.push(dot) }
+    }
+  }
+
+  dots
+}
+
+// Marks all the pixels that are connected to one. It only keeps them while they fit in the square,
+// since a group may be the whole mask.
+fn visit_group(mask: Mask, start: Pixel, side: F64, edit is_seen: [Bool]) -> List<Pixel>? {
+  var pixels = List<Pixel>(), bounds = bounds_of(start), fits = true, waiting = Deque<Pixel>()
+  is_seen[start.y * mask.width + start.x] = true
+  waiting.push_back(start)
+  while waiting.pop_front() is some(pixel) {
+    bounds = bounds.joined_with(bounds_of(pixel))
+    fits = F64(max(bounds.right - bounds.left, bounds.bottom - bounds.top)) <= side
+    if fits { pixels.push(pixel) }
+    for y in pixel.y - 1..=pixel.y + 1 {
+      for x in pixel.x - 1..=pixel.x + 1 {
+        if mask.is_filled(x, y) and not is_seen[y * mask.width + x] {
+          is_seen[y * mask.width + x] = true
+          waiting.push_back(Pixel { x, y })
+        }
+      }
+    }
+  }
+
+  if fits { pixels } else { none }
+}
+
+fn bounds_of(pixel: Pixel) -> Bounds {
+  Bounds { left: pixel.x, top: pixel.y, right: pixel.x + 1, bottom: pixel.y + 1 }
+}
+
+// Of the pixels that are more than half a spacing deep, the one that's nearest their middle. They
+// may be in separate specks, and a ring around more than one would pass a narrow neck.
+fn middle_of(dot: [Pixel], field: Field, cells_per_spacing: F64) -> Pixel? {
+  depth = rings.depth_of_level(0, cells_per_spacing)
+  deep = dot.filter(pixel => {
+    (x, y) = field.center_of(pixel)
+    F64(field.squared_depth(x, y)) > depth * depth
+  })
+
+  (sum_x, sum_y) = (deep.sum(pixel => pixel.x), deep.sum(pixel => pixel.y))
+  deep.min_by(pixel => F64(pixel.x * deep.size - sum_x).hypot(F64(pixel.y * deep.size - sum_y)))
+}
+
+fn merged(take traced: List<Ring>, take dots: List<Ring>) -> List<Ring> {
+  dots.sort_by(first_met)
+  var all = List<Ring>(), next = 0
+  for ring in take traced {
+    met = first_met(ring)
+    while next < dots.size and first_met(dots[next]) < met {
+      all.push(dots[next])
+      next += 1
+    }
+
+    all.push(ring)
+  }
+
+  all + dots[next..]
+}
+
+// The row and then the column where a scan of the samples first crosses a ring.
+fn first_met(ring: Ring) -> (Int, Int) {
+  ring.points
+      .filter_map(point => if point.y % units_per_cell == 0 { (point.y, point.x) } else { none })
+      .min()
+    else panic("every ring crosses a row")
+}

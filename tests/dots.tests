@@ -1,0 +1,82 @@
+// Which dots get a ring when covering is on.
+
+import onespiral { Fill, Mask }
+import ../src/shapes
+import ./checks
+
+fn covered(mask: Mask, spacing: F64) -> Fill {
+  filled = onespiral.fill(mask, spacing, covering: true)
+  expect checks.drawing_rules(filled, mask, spacing) succeeds
+  filled
+}
+
+// Each is a left, a top, a width and a height.
+fn boxes(list: [(Int, Int, Int, Int)]) -> Mask {
+  Mask.new(
+    80,
+    80,
+    (x, y) => list.any(
+      ((left, top, width, height)) => left <= x < left + width and top <= y < top + height
+    ),
+  )
+}
+
+test "the dot of an i is the first part, and its stem is as before" {
+  letter = Mask.new(12, 80, (_, y) => y is not 12..=19)
+  (plain, filled) = (onespiral.fill(letter, 10.0), covered(letter, 10.0))
+  expect plain.paths.size == 1 and plain.paths[0].points.all(point => point.y > 20.0)
+  expect filled.paths.map(path => path.part) == [0, 1] and filled.gates.is_empty()
+  expect filled.rings.map(ring => (ring.is_added, ring.depth, ring.path))
+    == [(true, 5.0, 0), (false, 5.0, 1)]
+  expect filled.paths[0].points.all(point => point.y < 12.0)
+  expect filled.rings[1].points == plain.rings[0].points
+  expect filled.paths[1].points == plain.paths[0].points
+}
+
+test "dots are numbered from the top, and then from the left, among the other parts" {
+  mask =
+    boxes([(40, 0, 12, 12), (0, 14, 12, 12), (20, 14, 30, 13), (60, 14, 12, 12), (0, 60, 12, 12)])
+  filled = covered(mask, 10.0)
+  expect filled.paths.map(path => path.part) == [0, 1, 2, 3, 4]
+  expect filled.paths.map(path => (path.points[0].x.round(), path.points[0].y.round()))
+    == [(45.0, 6.0), (5.0, 20.0), (25.0, 20.0), (65.0, 20.0), (5.0, 66.0)]
+}
+
+test "a dot in a hole is a part of its own" {
+  outer = shapes.frame(60, 14)
+  mask = Mask.new(60, 60, (x, y) => outer.is_filled(x, y) or (x is 24..=35 and y is 24..=35))
+  expect covered(mask, 10.0).rings.map(ring => (ring.is_added, ring.path))
+    == [(false, 0), (false, 0), (true, 1)]
+}
+
+test "a dot needs a pixel whose center is more than half a spacing deep" {
+  expect covered(shapes.rectangle(10, 10), each(9.0, 10.0)).paths.is_empty()
+  expect covered(shapes.rectangle(10, 10), 8.999).paths.size == 1
+  expect covered(shapes.rectangle(1, 1), 0.999999).paths.size == 1
+}
+
+test "a dot fits in a square two spacings wide" {
+  (tail, is_upright) = (each(8, 9), each(false, true))
+  mask = boxes([(0, 0, 12, 12), if is_upright { (5, 12, 1, tail) } else { (12, 5, tail, 1) }])
+  expect covered(mask, 10.0).paths.size == if tail == 8 { 1 } else { 0 }
+}
+
+test "a speck that touches more of the shape, even at a corner, isn't a dot" {
+  expect covered(boxes([(0, 0, 12, 12), (12, 12, 30, 13)]), 10.0).paths.size == 1
+  expect covered(boxes([(0, 0, 12, 12), (13, 12, 30, 13)]), 10.0).paths.size == 2
+}
+
+test "a dot that has a path gets no other, even if its ring misses every pixel's center" {
+  mask = each(shapes.rectangle(14, 14), shapes.rectangle(10, 19))
+  expect covered(mask, 9.5) == onespiral.fill(mask, 9.5)
+}
+
+test "a dot that's deep in two places gets one ring, which doesn't pass the neck between them" {
+  filled = covered(boxes([(0, 0, 11, 11), (9, 9, 11, 11)]), 10.0)
+  expect filled.rings.size == 1 and filled.paths[0].points.all(point => point.x < 6.5)
+}
+
+test "there's no dot where there's no room" {
+  expect covered(shapes.rectangle(each(0, 4), each(0, 9)), 4.0).paths.is_empty()
+  expect onespiral.fill(shapes.rectangle(9, 9), F64.max_value(), covering: true).paths.is_empty()
+}
