@@ -153,7 +153,7 @@ fn to_fill(
       points: lines[id],
     }),
     rings: List.filled_by(layout.rings.size, id => Ring {
-      depth: rings.depth_of_level(layout.rings[id].level, spacing),
+      depth: layout.rings[id].depth(spacing),
       path: spliced.path_of_ring[id],
       points: in_pixels(layout.rings[id].points, unit),
       is_added: layout.rings[id].is_added,

@@ -19,7 +19,7 @@ pub fn with_dots(take traced: List<Ring>, mask: Mask, field: Field, spacing: F64
   middles = find(mask, 2.0 * spacing)
     .filter(dot => not dot.any(pixel => on_rings.has(pixel)))
     .filter_map(dot => middle_of(dot, field, cells_per_spacing))
-  merged(traced, rings.trace_around(middles, field, cells_per_spacing))
+  merged(traced, rings.trace_around(middles, field, cells_per_spacing, (_, _) => true))
 }
 
 // Returns the pixels of each group that fits in a square with this side.

@@ -25,11 +25,26 @@ pub fn Ring.segment(self, position: Int) -> Segment {
   Segment { from: @point(position), to: @point(position + 1) }
 }
 
+pub fn Ring.segments(self) -> List<Segment> {
+  List.filled_by(@points.size, position => @segment(position))
+}
+
 // The direction alternates with the level. That makes any two neighbors run opposite ways where
 // they face each other, which is what lets a gate join them without a twist.
 pub fn Ring.is_deeper_on_right(self) -> Bool { @level % 2 == 0 }
 
 pub fn depth_of_level(level: Int, spacing: F64) -> F64 { (F64(level) + 0.5) * spacing }
+
+// An added ring stands in for one of its level, where the shape is too thin for that. It's a little
+// more than halfway in from the last level, so it doesn't fit between two regular rings. At level 0
+// it's a dot's speck.
+fn added_depth_of_level(level: Int, spacing: F64) -> F64 {
+  if level == 0 { depth_of_level(0, spacing) } else { (F64(level) + 0.05) * spacing }
+}
+
+pub fn Ring.depth(self, spacing: F64) -> F64 {
+  if @is_added { added_depth_of_level(@level, spacing) } else { depth_of_level(@level, spacing) }
+}
 
 spec data Sample { x: Int, y: Int }
 
@@ -64,7 +79,7 @@ pub fn trace_all(field: Field, cells_per_spacing: F64) -> List<Ring> {
 
   claim every ring in result { keeps_by_depth(ring.points, field) }
 
-  contours = contours_of(field, cells_per_spacing)
+  contours = contours_of(field, level => depth_of_level(level, cells_per_spacing))
   var rings = List<Ring>()
 
   // For each sample, whether a ring has been traced between it and the sample on its left.
@@ -84,7 +99,7 @@ pub fn trace_all(field: Field, cells_per_spacing: F64) -> List<Ring> {
       }
 
       if is_traced[y * field.columns + x] { continue }
-      ring = contours[level].follow(field, start, edit is_traced)
+      ring = contours[level].follow(field, start, (_, _) => true, edit is_traced)
       if ring.length >= cells_per_spacing * F64(units_per_cell) { rings.push(ring) }
     }
   }
@@ -92,23 +107,34 @@ pub fn trace_all(field: Field, cells_per_spacing: F64) -> List<Ring> {
   rings
 }
 
-// Returns an added ring around each pixel's center, however short it is.
-pub fn trace_around(pixels: [Pixel], field: Field, cells_per_spacing: F64) -> List<Ring> {
+// Returns an added ring around each pixel's center, however short it is. It follows the deepest
+// contour that the center is inside, but turns aside from any sample that isn't clear. Pixels that
+// one ring goes around share it, and are found fastest in reading order.
+pub fn trace_around(
+  pixels: [Pixel],
+  field: Field,
+  cells_per_spacing: F64,
+  is_clear: pure fn(Int, Int) -> Bool,
+) -> List<Ring> {
   require cells_per_spacing >= least_cells_per_spacing
 
   claim every ring in result { ring.is_added and keeps_by_depth(ring.points, field) }
 
-  contours = contours_of(field, cells_per_spacing)
+  contours = contours_of(field, level => added_depth_of_level(level, cells_per_spacing))
   var rings = List<Ring>(), is_traced = List.filled(field.columns * field.rows, false)
+  var last_center = (0, 0)
   for pixel in pixels {
     (center, y) = field.center_of(pixel)
-    contour = contours.last_where(contour => contour.surrounds(field, center, y))
-      else panic("the pixel is more than half a spacing deep")
+    contour = contours[contours.partition_point(outer => outer.surrounds(field, center, y)) - 1]
     var x = center
-    while contour.surrounds(field, x - 1, y) { x -= 1 }
+    while (x, y) != last_center and contour.surrounds(field, x - 1, y) and is_clear(x - 1, y) {
+      x -= 1
+    }
 
-    if is_traced[y * field.columns + x] { continue }
-    ring = contour.follow(field, Crossing { x, y, dx: -1, dy: 0 }, edit is_traced)
+    is_new = (x, y) != last_center and not is_traced[y * field.columns + x]
+    last_center = (center, y)
+    if not is_new { continue }
+    ring = contour.follow(field, Crossing { x, y, dx: -1, dy: 0 }, is_clear, edit is_traced)
     rings.push(Ring { ..ring, is_added: true })
   }
 
@@ -118,11 +144,11 @@ pub fn trace_around(pixels: [Pixel], field: Field, cells_per_spacing: F64) -> Li
 // All the places at one level's depth, which is in cells.
 data Contour { level: Size, depth: F64, squared_depth: Size }
 
-fn contours_of(field: Field, cells_per_spacing: F64) -> List<Contour> {
+fn contours_of(field: Field, depth_of: pure fn(Int) -> F64) -> List<Contour> {
   deepest = field.greatest_squared_depth()
   var contours = List<Contour>()
   loop {
-    depth = depth_of_level(contours.size, cells_per_spacing)
+    depth = depth_of(contours.size)
 
     // Squares are compared, as in `surrounds`, since a root could round to the level's own depth.
     if depth * depth >= F64(deepest) { return contours }
@@ -138,7 +164,13 @@ fn Contour.surrounds(self, field: Field, x: Int, y: Int) -> Bool {
 // A contour passes between the sample (x, y), which is inside it, and the one (dx, dy) away.
 data Crossing { x: Int, y: Int, dx: Int, dy: Int }
 
-fn Contour.follow(self, field: Field, start: Crossing, edit is_traced: [Bool]) -> Ring {
+fn Contour.follow(
+  self,
+  field: Field,
+  start: Crossing,
+  is_clear: pure fn(Int, Int) -> Bool,
+  edit is_traced: [Bool],
+) -> Ring {
   require 0 <= start.x < field.columns,
     0 <= start.y < field.rows,
     @surrounds(field, start.x, start.y)
@@ -166,7 +198,7 @@ fn Contour.follow(self, field: Field, start: Crossing, edit is_traced: [Bool]) -
 
     point = @locate(field, crossing)
     ring.points.push(point)
-    crossing = @next_crossing(field, crossing)
+    crossing = @next_crossing(field, crossing, is_clear)
     prove every spot: Spot {
       if crossing.has(spot) { is_step_by_depth(point, spot, field) }
     }
@@ -182,7 +214,12 @@ fn Contour.follow(self, field: Field, start: Crossing, edit is_traced: [Bool]) -
 
 // Goes through one cell, with the inside on the right. Two inside samples that only meet at a
 // diagonal count as joined, since that makes fewer rings.
-fn Contour.next_crossing(self, field: Field, crossing: Crossing) -> Crossing {
+fn Contour.next_crossing(
+  self,
+  field: Field,
+  crossing: Crossing,
+  is_clear: pure fn(Int, Int) -> Bool,
+) -> Crossing {
   proved require crossing.is_in(field)
 
   claim result.is_in(field)
@@ -192,9 +229,10 @@ fn Contour.next_crossing(self, field: Field, crossing: Crossing) -> Crossing {
 
   Crossing { x, y, dx, dy } = crossing
   (ahead_x, ahead_y) = (-dy, dx)
-  if @surrounds(field, x + dx + ahead_x, y + dy + ahead_y) {
-    Crossing { x: x + dx + ahead_x, y: y + dy + ahead_y, dx: -ahead_x, dy: -ahead_y }
-  } else if @surrounds(field, x + ahead_x, y + ahead_y) {
+  (across_x, across_y) = (x + dx + ahead_x, y + dy + ahead_y)
+  if @surrounds(field, across_x, across_y) and is_clear(across_x, across_y) {
+    Crossing { x: across_x, y: across_y, dx: -ahead_x, dy: -ahead_y }
+  } else if @surrounds(field, x + ahead_x, y + ahead_y) and is_clear(x + ahead_x, y + ahead_y) {
     Crossing { x: x + ahead_x, y: y + ahead_y, dx, dy }
   } else {
     Crossing { x, y, dx: ahead_x, dy: ahead_y }
@@ -208,7 +246,13 @@ fn Contour.locate(self, field: Field, crossing: Crossing) -> Spot {
 
   Crossing { x, y, dx, dy } = crossing
   inside = field.depth(x, y)
-  fraction = (inside - @depth) / (inside - field.depth(x + dx, y + dy))
+
+  // If the other sample is deep enough too, the ring is turning aside from it.
+  fraction = if @surrounds(field, x + dx, y + dy) {
+    0.5
+  } else {
+    (inside - @depth) / (inside - field.depth(x + dx, y + dy))
+  }
 
   // The point stays off both samples. Otherwise rings would touch at one that has their very depth.
   units = (fraction * F64(units_per_cell)).round().to_int_clamped(1, units_per_cell - 1)

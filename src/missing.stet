@@ -1,0 +1,100 @@
+// Finds the pixels that lines would miss, and traces rings to cover them.
+
+import ./coverage { Coverage }
+import ./field { Field }
+import ./geometry { Segment, Spot, units_per_cell }
+import ./mask { Mask, Pixel }
+import ./point { Point }
+import ./rings { Ring }
+
+// A pixel is missed if its center is further than this from every line.
+const reach_in_spacings = 2.0 / 3.0
+
+// A ring is added only around samples that are this far from every line. It passes half a cell from
+// them, which is at most an eighth of a spacing, and so still keeps a third of one away.
+const clearance_in_spacings = 0.5
+
+// The pixels that mustn't be missed. They're those whose centers are inside a part that has a ring,
+// and so more than half a spacing from the edge. The spacing is in pixels.
+pub type Target { pixels: Mask, cells_per_pixel: Size, spacing: F64 }
+
+pub fn Target.new(rings: [Ring], mask: Mask, cells_per_pixel: Size, spacing: F64) -> Target {
+  // A ring of level 0 leads into a part or out of it, wherever it crosses a row of centers.
+  side = cells_per_pixel * units_per_cell
+  var is_crossed_before = List.filled(mask.width * mask.height + 1, false)
+  for ring in rings {
+    if ring.level > 0 { continue }
+    for point in ring.points {
+      if point.y % side != side / 2 { continue }
+      at = point.y / side * mask.width + (point.x + side / 2) / side
+      is_crossed_before[at] = not is_crossed_before[at]
+    }
+  }
+
+  var is_inside = false
+  pixels = Mask.new(mask.width, mask.height, (x, y) => {
+    is_inside = is_inside != is_crossed_before[y * mask.width + x]
+    is_inside
+  })
+
+  Target { pixels, cells_per_pixel, spacing }
+}
+
+// In reading order.
+pub fn Target.missed_by(self, lines: [Segment]) -> List<Pixel> {
+  is_missed = coverage_of(lines, @grid(), reach_in_spacings * @spacing)
+    .bare_pixels((x, y) => @pixels.is_filled(x, y))
+  var missed = List<Pixel>()
+  for at in 0..is_missed.size {
+    if is_missed[at] {
+      missed.push(Pixel { x: at % @pixels.width, y: at / @pixels.width })
+    }
+  }
+
+  missed
+}
+
+// Returns a ring around each bare place in which the lines miss a pixel. The lines have to include
+// all of each regular ring.
+pub fn Target.rings_to_add(self, lines: [Segment], field: Field) -> List<Ring> {
+  claim every ring in result { ring.is_added and rings.keeps_by_depth(ring.points, field) }
+
+  missed = @missed_by(lines)
+  if missed.is_empty() { return [] }
+
+  cells_per_spacing = @spacing * F64(@cells_per_pixel)
+  samples = Grid {
+    corner: Spot { x: -units_per_cell / 2, y: -units_per_cell / 2 },
+    side: units_per_cell,
+    columns: field.columns,
+    rows: field.rows,
+  }
+
+  is_clear = coverage_of(lines, samples, clearance_in_spacings * cells_per_spacing)
+    .bare_pixels((_, _) => true)
+  rings.trace_around(missed, field, cells_per_spacing, (x, y) => is_clear[y * field.columns + x])
+}
+
+// Squares with a side in units, from a top left corner.
+data Grid { corner: Spot, side: Int, columns: Size, rows: Size }
+
+fn Target.grid(self) -> Grid {
+  Grid {
+    corner: Spot { x: 0, y: 0 },
+    side: @cells_per_pixel * units_per_cell,
+    columns: @pixels.width,
+    rows: @pixels.height,
+  }
+}
+
+fn Grid.point(self, spot: Spot) -> Point {
+  Point { x: F64(spot.x - @corner.x) / F64(@side), y: F64(spot.y - @corner.y) / F64(@side) }
+}
+
+// The reach is in the grid's squares.
+fn coverage_of(lines: [Segment], grid: Grid, reach: F64) -> Coverage {
+  var coverage = Coverage.new(grid.columns, grid.rows, reach)
+  for line in lines { coverage.add(grid.point(line.from), grid.point(line.to)) }
+
+  coverage
+}

@@ -1,0 +1,56 @@
+import ./field
+import ./shapes
+
+// These all have two cells to a pixel, and a spacing of 8.
+
+fn regular(mask: Mask) -> List<Ring> { rings.trace_all(field.measure(mask, 2), 16.0) }
+
+fn target_of(mask: Mask) -> Target { Target.new(regular(mask), mask, 2, 8.0) }
+
+fn lines_of(all: [Ring]) -> List<Segment> { all.flat_map(ring => ring.segments()) }
+
+fn added(mask: Mask, more_lines: [Segment] = []) -> List<Ring> {
+  target_of(mask).rings_to_add(lines_of(regular(mask)) + more_lines, field.measure(mask, 2))
+}
+
+fn spot(x: Int, y: Int) -> Spot { Spot { x: x * 2048, y: y * 2048 } }
+
+test "the target is what's deeper than half a spacing, apart from specks" {
+  outer = shapes.frame(50, 12)
+  mask = Mask.new(50, 50, (x, y) => outer.is_filled(x, y) or (x is 20..=28 and y is 20..=28))
+  depths = field.measure(outer, 2)
+  expect target_of(mask).pixels
+    == Mask.new(50, 50, (x, y) => depths.depth(2 * x + 1, 2 * y + 1) > 8.0)
+  expect field.measure(mask, 2).depth(49, 49) > 8.0
+}
+
+test "a bar's ring misses the rows that are more than two thirds of a spacing from it" {
+  bar = shapes.rectangle(40, 24)
+  missed = target_of(bar).missed_by(lines_of(regular(bar)))
+  expect missed.size == 22 * 6
+  expect missed.first() == Pixel { x: 9, y: 9 } and missed.last() == Pixel { x: 30, y: 14 }
+}
+
+test "a stripe gets one ring, at one depth, which runs the other way from the ring around it" {
+  bar = shapes.rectangle(40, 24)
+  [ring] = added(bar) else panic("there's one ring")
+  expect ring.is_added and ring.depth(8.0).is_near(8.4, 1e-9)
+  expect ring.segment(0).offset_of(spot(20, 12)) < 0
+  expect ring.points.all(point => {
+    depth = min(min(point.x, 40 * 2048 - point.x), min(point.y, 24 * 2048 - point.y))
+    (F64(depth) / 2048.0).is_near(8.4, 0.001)
+  })
+
+  expect target_of(bar).missed_by(lines_of(regular(bar) + [ring])).is_empty()
+}
+
+test "a line across a stripe cuts it in two, and the rings keep away from that line" {
+  across = Segment { from: spot(30, 4), to: spot(30, 20) }
+  halves = added(shapes.rectangle(60, 24), [across])
+  expect halves.size == 2
+  expect lines_of(halves).all(line => line.distance_to(across) >= 3.75 * 2048.0)
+}
+
+test "slivers that miss no pixel get no ring" {
+  expect added(each(shapes.rectangle(48, 48), shapes.rectangle(60, 18))).is_empty()
+}
