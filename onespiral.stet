@@ -7,13 +7,15 @@ pub module
 part src/proofs/fill
 
 import ./src/arrangement { Arrangement }
+import ./src/stripes
 import ./src/dots
 import ./src/field
 import ./src/fitting { Frame }
 import ./src/gates as gating { GateList }
 import ./src/geometry { Spot, units_per_cell }
-import ./src/joining
+import ./src/joining { Joined }
 import ./src/mask
+import ./src/missing { Target }
 import ./src/point
 import ./src/rings
 import ./src/slivers
@@ -31,7 +33,9 @@ pub data ToolPath { part: Size, points: List<Point> }
 
 // A ring as it was traced, before any gate was opened in it. Its last point leads back to its
 // first. `depth` is its distance from the edge, and `path` is the index of the path that draws it.
-// A ring that `is_added` was put there by covering.
+//
+// A ring that `is_added` was put there by covering. It runs at its `depth` beside the regular ring
+// around it, and goes deeper where it turns aside from another ring or a gate.
 pub data Ring { depth: F64, path: Size, points: List<Point>, is_added: Bool = false }
 
 // `rings` has the indexes of the two rings that a gate joins. The first is open from corner 0 on to
@@ -63,7 +67,8 @@ pub FillError is Shown {
 // It takes 4 samples for each pixel, or more if the spacing is under 2. `max_samples` turns a
 // spacing that's far too small into a failure, where it would otherwise use up all the memory.
 //
-// `covering` adds a ring to each dot that would have no path.
+// `covering` adds rings in the bare stripes that the regular ones leave, as part of the same paths.
+// It also gives a ring to each dot that would have no path.
 pub fn fill(
   mask: Mask,
   spacing: F64,
@@ -104,27 +109,31 @@ pub fn fill(
   fill_with(traced, mask, spacing, cells)
 }
 
-fn fill_covered(mask: Mask, spacing: F64, cells: Size) -> Fill {
-  depths = field.measure(mask, cells)
-  traced = rings.trace_all(depths, spacing * F64(cells))
-  fill_with(dots.with_dots(traced, mask, depths, spacing), mask, spacing, cells)
-}
-
 // Makes the fill from rings that were traced with this many cells to a pixel.
 fn fill_with(take traced: List<rings.Ring>, mask: Mask, spacing: F64, cells: Size) -> Fill {
-  claim is_fill_of(result, old traced, cells) and is_linked_up(result)
-  claim every arrangement.arrange(_, _) returned layout {
-    keeps_parts_apart(result, layout.part_of_ring)
-  }
+  if traced.is_empty() { return bare_fill(mask, spacing) }
+  draw(joining.join(traced, in_units(spacing, cells)), mask, spacing, cells)
+}
 
-  if traced.is_empty() {
-    return Fill { paths: [], slivers: slivers.find(mask, [], spacing), rings: [], gates: [] }
-  }
+fn fill_covered(mask: Mask, spacing: F64, cells: Size) -> Fill {
+  depths = field.measure(mask, cells)
+  traced = dots.with_dots(rings.trace_all(depths, spacing * F64(cells)), mask, depths, spacing)
+  if traced.is_empty() { return bare_fill(mask, spacing) }
+  target = Target.new(traced, mask, cells, spacing)
+  draw(stripes.cover(traced, target, depths, in_units(spacing, cells)), mask, spacing, cells)
+}
 
-  spacing_in_units = (spacing * F64(cells * units_per_cell)).round().to_int()
+fn bare_fill(mask: Mask, spacing: F64) -> Fill {
+  Fill { paths: [], slivers: slivers.find(mask, [], spacing), rings: [], gates: [] }
+}
+
+fn in_units(spacing: F64, cells: Size) -> Int {
+  (spacing * F64(cells * units_per_cell)).round().to_int()
     else panic("a mask with a ring is wider than the spacing")
-  layout = arrangement.arrange(traced, spacing_in_units)
-  gates = joining.place_gates(layout, spacing_in_units)
+}
+
+fn draw(joined: Joined, mask: Mask, spacing: F64, cells: Size) -> Fill {
+  Joined { layout, gates } = joined
   spliced = splicing.splice(layout.rings, gates)
 
   filled = to_fill(layout, gates.gates, spliced, mask, spacing, cells)

@@ -18,6 +18,8 @@ pub type Frame { pub readonly sides: [Segment; 4] }
 
 pub fn Frame.bounds(self) -> Bounds { @sides[0].bounds().joined_with(@sides[2].bounds()) }
 
+pub fn Frame.bridges(self) -> [Segment; 2] { [@sides[1], @sides[3]] }
+
 // Gates keep half of the narrower one's width between them, so that the line between them isn't
 // pinched. A gate's width is that of its narrower gap.
 pub spec fn Frame.stays_apart_from(self, other: Frame) -> Bool {
@@ -196,6 +198,20 @@ pub fn fit_gate(arrangement: Arrangement, near: Place, far: Place, size: GateSiz
   frame = frame_of(gate, rings)
   if not frame.is_well_shaped(size.reach) { return none }
   if is_blocked(frame, arrangement, near.ring, far.ring) { none } else { gate }
+}
+
+// Whether a gate that was placed among fewer rings also fits among these.
+pub fn still_fits(gate: Gate, arrangement: Arrangement) -> Bool {
+  claim if result {
+    gate.is_on(arrangement.rings)
+      and frame_of(gate, arrangement.rings).bridges_cross_no_ring(arrangement.rings)
+      and frame_of(gate, arrangement.rings).bridges_stay_apart()
+  }
+
+  if not gate.is_on(arrangement.rings) { return false }
+  frame = frame_of(gate, arrangement.rings)
+  frame.is_well_shaped(F64.infinity())
+    and not is_blocked(frame, arrangement, gate.near.ring, gate.far.ring)
 }
 
 // Whether any ring is in the way of a frame between these two.

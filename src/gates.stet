@@ -93,6 +93,14 @@ pub fn GateList.joins(edit self, ring: Size, other: Size) -> Bool {
   @loops.find(ring) == @loops.find(other)
 }
 
+// The lowest ring in this one's loop.
+pub fn GateList.first_of_loop(edit self, ring: Size) -> Size {
+  claim result == loop_of(@gates, ring)
+  claim @gates == old @gates
+
+  @loops.find(ring)
+}
+
 // Adds a gate and returns true, unless its rings are already in one loop, or it shares a point of a
 // ring with a gate that's already there.
 pub fn GateList.add(edit self, gate: Gate) -> Bool {

@@ -4,7 +4,7 @@
 import ./arrangement { Arrangement, Place }
 import ./buckets { Buckets }
 import ./fitting { Frame, GateSize, Side, frame_of }
-import ./gates { Gate, GateList }
+import ./gates { Gate, GateList, loop_of }
 import ./rings { Ring }
 
 // Where to look for a gate's other end. Straight across makes the neatest gate, but a ring of only
@@ -39,6 +39,16 @@ const favored_attempts = [
   Attempt { aim: :anywhere_unfavored, width: 0.0, reach: 3.0 },
 ]
 
+// An added ring is about half a spacing from the ring around it, so the first few nearly always do.
+const covering_attempts = [
+  Attempt { aim: :across(:shallower), width: 1.0, reach: 1.25 },
+  Attempt { aim: :across(:shallower), width: 0.5, reach: 1.5 },
+  Attempt { aim: :across(:shallower), width: 0.25, reach: 1.5 },
+  Attempt { aim: :across(:deeper), width: 0.5, reach: 2.25 },
+  Attempt { aim: :across(:deeper), width: 0.25, reach: 2.25 },
+  Attempt { aim: :anywhere, width: 0.0, reach: 3.0 },
+]
+
 // Each gate is on its rings, crosses no ring or itself, and clears all the other gates.
 pub spec fn are_clear(gates: [Gate], rings: [Ring]) -> Bool {
   (every gate in gates {
@@ -59,7 +69,15 @@ pub spec fn keep_within_parts(gates: [Gate], part_of_ring: [Size]) -> Bool {
   }
 }
 
+// Rings, and the gates that join them.
+pub data Joined { layout: Arrangement, gates: GateList }
+
 // The spacing is in units.
+pub fn join(take rings: List<Ring>, spacing: Int) -> Joined {
+  layout = arrangement.arrange(rings, spacing)
+  Joined { gates: place_gates(layout, spacing), layout }
+}
+
 pub fn place_gates(arrangement: Arrangement, spacing: Int) -> GateList {
   claim are_clear(result.gates, arrangement.rings)
   claim keep_within_parts(result.gates, arrangement.part_of_ring)
@@ -71,11 +89,47 @@ pub fn place_gates(arrangement: Arrangement, spacing: Int) -> GateList {
     var joiner = Joiner.new(arrangement, spacing, favored)
     joiner.open_all_gates()
     favored_before = favored.size
-    for ring in 0..arrangement.rings.size {
-      if joiner.is_stranded(ring) { favored.add(ring) }
+    favored.extend(joiner.stranded_rings())
+    if favored.size == favored_before { return joiner.gates }
+  }
+}
+
+// Whatever the earlier gates joined is still joined.
+pub spec fn join_as_much(gates: [Gate], earlier: [Gate]) -> Bool {
+  every gate in earlier {
+    loop_of(gates, gate.near.ring) == loop_of(gates, gate.far.ring)
+  }
+}
+
+// Places gates after rings have been added, which have to be clear of the earlier gates. One of
+// those stays where it was, unless it has to make room.
+pub fn place_more_gates(arrangement: Arrangement, spacing: Int, earlier: [Gate]) -> GateList {
+  claim are_clear(result.gates, arrangement.rings)
+  claim keep_within_parts(result.gates, arrangement.part_of_ring)
+  claim join_as_much(result.gates, earlier)
+
+  // If an earlier gate gives way and nothing takes its place, it's fixed where it was from then on.
+  // Each round favors more rings or fixes more gates, so they end.
+  var favored = Set<Size>(), fixed = List<Gate>()
+  loop {
+    var joiner = Joiner.new(arrangement, spacing, favored)
+    for gate in fixed {
+      if not joiner.reopen(gate) { panic("the earlier gates all fit together") }
     }
 
-    if favored.size == favored_before { return joiner.gates }
+    for ring in favored { joiner.open_one_gate(ring, favored_attempts) }
+
+    for gate in earlier { _ = joiner.reopen(gate) }
+
+    joiner.join_stranded_rings()
+    (favored_before, fixed_before) = (favored.size, fixed.size)
+    favored.extend(joiner.stranded_rings())
+    var gates = take joiner.gates
+    for gate in earlier {
+      if not gates.joins(gate.near.ring, gate.far.ring) { fixed.push(gate) }
+    }
+
+    if favored.size == favored_before and fixed.size == fixed_before { return gates }
   }
 }
 
@@ -144,6 +198,16 @@ fn Joiner.open_all_gates(edit self) {
   }
 }
 
+// The shallowest rings go first, since joining one of those often joins all that are inside it.
+fn Joiner.join_stranded_rings(edit self) {
+  order = @stranded_rings().sorted_by(ring => @arrangement.rings[ring].level)
+  for attempt in covering_attempts {
+    for ring in order {
+      while @is_stranded(ring) and @open_gates(ring, attempt, :one) {}
+    }
+  }
+}
+
 fn Joiner.open_one_gate(edit self, ring: Size, attempts: [Attempt]) {
   for attempt in attempts {
     if @open_gates(ring, attempt, :one) { return }
@@ -153,6 +217,15 @@ fn Joiner.open_one_gate(edit self, ring: Size, attempts: [Attempt]) {
 // Whether a ring has yet to be joined to the outline of its part.
 fn Joiner.is_stranded(edit self, ring: Size) -> Bool {
   not @gates.joins(ring, @outlines[@arrangement.part_of_ring[ring]])
+}
+
+fn Joiner.stranded_rings(edit self) -> List<Size> {
+  var stranded = List<Size>()
+  for ring in 0..@arrangement.rings.size {
+    if @is_stranded(ring) { stranded.push(ring) }
+  }
+
+  stranded
 }
 
 type HowMany = one | all
@@ -207,6 +280,24 @@ fn Joiner.try_gate(edit self, near: Place, far: Place, size: GateSize) -> Bool {
   if @gates.joins(near.ring, far.ring) { return false }
 
   gate = fitting.fit_gate(@arrangement, near, far, size) else return false
+  if not @open(gate) { return false }
+  if @seams[far.ring] is none { @seams[far.ring] = far.position }
+  true
+}
+
+fn Joiner.reopen(edit self, gate: Gate) -> Bool {
+  fitting.still_fits(gate, @arrangement)
+    and @arrangement.part_of_ring[gate.near.ring] == @arrangement.part_of_ring[gate.far.ring]
+    and @open(gate)
+}
+
+// Opens a gate that fits among the rings, if it clears the other gates and joins two loops.
+fn Joiner.open(edit self, gate: Gate) -> Bool {
+  proved require gate.is_on(@arrangement.rings),
+    frame_of(gate, @arrangement.rings).bridges_cross_no_ring(@arrangement.rings),
+    frame_of(gate, @arrangement.rings).bridges_stay_apart(),
+    @arrangement.part_of_ring[gate.near.ring] == @arrangement.part_of_ring[gate.far.ring]
+
   frame = frame_of(gate, @arrangement.rings)
   if not clears_all(frame, @frames) { return false }
 
@@ -216,8 +307,7 @@ fn Joiner.try_gate(edit self, near: Place, far: Place, size: GateSize) -> Bool {
   proof one_more_is_clear(before, gate, @arrangement.rings)
 
   @frames.add(frame.bounds(), frame)
-  @loops_in_part[part] -= 1
-  if @seams[far.ring] is none { @seams[far.ring] = far.position }
+  @loops_in_part[@arrangement.part_of_ring[gate.near.ring]] -= 1
   true
 }
 

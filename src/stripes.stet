@@ -1,0 +1,41 @@
+// Adds rings where the paths would miss pixels, and joins them to the rings that are there.
+
+import ./arrangement
+import ./field { Field }
+import ./fitting { frame_of }
+import ./geometry { Segment }
+import ./joining { Joined }
+import ./missing { Target }
+import ./rings { Ring }
+
+// The traced rings are joined first, just as without covering, and added rings keep clear of those
+// gates. So they can't come between two rings that need to be joined. The spacing is in units.
+pub fn cover(take traced: List<Ring>, target: Target, field: Field, spacing: Int) -> Joined {
+  joined = joining.join(traced, spacing)
+  added = target.rings_to_add(uncut_lines(joined), field)
+  if added.is_empty() { joined } else { with_rings(joined, added, spacing) }
+}
+
+// The whole of each ring, and each gate's bridges.
+fn uncut_lines(joined: Joined) -> List<Segment> {
+  var lines = joined.layout.rings.flat_map(ring => ring.segments())
+  for gate in joined.gates.gates { lines.extend(frame_of(gate, joined.layout.rings).bridges()) }
+
+  lines
+}
+
+// Leaves out any added ring that can't be joined to an earlier one, since it would cost a path.
+fn with_rings(joined: Joined, take added: List<Ring>, spacing: Int) -> Joined {
+  earlier = joined.layout.rings
+  loop {
+    layout = arrangement.arrange(earlier + added, spacing)
+    var gates = joining.place_more_gates(layout, spacing, joined.gates.gates)
+    var kept = List<Ring>()
+    for at, ring in added {
+      if gates.first_of_loop(earlier.size + at) < earlier.size { kept.push(ring) }
+    }
+
+    if kept.size == added.size { return Joined { layout, gates } }
+    added = kept
+  }
+}

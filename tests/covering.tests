@@ -1,0 +1,77 @@
+// What covering does for shapes that are left with bare stripes.
+
+import onespiral { Fill, Mask, Pixel }
+import ../src/shapes
+import ./checks
+import ./lines { distance, lines_of }
+
+fn plain(mask: Mask) -> Fill { onespiral.fill(mask, 8.0) }
+
+fn covered(mask: Mask, spacing: F64 = 8.0) -> Fill {
+  filled = onespiral.fill(mask, spacing, covering: true)
+  expect checks.drawing_rules(filled, mask, spacing) succeeds
+  filled
+}
+
+fn bare_count(filled: Fill) -> Int { filled.slivers.sum(sliver => sliver.pixels.size) }
+
+fn added_count(filled: Fill) -> Int { filled.rings.count(ring => ring.is_added) }
+
+test "a bar's stripe is drawn by the same path" {
+  bar = shapes.rectangle(200, 24)
+  (before, after) = (plain(bar), covered(bar))
+  expect before.rings.size == 1 and before.paths.size == 1 and bare_count(before) == 1484
+  expect after.paths.size == 1 and added_count(after) == 1 and bare_count(after) < 100
+  expect lines_of(after.paths[0].points).map(line => distance(line.a, line.b)).sum() < 900.0
+  expect after.rings[1].depth.is_near(8.4, 1e-9)
+}
+
+test "so is a stripe that runs around the hole of an O" {
+  letter = Mask.new(150, 150, (x, y) => 50.0 < (F64(x) - 74.5).hypot(F64(y) - 74.5) < 73.0)
+  (before, after) = (plain(letter), covered(letter))
+  expect before.paths.size == 1 and bare_count(before) == 2070
+  expect after.paths.size == 1 and bare_count(after) < 200
+}
+
+test "a frame's four stripes get a ring each" {
+  frame = shapes.frame(100, 22)
+  expect plain(frame).paths.size == 1
+  expect covered(frame).paths.size == 1 and added_count(covered(frame)) == 4
+}
+
+test "a key's thin arm gets a ring, and its thick head doesn't" {
+  key = Mask.new(200, 80, (x, y) => x < 80 or y is 29..=50)
+  (before, after) = (plain(key), covered(key))
+  expect before.rings.size == 5 and before.paths.size == 1
+  expect after.rings[..5] == before.rings and after.paths.size == 1
+  expect added_count(after) == 1 and after.rings[5].points.all(point => point.x > 70.0)
+}
+
+test "covering doesn't pass a narrow neck" {
+  mask = Mask.new(140, 24, (x, y) => x is not 60..=79 or y is 9..=14)
+  after = covered(mask)
+  for filled in [plain(mask), after] {
+    [left, right] = filled.paths else panic("there are two paths")
+    expect left.points.all(point => point.x < 62.0) and right.points.all(point => point.x > 78.0)
+  }
+
+  expect after.rings.filter(ring => ring.is_added).map(ring => ring.path) == [0, 1]
+  expect after.slivers.any(sliver => sliver.pixels.has(Pixel { x: 70, y: 12 }))
+}
+
+test "where there's nothing to cover, the fill is the same" {
+  square = shapes.rectangle(48, 48)
+  expect covered(square) == plain(square)
+  expect plain(square).rings.size == 3 and bare_count(plain(square)) == 31
+
+  (mask, spacing) = each((shapes.rectangle(200, 8), 8.0), (shapes.rectangle(10, 10), 10.0))
+  expect covered(mask, spacing) == onespiral.fill(mask, spacing)
+  expect covered(mask, spacing).paths.is_empty()
+}
+
+test "covering refuses the same spacings and masks" {
+  bar = shapes.rectangle(200, 24)
+  expect onespiral.fill(bar, 0.0, covering: true) fails :bad_spacing(_)
+  expect onespiral.fill(bar, 8.0, max_samples: 19_648, covering: true) fails :too_many_samples(_)
+  expect onespiral.fill(bar, 8.0, max_samples: 19_649, covering: true) == covered(bar)
+}
