@@ -7,7 +7,7 @@ import ./survey { Sample, Survey }
 
 pub data Fault { problem: Text, near: Point }
 
-fn insist(holds: Bool, problem: Str, near: Point) {
+pub fn insist(holds: Bool, problem: Str, near: Point) {
   if not holds { fail Fault { problem, near } }
 }
 
@@ -28,24 +28,24 @@ pub fn drawing_rules(filled: Fill, mask: Mask, spacing: F64) {
   slivers_uncovered(filled, drawn, mask, spacing)
 }
 
-fn drawing_of(filled: Fill, mask: Mask, spacing: F64) -> LineGrid {
+pub fn drawing_of(filled: Fill, mask: Mask, spacing: F64) -> LineGrid {
   lines = filled.paths.flat_map(path => lines_of(path.points))
   LineGrid.new(lines, mask.width, mask.height, max(spacing / 4.0, min(spacing, 2.0)))
 }
 
 fn key(point: Point) -> (u64, u64) { (point.x.bits(), point.y.bits()) }
 
-fn center_of(x: Int, y: Int) -> Point { Point { x: F64(x) + 0.5, y: F64(y) + 0.5 } }
+pub fn center_of(x: Int, y: Int) -> Point { Point { x: F64(x) + 0.5, y: F64(y) + 0.5 } }
 
 fn length_of(ring: Ring) -> F64 {
   sides_of(ring.points).map(side => distance(side.a, side.b)).sum()
 }
 
 // Where a ring crosses a row of samples.
-data Crossing { x: F64, ring: Size }
+pub data Crossing { x: F64, ring: Size }
 
 // For each row, from the left.
-fn crossings_of(filled: Fill, survey: Survey) -> List<List<Crossing>> {
+pub fn crossings_of(filled: Fill, survey: Survey) -> List<List<Crossing>> {
   var rows = List.filled(survey.rows, List<Crossing>())
   scale = F64(survey.per_pixel)
   for id, ring in filled.rings {
@@ -67,7 +67,7 @@ fn every_due_ring_traced(filled: Fill, survey: Survey) {
   levels = filled.rings.map(ring => round_down(ring.depth / survey.spacing))
   for id, ring in filled.rings {
     is_regular = ring.depth.is_near((F64(levels[id]) + 0.5) * survey.spacing, 1e-9)
-    insist(is_regular, "a ring is between levels", ring.points[0])
+    insist(is_regular and not ring.is_added, "a ring is between levels", ring.points[0])
     insist(length_of(ring) > survey.spacing - 1e-9, "a speck is traced", ring.points[0])
   }
 
@@ -159,7 +159,7 @@ fn keep_apart(line: Line, other: Line) -> Bool {
 }
 
 // The distance to the nearest empty pixel, or `limit` if that's less.
-fn depth_at(mask: Mask, point: Point, limit: F64) -> F64 {
+pub fn depth_at(mask: Mask, point: Point, limit: F64) -> F64 {
   var depth = limit
   for y in round_down(point.y - limit)..=round_down(point.y + limit) {
     for x in round_down(point.x - limit)..=round_down(point.x + limit) {
@@ -173,7 +173,7 @@ fn depth_at(mask: Mask, point: Point, limit: F64) -> F64 {
 }
 
 // The points that are tried are closer together than their depth, so all between are inside too.
-fn inside(filled: Fill, mask: Mask, survey: Survey) {
+pub fn inside(filled: Fill, mask: Mask, survey: Survey) {
   spacing = survey.spacing
   for line in filled.paths.flat_map(path => lines_of(path.points)) {
     steps = round_down(4.0 * distance(line.a, line.b) / spacing) + 1
@@ -185,11 +185,14 @@ fn inside(filled: Fill, mask: Mask, survey: Survey) {
     }
   }
 
-  // A ring is at its depth to within a quarter of a pixel, and less for a fine spacing.
+  // A ring is at its depth to within a quarter of a pixel, and less for a fine spacing. An added
+  // one may be deeper.
   for ring in filled.rings {
     point = ring.points[ring.points.size / 2]
     depth = depth_at(mask, point, ring.depth + 1.0)
-    insist(depth.is_near(ring.depth, min(0.25, spacing / 8.0)), "a ring isn't at its depth", point)
+    tolerance = min(0.25, spacing / 8.0)
+    is_at_depth = depth.is_near(ring.depth, tolerance) or (ring.is_added and depth > ring.depth)
+    insist(is_at_depth, "a ring isn't at its depth", point)
   }
 }
 
@@ -219,7 +222,7 @@ fn gates_clear(filled: Fill, spacing: F64) {
 
 // A part is a connected area that's more than half a spacing deep. Each ring passes right by a
 // sample of its part, and the parts are numbered as a scan from the top meets them.
-fn one_path_for_each_part(filled: Fill, survey: Survey) {
+pub fn one_path_for_each_part(filled: Fill, survey: Survey) {
   areas = survey.areas()
   var parts = Map<u32, Int>()
   for y, crossings in crossings_of(filled, survey) {

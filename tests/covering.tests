@@ -2,18 +2,23 @@
 
 import onespiral { Fill, Mask, Pixel }
 import ../src/shapes
-import ./checks
+import ./covering_checks
+import ./survey { Survey }
 import ./lines { distance, lines_of }
 
 fn plain(mask: Mask) -> Fill { onespiral.fill(mask, 8.0) }
 
 fn covered(mask: Mask, spacing: F64 = 8.0) -> Fill {
   filled = onespiral.fill(mask, spacing, covering: true)
-  expect checks.drawing_rules(filled, mask, spacing) succeeds
+  expect covering_checks.all_rules(filled, mask, spacing) succeeds
   filled
 }
 
 fn bare_count(filled: Fill) -> Int { filled.slivers.sum(sliver => sliver.pixels.size) }
+
+fn missed_count(mask: Mask) -> Int {
+  covering_checks.missed_pixels(plain(mask), mask, Survey.new(mask, 8.0)).size
+}
 
 fn added_count(filled: Fill) -> Int { filled.rings.count(ring => ring.is_added) }
 
@@ -28,6 +33,9 @@ test "a bar's stripe is drawn by the same path" {
 
 test "so is a stripe that runs around the hole of an O" {
   letter = Mask.new(150, 150, (x, y) => 50.0 < (F64(x) - 74.5).hypot(F64(y) - 74.5) < 73.0)
+  expect List.filled_by(150 * 150, at => at).count(at => letter.is_filled(at % 150, at / 150))
+    == 8892
+
   (before, after) = (plain(letter), covered(letter))
   expect before.paths.size == 1 and bare_count(before) == 2070
   expect after.paths.size == 1 and bare_count(after) < 200
@@ -35,14 +43,14 @@ test "so is a stripe that runs around the hole of an O" {
 
 test "a frame's four stripes get a ring each" {
   frame = shapes.frame(100, 22)
-  expect plain(frame).paths.size == 1
+  expect plain(frame).paths.size == 1 and missed_count(frame) == 954
   expect covered(frame).paths.size == 1 and added_count(covered(frame)) == 4
 }
 
 test "a key's thin arm gets a ring, and its thick head doesn't" {
   key = Mask.new(200, 80, (x, y) => x < 80 or y is 29..=50)
   (before, after) = (plain(key), covered(key))
-  expect before.rings.size == 5 and before.paths.size == 1
+  expect before.rings.size == 5 and before.paths.size == 1 and missed_count(key) == 442
   expect after.rings[..5] == before.rings and after.paths.size == 1
   expect added_count(after) == 1 and after.rings[5].points.all(point => point.x > 70.0)
 }

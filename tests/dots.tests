@@ -2,11 +2,11 @@
 
 import onespiral { Fill, Mask }
 import ../src/shapes
-import ./checks
+import ./covering_checks
 
 fn covered(mask: Mask, spacing: F64) -> Fill {
   filled = onespiral.fill(mask, spacing, covering: true)
-  expect checks.drawing_rules(filled, mask, spacing) succeeds
+  expect covering_checks.all_rules(filled, mask, spacing) succeeds
   filled
 }
 

@@ -91,6 +91,18 @@ fn LineGrid.index(self, coordinate: F64, count: Int) -> Int {
   round_down(coordinate / @side).clamp(0, count - 1)
 }
 
+// The distance from a line that crosses none of these to the nearest, or `limit` if that's less.
+pub fn LineGrid.distance_to_line(self, line: Line, limit: F64) -> F64 {
+  var least = min(@distance_to(line.a, limit), @distance_to(line.b, limit))
+  for square in @squares_around(line.at(0.5), limit + distance(line.a, line.b) / 2.0) {
+    for id in @squares[square] {
+      least = min(least, min(line.distance_to(@lines[id].a), line.distance_to(@lines[id].b)))
+    }
+  }
+
+  least
+}
+
 // The distance to the nearest line, or `limit` if that's less.
 pub fn LineGrid.distance_to(self, point: Point, limit: F64) -> F64 {
   var least = limit
