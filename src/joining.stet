@@ -5,6 +5,8 @@ import ./arrangement { Arrangement, Place }
 import ./buckets { Buckets }
 import ./fitting { Frame, GateSize, Side, frame_of }
 import ./gates { Gate, GateList, loop_of }
+import ./missing { Target }
+import ./openings { Openings }
 import ./rings { Ring }
 
 // Where to look for a gate's other end. Straight across makes the neatest gate, but a ring of only
@@ -102,8 +104,13 @@ pub spec fn join_as_much(gates: [Gate], earlier: [Gate]) -> Bool {
 }
 
 // Places gates after rings have been added, which have to be clear of the earlier gates. One of
-// those stays where it was, unless it has to make room.
-pub fn place_more_gates(arrangement: Arrangement, spacing: Int, earlier: [Gate]) -> GateList {
+// those stays where it was, unless it has to make room, or leaves a pixel of the target missed.
+pub fn place_more_gates(
+  arrangement: Arrangement,
+  spacing: Int,
+  earlier: [Gate],
+  target: Target,
+) -> GateList {
   claim are_clear(result.gates, arrangement.rings)
   claim keep_within_parts(result.gates, arrangement.part_of_ring)
   claim join_as_much(result.gates, earlier)
@@ -112,7 +119,7 @@ pub fn place_more_gates(arrangement: Arrangement, spacing: Int, earlier: [Gate])
   // Each round favors more rings or fixes more gates, so they end.
   var favored = Set<Size>(), fixed = List<Gate>()
   loop {
-    var joiner = Joiner.new(arrangement, spacing, favored)
+    var joiner = Joiner.new(arrangement, spacing, favored, Openings.new(target, spacing, fixed))
     for gate in fixed {
       if not joiner.reopen(gate) { panic("the earlier gates all fit together") }
     }
@@ -148,6 +155,9 @@ type Joiner {
 
   // For each ring, where its first gate is.
   seams: List<Size?>,
+
+  // These are only kept when gates mustn't leave a pixel missed.
+  openings: Openings?,
 }
   claim are_clear(@gates.gates, @arrangement.rings)
   claim keep_within_parts(@gates.gates, @arrangement.part_of_ring)
@@ -156,7 +166,12 @@ type Joiner {
   }
   claim every method { identical(@arrangement, old @arrangement) }
 
-fn Joiner.new(arrangement: Arrangement, spacing: Int, take favored: Set<Size>) -> Joiner {
+fn Joiner.new(
+  arrangement: Arrangement,
+  spacing: Int,
+  take favored: Set<Size>,
+  take openings: Openings? = none,
+) -> Joiner {
   var outlines = Map<Size, Size>(), loops_in_part = List.filled(arrangement.part_count, 0)
   for ring, part in arrangement.part_of_ring {
     if not outlines.has(part) { outlines[part] = ring }
@@ -172,6 +187,7 @@ fn Joiner.new(arrangement: Arrangement, spacing: Int, take favored: Set<Size>) -
     outlines,
     loops_in_part,
     seams: List.filled(arrangement.rings.size, none),
+    openings,
   }
 }
 
@@ -300,6 +316,7 @@ fn Joiner.open(edit self, gate: Gate) -> Bool {
 
   frame = frame_of(gate, @arrangement.rings)
   if not clears_all(frame, @frames) { return false }
+  if @openings is some(openings) and not openings.allow(gate, @arrangement) { return false }
 
   spec before = @gates.gates
   prove every other in before { frame.stays_apart_from(frame_of(other, @arrangement.rings)) }
@@ -307,6 +324,7 @@ fn Joiner.open(edit self, gate: Gate) -> Bool {
   proof one_more_is_clear(before, gate, @arrangement.rings)
 
   @frames.add(frame.bounds(), frame)
+  if edit @openings is some(openings) { openings.add(gate, @arrangement) }
   @loops_in_part[@arrangement.part_of_ring[gate.near.ring]] -= 1
   true
 }

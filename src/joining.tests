@@ -1,7 +1,9 @@
 import random
 import ./arrangement
+import ./field
 import ./geometry { Spot, units_per_cell }
 import ./mask { Mask }
+import ./rings
 import ./shapes
 
 fn joined_rings(mask: Mask) -> List<(Size, Size)> {
@@ -65,4 +67,22 @@ test "small rings that compete for room are all joined, in whatever order they c
   set_time_limit(120s)
   rings = crowded_ridge(seed)
   expect place_gates(arrangement.arrange(rings, 4096), 4096).gates.size == rings.size - 1
+}
+
+test "a gate that leaves a pixel missed stays if no other can join its rings" {
+  mask = shapes.rectangle(20, 20)
+  target = Target.new(rings.trace_all(field.measure(mask, 2), 4.0), mask, 2, 2.0)
+
+  // The triangles' sides are so long that taking out any of them leaves pixels missed.
+  triangles = [(0, [(4, 36), (20, 4), (36, 36)]), (1, [(10, 32), (30, 32), (20, 12)])]
+  layout = arrangement.arrange(
+    triangles.map(((level, corners)) => ring_through(level, corners.map(((x, y)) => Spot {
+      x: x * units_per_cell,
+      y: y * units_per_cell,
+    }))),
+    4096,
+  )
+  earlier = place_gates(layout, 4096).gates
+  expect earlier.size == 1 and not Openings.new(target, 4096, []).allow(earlier[0], layout)
+  expect place_more_gates(layout, 4096, earlier, target).gates == earlier
 }

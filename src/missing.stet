@@ -2,7 +2,7 @@
 
 import ./coverage { Coverage }
 import ./field { Field }
-import ./geometry { Segment, Spot, units_per_cell }
+import ./geometry { Bounds, Segment, Spot, units_per_cell }
 import ./mask { Mask, Pixel }
 import ./point { Point }
 import ./rings { Ring }
@@ -73,6 +73,35 @@ pub fn Target.rings_to_add(self, lines: [Segment], field: Field) -> List<Ring> {
   is_clear = coverage_of(lines, samples, clearance_in_spacings * cells_per_spacing)
     .bare_pixels((_, _) => true)
   rings.trace_around(missed, field, cells_per_spacing, (x, y) => is_clear[y * field.columns + x])
+}
+
+// Whether some lines reach a pixel that the remaining ones don't. `remaining_in` has to return all
+// of those that overlap its bounds.
+pub fn Target.loses_a_pixel(
+  self,
+  lines: [Segment],
+  remaining_in: fn(Bounds) -> List<Segment>,
+) -> Bool {
+  var bounds = lines[0].bounds()
+  for line in lines { bounds = bounds.joined_with(line.bounds()) }
+
+  (side, reach) = (@grid().side, reach_in_spacings * @spacing)
+  margin = (reach * F64(side)).ceil().to_int() else panic("a spacing within the mask fits")
+  reached = bounds.grown_by(margin)
+  (left, top) = (reached.left.floor_div(side), reached.top.floor_div(side))
+  window = Grid {
+    corner: Spot { x: left * side, y: top * side },
+    side,
+    columns: reached.right / side - left + 1,
+    rows: reached.bottom / side - top + 1,
+  }
+
+  is_out_of_reach = coverage_of(lines, window, reach).bare_pixels((_, _) => true)
+  coverage_of(remaining_in(reached.grown_by(margin)), window, reach)
+    .bare_pixels(
+      (x, y) => not is_out_of_reach[y * window.columns + x] and @pixels.is_filled(left + x, top + y)
+    )
+    .has(true)
 }
 
 // Squares with a side in units, from a top left corner.

@@ -54,3 +54,14 @@ test "a line across a stripe cuts it in two, and the rings keep away from that l
 test "slivers that miss no pixel get no ring" {
   expect added(each(shapes.rectangle(48, 48), shapes.rectangle(60, 18))).is_empty()
 }
+
+test "a pixel is only lost if the lines that are taken out reach it, and no others do" {
+  target = target_of(shapes.rectangle(60, 60))
+  line = Segment { from: spot(20, 30), to: spot(28, 30) }
+  expect target.loses_a_pixel([line], _ => [])
+  expect not target.loses_a_pixel([line], _ => [line])
+  expect target.loses_a_pixel([line], _ => [Segment { from: spot(20, 31), to: spot(28, 31) }])
+
+  // These pixels aren't in the target, since they're too near the edge.
+  expect not target.loses_a_pixel([Segment { from: spot(20, -1), to: spot(28, -1) }], _ => [])
+}

@@ -7,13 +7,23 @@ import ./geometry { Segment }
 import ./joining { Joined }
 import ./missing { Target }
 import ./rings { Ring }
+import ./splicing
 
 // The traced rings are joined first, just as without covering, and added rings keep clear of those
 // gates. So they can't come between two rings that need to be joined. The spacing is in units.
 pub fn cover(take traced: List<Ring>, target: Target, field: Field, spacing: Int) -> Joined {
   joined = joining.join(traced, spacing)
   added = target.rings_to_add(uncut_lines(joined), field)
-  if added.is_empty() { joined } else { with_rings(joined, added, spacing) }
+  if added.is_empty() and target.missed_by(path_lines(joined)).is_empty() { return joined }
+  with_rings(joined, added, target, spacing)
+}
+
+fn path_lines(joined: Joined) -> List<Segment> {
+  splicing.splice(joined.layout.rings, joined.gates).paths
+    .flat_map(path => List.filled_by(path.size - 1, at => Segment {
+      from: path[at],
+      to: path[at + 1],
+    }))
 }
 
 // The whole of each ring, and each gate's bridges.
@@ -25,11 +35,11 @@ fn uncut_lines(joined: Joined) -> List<Segment> {
 }
 
 // Leaves out any added ring that can't be joined to an earlier one, since it would cost a path.
-fn with_rings(joined: Joined, take added: List<Ring>, spacing: Int) -> Joined {
+fn with_rings(joined: Joined, take added: List<Ring>, target: Target, spacing: Int) -> Joined {
   earlier = joined.layout.rings
   loop {
     layout = arrangement.arrange(earlier + added, spacing)
-    var gates = joining.place_more_gates(layout, spacing, joined.gates.gates)
+    var gates = joining.place_more_gates(layout, spacing, joined.gates.gates, target)
     var kept = List<Ring>()
     for at, ring in added {
       if gates.first_of_loop(earlier.size + at) < earlier.size { kept.push(ring) }

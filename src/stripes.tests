@@ -2,12 +2,13 @@ import ./field
 import ./shapes
 
 test "an added ring that no gate can reach is left out, and the others are still joined" {
-  traced = rings.trace_all(field.measure(shapes.rectangle(64, 64), 1), 4.0)
+  square = shapes.rectangle(32, 32)
+  traced = rings.trace_all(field.measure(square, 2), 4.0)
   (near, far) = (Ring { ..traced[1], is_added: true }, Ring { ..traced[6], is_added: true })
 
   // The ring that's out of reach may be joined to another that is too.
   added = each([far, near][..], [near, far, Ring { ..traced[7], is_added: true }][..])
-  joined = with_rings(joining.join([traced[0]], 4096), added, 4096)
+  joined = with_rings(joining.join([traced[0]], 4096), added, Target.new([], square, 2, 2.0), 4096)
   expect joined.layout.rings == [traced[0], near]
   expect joined.gates.gates.map(gate => (gate.near.ring, gate.far.ring)) == [(1, 0)]
 }

@@ -67,6 +67,13 @@ test "covering doesn't pass a narrow neck" {
   expect after.slivers.any(sliver => sliver.pixels.has(Pixel { x: 70, y: 12 }))
 }
 
+test "a gate moves if its opening is all that makes a pixel missed, and the others stay" {
+  mask = shapes.rectangle(51, 50)
+  (before, after) = (plain(mask), covered(mask))
+  expect missed_count(mask) == 1 and after.rings == before.rings
+  expect not after.gates.has(before.gates[0]) and after.gates.has(before.gates[1])
+}
+
 test "where there's nothing to cover, the fill is the same" {
   square = shapes.rectangle(48, 48)
   expect covered(square) == plain(square)
