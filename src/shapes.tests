@@ -59,6 +59,19 @@ pub fn slant(seed: Int, side: Size) -> Mask {
   })
 }
 
+// Level and upright strokes and dots, which may cross, touch at a corner or stand alone.
+pub fn strokes(seed: Int, side: Size) -> Mask {
+  var rng = random.new(seed), boxes = List<(Int, Int, Int, Int)>()
+  for _ in 0..rng.between(1, 8) {
+    (left, top, thickness) = (rng.below(side), rng.below(side), rng.between(1, side / 3))
+    length = if rng.chance(0.5) { thickness } else { rng.between(thickness, side) }
+    (width, height) = if rng.chance(0.5) { (length, thickness) } else { (thickness, length) }
+    boxes.push((left, top, left + width, top + height))
+  }
+
+  Mask.new(side, side, (x, y) => boxes.any(box => box.0 <= x < box.2 and box.1 <= y < box.3))
+}
+
 // A sheet with rows of one-pixel holes, each row shifted from the last. It leaves small rings
 // between the holes, and little room for their gates.
 pub fn perforated(across: Int, down: Int, shift: Int) -> Mask {

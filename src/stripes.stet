@@ -12,10 +12,20 @@ import ./splicing
 // The traced rings are joined first, just as without covering, and added rings keep clear of those
 // gates. So they can't come between two rings that need to be joined. The spacing is in units.
 pub fn cover(take traced: List<Ring>, target: Target, field: Field, spacing: Int) -> Joined {
-  joined = joining.join(traced, spacing)
+  var joined = joining.join(traced, spacing)
   added = target.rings_to_add(uncut_lines(joined), field)
   if added.is_empty() and target.missed_by(path_lines(joined)).is_empty() { return joined }
-  with_rings(joined, added, target, spacing)
+  joined = with_rings(joined, added, target, spacing)
+
+  // A gate that moved may have been all that reached some pixels. A ring reaches whatever it was
+  // added for, so there are fewer each time.
+  loop {
+    more = target.rings_to_add(uncut_lines(joined), field)
+    if more.is_empty() { return joined }
+    next = with_rings(joined, more, target, spacing)
+    if next.layout.rings.size == joined.layout.rings.size { return joined }
+    joined = next
+  }
 }
 
 fn path_lines(joined: Joined) -> List<Segment> {

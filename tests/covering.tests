@@ -90,3 +90,13 @@ test "covering refuses the same spacings and masks" {
   expect onespiral.fill(bar, 8.0, max_samples: 19_648, covering: true) fails :too_many_samples(_)
   expect onespiral.fill(bar, 8.0, max_samples: 19_649, covering: true) == covered(bar)
 }
+
+test "a ring is added where only a gate that has moved was in reach" {
+  (side, spacing, holes) = each(
+    (15, 2.0, [(6, 7), (12, 5)][..]),
+    (16, 3.0, [(8, 1), (1, 5), (14, 15)][..]),
+    (14, 2.5, [(1, 10), (4, 12), (3, 4)][..]),
+  )
+  mask = shapes.pinholes(side, holes)
+  expect covered(mask, spacing).paths.size == onespiral.fill(mask, spacing).paths.size
+}

@@ -2,9 +2,13 @@ import onespiral { Mask }
 import random
 import ../src/shapes
 import ./checks
+import ./covering_checks
 
 fn expect_all_rules(mask: Mask, spacing: F64) {
   expect checks.all_rules(onespiral.fill(mask, spacing), mask, spacing) succeeds
+
+  covered = onespiral.fill(mask, spacing, covering: true)
+  expect covering_checks.all_rules(covered, mask, spacing) succeeds
 }
 
 // Half are multiples of a half, which put rings exactly on samples.
@@ -27,6 +31,11 @@ test "the rules hold for scattered pixels" (seed: Int) {
 test "the rules hold for slanting strips" (seed: Int) {
   set_time_limit(120s)
   expect_all_rules(shapes.slant(seed, 32), spacing_between(seed, 1.5, 6.0))
+}
+
+test "the rules hold for strokes and dots" (seed: Int) {
+  set_time_limit(120s)
+  expect_all_rules(shapes.strokes(seed, 32), spacing_between(seed, 1.5, 6.0))
 }
 
 test "the rules hold for shapes with many levels" {
