@@ -85,7 +85,7 @@ pub fn Segment.distance_to(self, other: Segment) -> F64 {
   )
 }
 
-fn Segment.distance_to_spot(self, spot: Spot) -> F64 {
+pub fn Segment.distance_to_spot(self, spot: Spot) -> F64 {
   dx = F64(@to.x - @from.x)
   dy = F64(@to.y - @from.y)
   along = F64(spot.x - @from.x) * dx + F64(spot.y - @from.y) * dy

@@ -54,12 +54,11 @@ pub fn Target.missed_by(self, lines: [Segment]) -> List<Pixel> {
   missed
 }
 
-// Returns a ring around each bare place in which the lines miss a pixel. The lines have to include
-// all of each regular ring.
-pub fn Target.rings_to_add(self, lines: [Segment], field: Field) -> List<Ring> {
+// Returns a ring around each bare place where these rings and bridges miss a pixel.
+pub fn Target.rings_to_add(self, all: [Ring], bridges: [Segment], field: Field) -> List<Ring> {
   claim every ring in result { ring.is_added and rings.keeps_by_depth(ring.points, field) }
 
-  missed = @missed_by(lines)
+  missed = @missed_by(all.flat_map(ring => ring.lines()) + bridges)
   if missed.is_empty() { return [] }
 
   cells_per_spacing = @spacing * F64(@cells_per_pixel)
@@ -70,6 +69,8 @@ pub fn Target.rings_to_add(self, lines: [Segment], field: Field) -> List<Ring> {
     rows: field.rows,
   }
 
+  // An added ring's depth is enough to keep it away from level 0.
+  lines = all.flat_map(ring => if ring.level > 0 { ring.lines() } else { [] }) + bridges
   is_clear = coverage_of(lines, samples, clearance_in_spacings * cells_per_spacing)
     .bare_pixels((_, _) => true)
   rings.trace_around(missed, field, cells_per_spacing, (x, y) => is_clear[y * field.columns + x])
@@ -96,12 +97,21 @@ pub fn Target.loses_a_pixel(
     rows: reached.bottom / side - top + 1,
   }
 
-  is_out_of_reach = coverage_of(lines, window, reach).bare_pixels((_, _) => true)
-  coverage_of(remaining_in(reached.grown_by(margin)), window, reach)
-    .bare_pixels(
-      (x, y) => not is_out_of_reach[y * window.columns + x] and @pixels.is_filled(left + x, top + y)
-    )
-    .has(true)
+  // A few of the remaining lines reach nearly every pixel, so those that have helped are tried
+  // first.
+  (remaining, reach_in_units) = (remaining_in(reached.grown_by(margin)), reach * F64(side))
+  var helpful = List<Segment>()
+  for at, is_out_of_reach in coverage_of(lines, window, reach).bare_pixels((_, _) => true) {
+    (x, y) = (left + at % window.columns, top + at / window.columns)
+    if is_out_of_reach or not @pixels.is_filled(x, y) { continue }
+    center = Spot { x: x * side + side / 2, y: y * side + side / 2 }
+    if helpful.any(line => line.distance_to_spot(center) <= reach_in_units) { continue }
+    nearest = remaining.min_by(line => line.distance_to_spot(center)) else return true
+    if nearest.distance_to_spot(center) > reach_in_units { return true }
+    helpful.push(nearest)
+  }
+
+  false
 }
 
 // Squares with a side in units, from a top left corner.

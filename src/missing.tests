@@ -7,10 +7,10 @@ fn regular(mask: Mask) -> List<Ring> { rings.trace_all(field.measure(mask, 2), 1
 
 fn target_of(mask: Mask) -> Target { Target.new(regular(mask), mask, 2, 8.0) }
 
-fn lines_of(all: [Ring]) -> List<Segment> { all.flat_map(ring => ring.segments()) }
+fn lines_of(all: [Ring]) -> List<Segment> { all.flat_map(ring => ring.lines()) }
 
-fn added(mask: Mask, more_lines: [Segment] = []) -> List<Ring> {
-  target_of(mask).rings_to_add(lines_of(regular(mask)) + more_lines, field.measure(mask, 2))
+fn added(mask: Mask, bridges: [Segment] = []) -> List<Ring> {
+  target_of(mask).rings_to_add(regular(mask), bridges, field.measure(mask, 2))
 }
 
 fn spot(x: Int, y: Int) -> Spot { Spot { x: x * 2048, y: y * 2048 } }

@@ -25,8 +25,18 @@ pub fn Ring.segment(self, position: Int) -> Segment {
   Segment { from: @point(position), to: @point(position + 1) }
 }
 
-pub fn Ring.segments(self) -> List<Segment> {
-  List.filled_by(@points.size, position => @segment(position))
+// The ring's segments, with each straight run of them as one.
+pub fn Ring.lines(self) -> List<Segment> {
+  var lines = List<Segment>(), from = @points[0]
+  for position in 1..=@points.size {
+    line = Segment { from, to: @point(position) }
+    if position == @points.size or line.offset_of(@point(position + 1)) != 0 {
+      lines.push(line)
+      from = line.to
+    }
+  }
+
+  lines
 }
 
 // The direction alternates with the level. That makes any two neighbors run opposite ways where

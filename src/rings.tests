@@ -49,3 +49,9 @@ test "rings move a cell at a time, and never share a point" (seed: Int) {
     }
   }
 }
+
+test "a ring's lines go around it in straight runs" {
+  lines = rings_of(shapes.rectangle(24, 24))[0].lines()
+  expect lines.size == 8 and lines[7].to == lines[0].from
+  expect List.filled_by(7, at => lines[at].to == lines[at + 1].from).all(is_joined => is_joined)
+}

@@ -3,6 +3,7 @@
 import ./arrangement
 import ./field { Field }
 import ./fitting { frame_of }
+import ./gates { Gate }
 import ./geometry { Segment }
 import ./joining { Joined }
 import ./missing { Target }
@@ -13,18 +14,19 @@ import ./splicing
 // gates. So they can't come between two rings that need to be joined. The spacing is in units.
 pub fn cover(take traced: List<Ring>, target: Target, field: Field, spacing: Int) -> Joined {
   var joined = joining.join(traced, spacing)
-  added = target.rings_to_add(uncut_lines(joined), field)
+  var added = target.rings_to_add(joined.layout.rings, bridges_of(joined), field)
   if added.is_empty() and target.missed_by(path_lines(joined)).is_empty() { return joined }
-  joined = with_rings(joined, added, target, spacing)
 
-  // A gate that moved may have been all that reached some pixels. A ring reaches whatever it was
-  // added for, so there are fewer each time.
+  // A gate that moves may have been all that reached some pixels, and then those need rings too. A
+  // ring reaches whatever it was added for, so there are fewer each time.
+  var is_first = true
   loop {
-    more = target.rings_to_add(uncut_lines(joined), field)
-    if more.is_empty() { return joined }
-    next = with_rings(joined, more, target, spacing)
-    if next.layout.rings.size == joined.layout.rings.size { return joined }
-    joined = next
+    next = with_rings(joined, added, target, spacing)
+    if not is_first and next.layout.rings.size == joined.layout.rings.size { return joined }
+    if not has_lost_cover(next, joined.gates.gates, target) { return next }
+    added = target.rings_to_add(next.layout.rings, bridges_of(next), field)
+    if added.is_empty() { return next }
+    (joined, is_first) = (next, false)
   }
 }
 
@@ -36,12 +38,21 @@ fn path_lines(joined: Joined) -> List<Segment> {
     }))
 }
 
-// The whole of each ring, and each gate's bridges.
-fn uncut_lines(joined: Joined) -> List<Segment> {
-  var lines = joined.layout.rings.flat_map(ring => ring.segments())
-  for gate in joined.gates.gates { lines.extend(frame_of(gate, joined.layout.rings).bridges()) }
+fn bridges_of(joined: Joined) -> List<Segment> {
+  joined.gates.gates.flat_map(gate => frame_of(gate, joined.layout.rings).bridges())
+}
 
-  lines
+// Whether one of the earlier gates is gone, and its bridges reached a pixel that no ring does.
+fn has_lost_cover(joined: Joined, earlier: [Gate], target: Target) -> Bool {
+  layout = joined.layout
+  kept = Set.of(joined.gates.gates)
+  earlier.any(
+    gate => not kept.has(gate)
+      and target.loses_a_pixel(
+        frame_of(gate, layout.rings).bridges(),
+        bounds => layout.places_near(bounds).map(place => layout.segment(place)),
+      )
+  )
 }
 
 // Leaves out any added ring that can't be joined to an earlier one, since it would cost a path.
