@@ -70,7 +70,7 @@ fn Segment.clears_spot(self, spot: Spot, squared_width: Int) -> Bool {
   4 * offset * offset >= i128(squared_width) * @squared_length()
 }
 
-fn Spot.squared_distance_to(self, other: Spot) -> Int {
+pub fn Spot.squared_distance_to(self, other: Spot) -> Int {
   (other.x - @x) * (other.x - @x) + (other.y - @y) * (other.y - @y)
 }
 

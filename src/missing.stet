@@ -97,21 +97,31 @@ pub fn Target.loses_a_pixel(
     rows: reached.bottom / side - top + 1,
   }
 
-  // A few of the remaining lines reach nearly every pixel, so those that have helped are tried
-  // first.
-  (remaining, reach_in_units) = (remaining_in(reached.grown_by(margin)), reach * F64(side))
-  var helpful = List<Segment>()
-  for at, is_out_of_reach in coverage_of(lines, window, reach).bare_pixels((_, _) => true) {
-    (x, y) = (left + at % window.columns, top + at / window.columns)
-    if is_out_of_reach or not @pixels.is_filled(x, y) { continue }
-    center = Spot { x: x * side + side / 2, y: y * side + side / 2 }
-    if helpful.any(line => line.distance_to_spot(center) <= reach_in_units) { continue }
-    nearest = remaining.min_by(line => line.distance_to_spot(center)) else return true
-    if nearest.distance_to_spot(center) > reach_in_units { return true }
-    helpful.push(nearest)
+  is_out_of_reach = coverage_of(lines, window, reach).bare_pixels((_, _) => true)
+  var centers = List<Spot>()
+  for row in 0..window.rows {
+    for column in 0..window.columns {
+      (x, y) = (left + column, top + row)
+      if is_out_of_reach[row * window.columns + column] or not @pixels.is_filled(x, y) { continue }
+      centers.push(Spot { x: x * side + side / 2, y: y * side + side / 2 })
+    }
   }
 
-  false
+  not reach_all(remaining_in(reached.grown_by(margin)), centers, reach * F64(side))
+}
+
+// The line that starts nearest to one spot usually reaches it and many others, so few are tried.
+fn reach_all(lines: [Segment], take spots: List<Spot>, reach: F64) -> Bool {
+  while spots.pop() is some(spot) {
+    nearest = lines.min_by(line => spot.squared_distance_to(line.from)) else return false
+    if nearest.distance_to_spot(spot) <= reach {
+      spots.retain(other => nearest.distance_to_spot(other) > reach)
+    } else if not lines.any(line => line.distance_to_spot(spot) <= reach) {
+      return false
+    }
+  }
+
+  true
 }
 
 // Squares with a side in units, from a top left corner.
