@@ -75,24 +75,39 @@ pub fn fill(
   max_samples: SampleLimit = 1 << 28,
   covering: Bool = false,
 ) -> Fill fails FillError {
-  // Every ring that's traced is inside the shape, and is spliced into exactly one path, by gates
-  // that all clear each other.
+  // Every ring is inside the shape, and is spliced into exactly one path, by gates that all clear
+  // each other. The regular rings are just those that were traced, and only covering adds others.
   claim if succeeds {
     any rings.trace_all(_, _) returned traced {
       cells_per_pixel(mask, spacing, max_samples) is some(cells)
-        and is_fill_of(result, traced, cells)
-        and every ring in traced { ring.stays_inside(mask, cells) }
+        and if covering {
+          is_covered_fill_of(result, traced, mask, cells)
+        } else {
+          is_fill_of(result, traced, cells)
+            and every ring in traced { not ring.is_added and ring.stays_inside(mask, cells) }
+        }
     }
+  }
+
+  // Rings that were joined before any stripe was covered still share a path, and every ring that
+  // was added after that shares a path with one of them.
+  claim if succeeds and covering and not result.rings.is_empty() {
+    any joining.join(_, _) returned plain { lifts_no_more(result, plain) }
   }
 
   // Each ring names a path, and each gate is within one path.
   claim if succeeds { is_linked_up(result) }
 
-  // A path only has rings that were found to be in its part.
-  claim if succeeds {
+  // A path only has rings that were found to be in its part. Covering may arrange rings that it
+  // then leaves out.
+  claim if succeeds and not covering {
     every arrangement.arrange(_, _) returned layout {
       keeps_parts_apart(result, layout.part_of_ring)
     }
+  }
+
+  claim if succeeds and covering and not result.rings.is_empty() {
+    any arrangement.arrange(_, _) returned layout { keeps_parts_apart(result, layout.part_of_ring) }
   }
 
   // Only a bad spacing, or a grid with too many samples, is refused.
@@ -111,16 +126,41 @@ pub fn fill(
 
 // Makes the fill from rings that were traced with this many cells to a pixel.
 fn fill_with(take traced: List<rings.Ring>, mask: Mask, spacing: F64, cells: Size) -> Fill {
+  claim is_fill_of(result, old traced, cells) and is_linked_up(result)
+  claim every arrangement.arrange(_, _) returned layout {
+    keeps_parts_apart(result, layout.part_of_ring)
+  }
+
   if traced.is_empty() { return bare_fill(mask, spacing) }
   draw(joining.join(traced, in_units(spacing, cells)), mask, spacing, cells)
 }
 
 fn fill_covered(mask: Mask, spacing: F64, cells: Size) -> Fill {
+  claim any rings.trace_all(_, _) returned traced {
+    is_covered_fill_of(result, traced, mask, cells)
+  }
+
+  claim is_linked_up(result)
+  claim result.rings.is_empty()
+    or any joining.join(_, _) returned plain { lifts_no_more(result, plain) }
+  claim result.rings.is_empty() or any arrangement.arrange(_, _) returned layout {
+    keeps_parts_apart(result, layout.part_of_ring)
+  }
+
   depths = field.measure(mask, cells)
-  traced = dots.with_dots(rings.trace_all(depths, spacing * F64(cells)), mask, depths, spacing)
-  if traced.is_empty() { return bare_fill(mask, spacing) }
-  target = Target.new(traced, mask, cells, spacing)
-  draw(stripes.cover(traced, target, depths, in_units(spacing, cells)), mask, spacing, cells)
+  traced = rings.trace_all(depths, spacing * F64(cells))
+  dotted = dots.with_dots(traced, mask, depths, spacing)
+  if dotted.is_empty() {
+    filled = bare_fill(mask, spacing)
+    proof is_covered_witness(filled, dotted, traced, mask, cells)
+    return filled
+  }
+
+  target = Target.new(dotted, mask, cells, spacing)
+  joined = stripes.cover(dotted, target, depths, in_units(spacing, cells))
+  filled = draw(joined, mask, spacing, cells)
+  proof is_covered_witness(filled, joined.layout.rings, traced, mask, cells)
+  filled
 }
 
 fn bare_fill(mask: Mask, spacing: F64) -> Fill {
@@ -133,6 +173,12 @@ fn in_units(spacing: F64, cells: Size) -> Int {
 }
 
 fn draw(joined: Joined, mask: Mask, spacing: F64, cells: Size) -> Fill {
+  proved require joined.is_sound(), not joined.layout.rings.is_empty()
+
+  claim is_fill_of(result, joined.layout.rings, cells) and is_linked_up(result)
+  claim keeps_parts_apart(result, joined.layout.part_of_ring)
+  claim has_a_path_for_each_loop(result, joined)
+
   Joined { layout, gates } = joined
   spliced = splicing.splice(layout.rings, gates)
 

@@ -8,7 +8,13 @@ import ./rings { Ring }
 
 // Puts the dots' rings among the traced ones, each where a scan from the top meets it. The spacing
 // is in pixels.
-pub fn with_dots(take traced: List<Ring>, mask: Mask, field: Field, spacing: F64) -> List<Ring> {
+pub fn with_dots(traced: [Ring], mask: Mask, field: Field, spacing: F64) -> List<Ring> {
+  claim if (every ring in traced { not ring.is_added }) {
+    identical(rings.regular_among(result), traced)
+  }
+
+  claim if rings.all_keep_by_depth(traced, field) { rings.all_keep_by_depth(result, field) }
+
   cells_per_spacing = spacing * F64(field.cells_per_pixel)
   units_per_pixel = field.cells_per_pixel * units_per_cell
   on_rings = Set.of(traced.map(ring => Pixel {
@@ -19,7 +25,8 @@ pub fn with_dots(take traced: List<Ring>, mask: Mask, field: Field, spacing: F64
   middles = find(mask, 2.0 * spacing)
     .filter(dot => not dot.any(pixel => on_rings.has(pixel)))
     .filter_map(dot => middle_of(dot, field, cells_per_spacing))
-  merged(traced, rings.trace_around(middles, field, cells_per_spacing, (_, _) => true))
+  dots = rings.trace_around(middles, field, cells_per_spacing, (_, _) => true)
+  merged(traced, dots.sorted_by(first_met))
 }
 
 // Returns the pixels of each group that fits in a square with this side.
@@ -75,12 +82,23 @@ fn middle_of(dot: [Pixel], field: Field, cells_per_spacing: F64) -> Pixel? {
   deep.min_by(pixel => F64(pixel.x * deep.size - sum_x).hypot(F64(pixel.y * deep.size - sum_y)))
 }
 
-fn merged(take traced: List<Ring>, take dots: List<Ring>) -> List<Ring> {
-  dots.sort_by(first_met)
-  var all = List<Ring>(), next = 0
-  for ring in take traced {
+// Both lists are in the order that a scan meets them.
+fn merged(traced: [Ring], dots: [Ring]) -> List<Ring> {
+  proved require every dot in dots { dot.is_added }
+
+  claim identical(rings.regular_among(result), rings.regular_among(traced))
+  claim every ring in result { rings.is_among(ring, traced) or rings.is_among(ring, dots) }
+
+  var all = List<Ring>(), next: Size = 0
+  for at, ring in traced {
+    invariant identical(rings.regular_among(all), rings.regular_among(traced[..at]))
+    invariant every done in all { rings.is_among(done, traced) or rings.is_among(done, dots) }
+
     met = first_met(ring)
     while next < dots.size and first_met(dots[next]) < met {
+      invariant identical(rings.regular_among(all), rings.regular_among(traced[..at]))
+      invariant every done in all { rings.is_among(done, traced) or rings.is_among(done, dots) }
+
       all.push(dots[next])
       next += 1
     }

@@ -57,6 +57,13 @@ pub spec fn loop_of(gates: [Gate], ring: Int) -> Int {
   if own == near or own == far { min(near, far) } else { own }
 }
 
+// Whatever the earlier gates joined is still joined.
+pub spec fn join_as_much(gates: [Gate], earlier: [Gate]) -> Bool {
+  every gate in earlier {
+    loop_of(gates, gate.near.ring) == loop_of(gates, gate.far.ring)
+  }
+}
+
 // Each gate joins two loops that were separate until then.
 pub spec fn join_separate_loops(gates: [Gate]) -> Bool {
   last = gates.last() else return true
@@ -91,6 +98,21 @@ pub fn GateList.joins(edit self, ring: Size, other: Size) -> Bool {
   claim @gates == old @gates
 
   @loops.find(ring) == @loops.find(other)
+}
+
+// The other gates whose two rings aren't in one loop here.
+pub fn GateList.not_joined(edit self, others: [Gate]) -> List<Gate> {
+  claim if result.is_empty() { join_as_much(@gates, others) }
+  claim @gates == old @gates
+
+  var found = List<Gate>()
+  for at, gate in others {
+    invariant @gates == old @gates and if found.is_empty() { join_as_much(@gates, others[..at]) }
+
+    if not @joins(gate.near.ring, gate.far.ring) { found.push(gate) }
+  }
+
+  found
 }
 
 // The lowest ring in this one's loop.

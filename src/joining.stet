@@ -4,7 +4,7 @@
 import ./arrangement { Arrangement, Place }
 import ./buckets { Buckets }
 import ./fitting { Frame, GateSize, Side, frame_of }
-import ./gates { Gate, GateList, loop_of }
+import ./gates { Gate, GateList, join_as_much }
 import ./missing { Target }
 import ./openings { Openings }
 import ./rings { Ring }
@@ -74,12 +74,21 @@ pub spec fn keep_within_parts(gates: [Gate], part_of_ring: [Size]) -> Bool {
 // Rings, and the gates that join them.
 pub data Joined { layout: Arrangement, gates: GateList }
 
+pub spec fn Joined.is_sound(self) -> Bool {
+  are_clear(@gates.gates, @layout.rings) and keep_within_parts(@gates.gates, @layout.part_of_ring)
+}
+
 // The spacing is in units.
 pub fn join(take rings: List<Ring>, spacing: Int) -> Joined {
+  claim identical(result.layout.rings, old rings) and result.is_sound()
+  claim any arrangement.arrange(_, _) returned layout { identical(layout, result.layout) }
+  claim every arrangement.arrange(_, _) returned layout { identical(layout, result.layout) }
+
   layout = arrangement.arrange(rings, spacing)
   Joined { gates: place_gates(layout, spacing), layout }
 }
 
+// The spacing is in units.
 pub fn place_gates(arrangement: Arrangement, spacing: Int) -> GateList {
   claim are_clear(result.gates, arrangement.rings)
   claim keep_within_parts(result.gates, arrangement.part_of_ring)
@@ -93,13 +102,6 @@ pub fn place_gates(arrangement: Arrangement, spacing: Int) -> GateList {
     favored_before = favored.size
     favored.extend(joiner.stranded_rings())
     if favored.size == favored_before { return joiner.gates }
-  }
-}
-
-// Whatever the earlier gates joined is still joined.
-pub spec fn join_as_much(gates: [Gate], earlier: [Gate]) -> Bool {
-  every gate in earlier {
-    loop_of(gates, gate.near.ring) == loop_of(gates, gate.far.ring)
   }
 }
 
@@ -129,14 +131,12 @@ pub fn place_more_gates(
     for gate in earlier { _ = joiner.reopen(gate) }
 
     joiner.join_stranded_rings()
-    (favored_before, fixed_before) = (favored.size, fixed.size)
+    favored_before = favored.size
     favored.extend(joiner.stranded_rings())
     var gates = take joiner.gates
-    for gate in earlier {
-      if not gates.joins(gate.near.ring, gate.far.ring) { fixed.push(gate) }
-    }
-
-    if favored.size == favored_before and fixed.size == fixed_before { return gates }
+    lost = gates.not_joined(earlier)
+    if favored.size == favored_before and lost.is_empty() { return gates }
+    fixed.extend(lost)
   }
 }
 

@@ -56,6 +56,12 @@ pub fn Ring.depth(self, spacing: F64) -> F64 {
   if @is_added { added_depth_of_level(@level, spacing) } else { depth_of_level(@level, spacing) }
 }
 
+pub spec fn is_among(ring: Ring, rings: [Ring]) -> Bool {
+  any other in rings { identical(ring, other) }
+}
+
+pub spec fn regular_among(rings: [Ring]) -> [Ring] { rings.filter(ring => not ring.is_added) }
+
 spec data Sample { x: Int, y: Int }
 
 // Whether a spot is in one of the four cells that meet at a sample.
@@ -82,12 +88,16 @@ pub spec fn keeps_by_depth(points: [Spot], field: Field) -> Bool {
   }
 }
 
+pub spec fn all_keep_by_depth(rings: [Ring], field: Field) -> Bool {
+  every ring in rings { keeps_by_depth(ring.points, field) }
+}
+
 // Returns the rings in the order that a scan from the top meets them, so a ring comes before all
 // those that it surrounds. Specks that are shorter than one spacing are left out.
 pub fn trace_all(field: Field, cells_per_spacing: F64) -> List<Ring> {
   require cells_per_spacing >= least_cells_per_spacing
 
-  claim every ring in result { keeps_by_depth(ring.points, field) }
+  claim every ring in result { not ring.is_added and keeps_by_depth(ring.points, field) }
 
   contours = contours_of(field, level => depth_of_level(level, cells_per_spacing))
   var rings = List<Ring>()
@@ -186,7 +196,7 @@ fn Contour.follow(
     @surrounds(field, start.x, start.y)
   proved require start.dx.abs() + start.dy.abs() == 1
 
-  claim keeps_by_depth(result.points, field)
+  claim not result.is_added and keeps_by_depth(result.points, field)
 
   var ring = Ring { level: @level, points: [], length: 0.0 }, crossing = start
   loop {

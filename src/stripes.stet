@@ -1,9 +1,11 @@
 // Adds rings where the paths would miss pixels, and joins them to the rings that are there.
 
+part proofs/additions
+
 import ./arrangement
 import ./field { Field }
 import ./fitting { frame_of }
-import ./gates { Gate }
+import ./gates as gating { Gate, GateList, loop_of }
 import ./geometry { Segment }
 import ./joining { Joined }
 import ./missing { Target }
@@ -13,7 +15,14 @@ import ./splicing
 // The traced rings are joined first, just as without covering, and added rings keep clear of those
 // gates. So they can't come between two rings that need to be joined. The spacing is in units.
 pub fn cover(take traced: List<Ring>, target: Target, field: Field, spacing: Int) -> Joined {
+  claim result.is_sound() and result.layout.rings.size >= (old traced).size
+  claim only_adds(result.layout.rings, old traced, field)
+  claim any joining.join(_, _) returned plain { builds_on(result, plain) }
+  claim any arrangement.arrange(_, _) returned layout { identical(layout, result.layout) }
+
   var joined = joining.join(traced, spacing)
+  spec plain = joined
+  prove builds_on(joined, plain)
   var added = target.rings_to_add(joined.layout.rings, bridges_of(joined), field)
   if added.is_empty() and target.missed_by(path_lines(joined)).is_empty() { return joined }
 
@@ -21,8 +30,15 @@ pub fn cover(take traced: List<Ring>, target: Target, field: Field, spacing: Int
   // ring reaches whatever it was added for, so there are fewer each time.
   var is_first = true
   loop {
+    invariant joined.is_sound() and builds_on(joined, plain)
+    invariant any joining.join(_, _) returned first { identical(first, plain) }
+    invariant only_adds(joined.layout.rings, old traced, field)
+    invariant every ring in added { ring.is_added and rings.keeps_by_depth(ring.points, field) }
+    invariant any arrangement.arrange(_, _) returned layout { identical(layout, joined.layout) }
+
     next = with_rings(joined, added, target, spacing)
     if not is_first and next.layout.rings.size == joined.layout.rings.size { return joined }
+    proof building_adds_up(next, joined, plain)
     if not has_lost_cover(next, joined.gates.gates, target) { return next }
     added = target.rings_to_add(next.layout.rings, bridges_of(next), field)
     if added.is_empty() { return next }
@@ -57,16 +73,49 @@ fn has_lost_cover(joined: Joined, earlier: [Gate], target: Target) -> Bool {
 
 // Leaves out any added ring that can't be joined to an earlier one, since it would cost a path.
 fn with_rings(joined: Joined, take added: List<Ring>, target: Target, spacing: Int) -> Joined {
+  claim result.is_sound() and builds_on(result, joined)
+  claim every ring in result.layout.rings[joined.layout.rings.size..] {
+    rings.is_among(ring, old added)
+  }
+
+  claim any arrangement.arrange(_, _) returned layout { identical(layout, result.layout) }
+
   earlier = joined.layout.rings
   loop {
+    invariant every ring in added { rings.is_among(ring, old added) }
+
     layout = arrangement.arrange(earlier + added, spacing)
     var gates = joining.place_more_gates(layout, spacing, joined.gates.gates, target)
-    var kept = List<Ring>()
-    for at, ring in added {
-      if gates.first_of_loop(earlier.size + at) < earlier.size { kept.push(ring) }
+    kept = joined_to_earlier(added, earlier.size, edit gates)
+    if kept.size == added.size {
+      next = Joined { layout, gates }
+      proof no_loop_is_new(next, joined)
+      return next
     }
 
-    if kept.size == added.size { return Joined { layout, gates } }
     added = kept
   }
+}
+
+// The added rings are numbered after the earlier ones.
+fn joined_to_earlier(added: [Ring], earlier_count: Size, edit gates: GateList) -> List<Ring> {
+  claim gates.gates == (old gates).gates
+  claim every ring in result { rings.is_among(ring, added) }
+  claim if result.size == added.size {
+    every id in earlier_count..earlier_count + added.size {
+      loop_of(gates.gates, id) < earlier_count
+    }
+  }
+
+  var kept = List<Ring>()
+  for at, ring in added {
+    invariant gates.gates == (old gates).gates and kept.size <= at
+    invariant if kept.size == at {
+      every id in earlier_count..earlier_count + at { loop_of(gates.gates, id) < earlier_count }
+    }
+
+    if gates.first_of_loop(earlier_count + at) < earlier_count { kept.push(ring) }
+  }
+
+  kept
 }

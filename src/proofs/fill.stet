@@ -15,6 +15,43 @@ spec fn is_fill_of(filled: Fill, traced: [rings.Ring], cells: Size) -> Bool {
   }
 }
 
+// The same goes for the traced rings with some others added, which are inside the shape too.
+spec fn is_covered_fill_of(filled: Fill, traced: [rings.Ring], mask: Mask, cells: Size) -> Bool {
+  any all: RingList {
+    is_fill_of(filled, all.rings, cells)
+      and identical(rings.regular_among(all.rings), traced)
+      and every ring in all.rings { ring.stays_inside(mask, cells) }
+  }
+}
+
+spec data RingList { rings: List<rings.Ring> }
+
+// The fill's first rings are the plain ones. It has no path but theirs, and splits none of their
+// loops.
+spec fn lifts_no_more(filled: Fill, plain: Joined) -> Bool {
+  (count, gates) = (plain.layout.rings.size, plain.gates.gates)
+  count <= filled.rings.size
+    and (every ring in filled.rings {
+      any id in 0..count { filled.rings[id].path == ring.path }
+    })
+    and every a in 0..count {
+      every b in 0..count {
+        if gating.loop_of(gates, a) == gating.loop_of(gates, b) {
+          filled.rings[a].path == filled.rings[b].path
+        }
+      }
+    }
+}
+
+spec fn has_a_path_for_each_loop(filled: Fill, joined: Joined) -> Bool {
+  filled.rings.size == joined.layout.rings.size and every a, ring in filled.rings {
+    every b, other in filled.rings {
+      (ring.path == other.path)
+        == (gating.loop_of(joined.gates.gates, a) == gating.loop_of(joined.gates.gates, b))
+    }
+  }
+}
+
 spec data Work { layout: Arrangement, gates: GateList, spliced: Spliced }
 
 spec fn keeps_the_rules(traced: [rings.Ring], gates: [gating.Gate], spliced: Spliced) -> Bool {
@@ -36,6 +73,7 @@ spec fn shows(
     and filled.paths.size == spliced.paths.size
     and (every id, ring in filled.rings {
       spliced.path_of_ring.get(id) == ring.path
+        and ring.is_added == layout.rings[id].is_added
         and are_in_pixels(ring.points, layout.rings[id].points, cells)
     })
     and (every id, path in filled.paths {
@@ -128,4 +166,20 @@ proof fn is_witness(
   spec work = Work { layout, gates, spliced }
   prove identical(work.layout.rings, layout.rings)
     and keeps_the_rules(work.layout.rings, work.gates.gates, work.spliced)
+}
+
+proof fn is_covered_witness(
+  filled: Fill,
+  all: List<rings.Ring>,
+  traced: [rings.Ring],
+  mask: Mask,
+  cells: Size,
+) {
+  require is_fill_of(filled, all, cells), identical(rings.regular_among(all), traced)
+  require every ring in all { ring.stays_inside(mask, cells) }
+
+  claim is_covered_fill_of(filled, traced, mask, cells)
+
+  spec witness = RingList { rings: all }
+  prove is_fill_of(filled, witness.rings, cells)
 }

@@ -56,3 +56,32 @@ pub proof fn no_other_gate_leads_beyond(gates: [Gate], id: Int, other: Int) {
     if id < earlier.size { no_other_gate_leads_beyond(earlier, id, other) }
   }
 }
+
+// A loop's name is one of its own rings.
+pub proof fn loop_has_its_name(gates: [Gate], ring: Int) {
+  require ring >= 0
+
+  claim 0 <= loop_of(gates, ring) <= ring
+  claim loop_of(gates, loop_of(gates, ring)) == loop_of(gates, ring)
+
+  if gates.last() is some(last) {
+    spec earlier = gates[..gates.size - 1]
+    loop_has_its_name(earlier, ring)
+    loop_has_its_name(earlier, last.near.ring)
+    loop_has_its_name(earlier, last.far.ring)
+  }
+}
+
+// If each earlier gate's two rings are still joined, so is all of each earlier loop.
+pub proof fn loop_stays_whole(gates: [Gate], earlier: [Gate], ring: Int) {
+  require join_as_much(gates, earlier)
+
+  claim loop_of(gates, loop_of(earlier, ring)) == loop_of(gates, ring)
+
+  if earlier.last() is some(last) {
+    spec rest = earlier[..earlier.size - 1]
+    loop_stays_whole(gates, rest, ring)
+    loop_stays_whole(gates, rest, last.near.ring)
+    loop_stays_whole(gates, rest, last.far.ring)
+  }
+}
