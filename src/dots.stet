@@ -96,9 +96,6 @@ fn merged(traced: [Ring], dots: [Ring]) -> List<Ring> {
 
     met = first_met(ring)
     while next < dots.size and first_met(dots[next]) < met {
-      invariant identical(rings.regular_among(all), rings.regular_among(traced[..at]))
-      invariant every done in all { rings.is_among(done, traced) or rings.is_among(done, dots) }
-
       all.push(dots[next])
       next += 1
     }

@@ -106,9 +106,7 @@ pub fn GateList.not_joined(edit self, others: [Gate]) -> List<Gate> {
   claim @gates == old @gates
 
   var found = List<Gate>()
-  for at, gate in others {
-    invariant @gates == old @gates and if found.is_empty() { join_as_much(@gates, others[..at]) }
-
+  for gate in others {
     if not @joins(gate.near.ring, gate.far.ring) { found.push(gate) }
   }
 

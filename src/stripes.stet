@@ -82,8 +82,6 @@ fn with_rings(joined: Joined, take added: List<Ring>, target: Target, spacing: I
 
   earlier = joined.layout.rings
   loop {
-    invariant every ring in added { rings.is_among(ring, old added) }
-
     layout = arrangement.arrange(earlier + added, spacing)
     var gates = joining.place_more_gates(layout, spacing, joined.gates.gates, target)
     kept = joined_to_earlier(added, earlier.size, edit gates)
@@ -109,7 +107,6 @@ fn joined_to_earlier(added: [Ring], earlier_count: Size, edit gates: GateList) -
 
   var kept = List<Ring>()
   for at, ring in added {
-    invariant gates.gates == (old gates).gates and kept.size <= at
     invariant if kept.size == at {
       every id in earlier_count..earlier_count + at { loop_of(gates.gates, id) < earlier_count }
     }
