@@ -117,8 +117,8 @@ pub fn place_more_gates(
   claim keep_within_parts(result.gates, arrangement.part_of_ring)
   claim join_as_much(result.gates, earlier)
 
-  // If an earlier gate gives way and nothing takes its place, it's fixed where it was from then on.
-  // Each round favors more rings or fixes more gates, so they end.
+  // If an earlier gate gives way, and even favoring its rings finds no other, it's fixed where it
+  // was. Each round favors more rings or fixes more gates, so they end.
   var favored = Set<Size>(), fixed = List<Gate>()
   loop {
     var joiner = Joiner.new(arrangement, spacing, favored, Openings.new(target, spacing, fixed))
@@ -133,9 +133,10 @@ pub fn place_more_gates(
     joiner.join_stranded_rings()
     favored_before = favored.size
     favored.extend(joiner.stranded_rings())
+    if favored.size > favored_before { continue }
     var gates = take joiner.gates
     lost = gates.not_joined(earlier)
-    if favored.size == favored_before and lost.is_empty() { return gates }
+    if lost.is_empty() { return gates }
     fixed.extend(lost)
   }
 }

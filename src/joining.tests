@@ -86,3 +86,23 @@ test "a gate that leaves a pixel missed stays if no other can join its rings" {
   expect earlier.size == 1 and not Openings.new(target, 4096, []).allow(earlier[0], layout)
   expect place_more_gates(layout, 4096, earlier, target).gates == earlier
 }
+
+fn expect_room_is_made(seed: Int) {
+  ridge = crowded_ridge(seed)
+  all = arrangement.arrange(ridge, 4096)
+
+  // The last ring is added after the others are joined, unless a gate is in its way.
+  earlier = place_gates(arrangement.arrange(ridge[..ridge.size - 1], 4096), 4096).gates
+  if not earlier.all(gate => fitting.still_fits(gate, all)) { return }
+  nothing = Target.new([], shapes.rectangle(0, 0), 2, 2.0)
+  expect place_more_gates(all, 4096, earlier, nothing).gates.size == ridge.size - 1
+}
+
+test "earlier gates make room for added rings that they would shut in" (seed: Int) {
+  set_time_limit(120s)
+  expect_room_is_made(seed)
+}
+
+test "a ring whose gate has made room is favored before that gate is put back" {
+  expect_room_is_made(21_474_836_479)
+}
