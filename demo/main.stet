@@ -1,5 +1,6 @@
 // Fills a flower and prints it as an SVG picture, with a color for each path and the slivers in
-// pink. The stem is too thin to pass, so the leaf gets a path of its own.
+// pink. The stem is too thin to pass, so the leaf gets a path of its own. With --covering,
+// the bare stripes are drawn too.
 
 import markup
 import onespiral { Fill, Mask, Point }
@@ -43,7 +44,15 @@ fn picture(filled: Fill) -> Html {
     """
 }
 
-fn main() {
+fn main() -> u8 {
+  arguments = Env.args()
+  if not arguments.all(argument => argument == "--covering") {
+    Log.line("usage: demo [--covering]")
+    return 2
+  }
+
   mask = Mask.new(width, height, (x, y) => is_in_flower(F64(x) + 0.5, F64(y) + 0.5))
-  Console.print(picture(onespiral.fill(mask, spacing)).text())
+  filled = onespiral.fill(mask, spacing, covering: not arguments.is_empty())
+  Console.print(picture(filled).text())
+  0
 }
