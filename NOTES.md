@@ -24,7 +24,8 @@
 - A speck is a contour that's shorter than a spacing. It isn't a ring, and a part that's only a speck has no path, unless covering is on and it's a dot.
 - A dot is a group of filled pixels that touches no other, even at a corner, and fits in an upright square two spacings wide. With covering on, one that has no path gets one added ring, if a pixel's center is more than half a spacing from its edge.
 - An added ring goes around the whole of the bare place that a missed pixel is in, even where that narrows.
-- If a gate's opening is all that makes a pixel missed, covering moves or narrows the gate, and adds no ring.
+- If a gate's opening is all that makes a pixel missed, covering moves or narrows the gate, and adds no ring. If no other gate can join its rings, it stays, and so does the missed pixel.
+- Rings that are added for stripes are listed after the others. A dot's ring is listed where a scan from the top meets it.
 - Slivers go by the centers of pixels, so at a spacing of about a pixel or less, a bare band between two rows of centers isn't reported or covered.
 - Lines never touch, but apart from rule 10 they keep no least distance.
 - Paths are in the order that a scan from the top meets their parts. A part's extra path, if it had one, would come where the scan meets that path's first ring.

@@ -1,5 +1,5 @@
 # onespiral
-Fills a shape with one unbroken line, for plotters, sand tables and embroidery machines. It traces rings inward from the edge, and joins them through small gates into a spiral that goes into each lobe, around each hole and back to its start. Parts that are separate, or joined only by a neck narrower than the spacing, get a path each. A dot that's barely wider than the spacing gets none, and is reported as a sliver.
+Fills a shape with one unbroken line, for plotters, sand tables and embroidery machines. It traces rings inward from the edge, and joins them through small gates into a spiral that goes into each lobe, around each hole and back to its start. Parts that are separate, or joined only by a neck narrower than the spacing, get a path each. A dot that's barely wider than the spacing gets none, and is reported as a sliver, unless [covering](#covering) is on.
 
 Add it to a Stet project with `stet add PATH/TO/THIS/FOLDER local/onespiral`, and then:
 
@@ -20,7 +20,7 @@ fn main() {
 }
 ```
 
-To see a picture, build the demo with `stet build demo/main.stet -o tmp/demo`, and run `tmp/demo > tmp/flower.svg`.
+To see a picture, build the demo with `stet build demo/main.stet -o tmp/demo`, and run `tmp/demo > tmp/flower.svg`. `tmp/demo --covering` draws the same flower covered.
 
 ## Calls
 | Call | What it does |
@@ -29,26 +29,48 @@ To see a picture, build the demo with `stet build demo/main.stet -o tmp/demo`, a
 | `Mask.from_pixels(width, height, pixels)` | Makes one from a list of Bools, row after row. It fails if the list is the wrong size. |
 | `Mask.from_text(drawing)` | Makes one from lines of text, where spaces and dots are empty. |
 | `fill(mask, spacing)` | Returns a `Fill`. It fails if the spacing isn't a finite number above 0, or the work would pass `max_samples`. |
+| `fill(mask, spacing, covering: true)` | Also draws the stripes and dots that would be left bare. It fails in just the same cases. |
 
 | A Fill has | Which are |
 |-|-|
 | `paths` | The `points` to draw for each `part`. A path ends where it began, on the part's outermost ring. |
 | `slivers` | Groups of filled `pixels` whose centers are more than 0.55 spacings from every path. |
-| `rings` | Each ring before it was cut, with its `depth` and the `path` that draws it. |
+| `rings` | Each ring before it was cut, with its `depth`, the `path` that draws it, and whether it `is_added` by covering. |
 | `gates` | Each gate's four `corners`, and the two `rings` that it joins. |
 
 Everything is in pixels, with (0, 0) at the mask's top left corner. The spacing may be a fraction. The outermost ring is half a spacing from the edge, and follows the steps of the pixels, so for smooth curves draw the mask large enough that the spacing is 8 or more.
 
 A fill takes 4 samples for each pixel, and more if the spacing is under 2. The optional `max_samples` defaults to 2^28, which allows 8,191 by 8,191 pixels. A mask of 2,500 by 3,500 takes about 2 seconds at a spacing of 12, and 5 seconds and 850 MB at a spacing of 2. One that's full of pinholes can take ten times as long, and over twice the memory.
 
+## Covering
+The regular rings can leave a bare stripe down the middle of a stroke, and none fits in the dot of an i. Covering draws those places too. It's off by default.
+
+A pixel is *missed* if it's in a part that has a path, and its center is more than half a spacing from the edge and more than two thirds of a spacing from every path. With covering on:
+- A ring is added around each bare place that has a missed pixel, and joined to its part's path by a gate. It stays at least a third of a spacing from the regular rings, which don't change.
+- A gate may move or narrow, to make room or because its own opening would leave a pixel missed.
+- A *dot* is a group of filled pixels that touches no other, even at a corner, and fits in an upright square two spacings wide. One that would have no path gets one small added ring, if a pixel's center is more than half a spacing from its edge. It's then a part, in order from the top like the rest.
+- If no pixel is missed and no dot needs a ring, the fill is the same as with covering off.
+
+**An added ring's `depth`** is its distance from the edge where it runs beside the regular ring around it. That's 0.55 spacings deeper than that ring, so 1.05 spacings, or 2.05, and so on. It goes deeper where it turns aside from another ring or a gate, so its depth is the least that it keeps, to within the sampling. A dot's ring is half a spacing deep, like any outline.
+
+**These stay bare,** and are reported as slivers:
+- Slivers that have no missed pixel, such as those in square corners and beside gates.
+- Narrow necks, strokes that are too thin for a ring, and tips that are within half a spacing of the edge.
+- Specks that aren't dots. If a dot is deep enough in two separate places, only one gets a ring.
+- A place where no gate fits, since its ring would cost another path. No mask is known to cause that.
+
+Covering takes about twice the time and memory. A page of 2,500 by 3,500 that's full of strokes 34 wide, at a spacing of 12, takes about twice as long, or a little over three times if the strokes make a dense grid.
+
 ## What's proved
-These hold for every fill that's returned, whatever the mask and the spacing.
+These hold for every fill that's returned, whatever the mask and the spacing, with covering on or off. They cover added rings and their gates too.
 
 | Rule | Where the proof stops |
 |-|-|
-| Every traced ring is drawn by exactly one path, and that's the one that its `path` names. The path comes to each point of the ring once, apart from those that its gates take out. | That the right rings were traced is only tested, and so is that a gate takes out only a little of each. |
+| Every ring is drawn by exactly one path, and that's the one that its `path` names. The path comes to each point of the ring once, apart from those that its gates take out. | That the right rings were traced is only tested, and so is that a gate takes out only a little of each. |
 | A path is a closed line that follows its rings and goes through their gates, and goes nowhere else. A point is only left out of it where the line runs straight through that point. | |
 | Two rings share a path exactly when gates join them, and rings that were found to be in different parts never do. | Finding the parts, and joining up all of each one, are only tested. |
+| The regular rings have just the points that were traced, and only covering adds others. | That they're the same rings as with covering off, at the same depths, is only tested. |
+| Covering a stripe never costs a path. Rings that were joined before still share one, and each ring that's added for a stripe is in one of their paths. | That they were joined before as they are with covering off is only tested, and so is which dots get paths. |
 | No ring leaves the filled region. | That the lines through a gate don't is only tested, and so is how far from the edge they all stay. |
 | The two lines through a gate never touch each other. They cross no ring, and touch only the segments that they start and end on. | That rings don't cross each other or themselves is only tested. |
 | Gates never touch. All four sides of one are at least half the narrower gate's width from all four sides of any other. | A gate has no least width, so that may be a small fraction of a pixel. |
@@ -61,19 +83,22 @@ The tests for whether two lines touch or keep clear are proved exact, so they ne
 
 ## What's checked on every call
 - Each ring starts at a sample that's deeper than the ring. The proof that rings stay inside relies on this.
+- With covering on, a gate that has to be put back where it was still fits. The proof that covering costs no path relies on this.
 
 ## What's only tested
-These are tested by checks that share no code with the package. They run on generated masks of up to 40 pixels a side, and on fixed ones of up to 2,500 by 3,500 pixels, or with over 20,000 rings.
-- Every ring that's due is traced, and no other. What's due is worked out from the mask. Only a speck may be missing, which the check takes to be an area less than half a spacing across.
+These are tested by checks that share no code with the package. They run on generated masks of up to 40 pixels a side, and on fixed ones of up to 2,500 by 3,500 pixels, or with over 20,000 rings, or 10,000 with covering on.
+- Every regular ring that's due is traced, and no other. What's due is worked out from the mask. Only a speck may be missing, which the check takes to be an area less than half a spacing across.
 - Paths never cross or touch, and stay at least 0.42 spacings inside the edge.
 - Each part that's more than a speck is one path, and they come in order from the top.
 - A gate takes out less than half of a ring, and less than 1.25 spacings of it.
 - The slivers are exactly the uncovered pixels, in connected groups.
+- With covering on, no pixel is missed. Each added ring goes around a pixel that the regular rings don't reach, and stays a third of a spacing from them. Just the dots that are due a path get one, and if there's nothing to cover, the fill is the same.
 
 These are tested on small masks alone:
 - The distances from the edge are exact.
 - A neck that's no wider than the spacing is never passed, and one that's a pixel wider always is, whether it's level, slanting, bent or between two corners.
 - Small rings that compete for room are all joined.
 - If no gate fits, the part gets another path, and still nothing crosses. No mask is known to cause that, so these tests start from rings that were made or picked by hand.
+- Gates make room for an added ring, and one that no gate reaches is left out. These start from such rings too.
 
-A script also checks that a place where gates are hard to fit doesn't make the whole fill slow.
+Scripts also check that a place where gates are hard to fit doesn't make the whole fill slow, and that covering a page of strokes takes at most four times as long as not covering it.

@@ -47,7 +47,8 @@ pub data Gate { rings: (Size, Size), corners: [Point; 4] }
 pub data Fill { paths: List<ToolPath>, slivers: List<Sliver>, rings: List<Ring>, gates: List<Gate> }
 
 // How many samples of the distance from the edge a fill may take. Each costs about 5 bytes at a
-// wide spacing and 25 at a fine one, or 60 if the shape is also full of holes.
+// wide spacing and 25 at a fine one, or 60 if the shape is also full of holes. Covering takes up to
+// twice as much.
 pub type SampleLimit = Int where 1 <= it < 1 << 32
 
 pub type FillError = bad_spacing(F64) | too_many_samples(SampleLimit)
