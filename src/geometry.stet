@@ -70,6 +70,19 @@ fn Segment.clears_spot(self, spot: Spot, squared_width: Int) -> Bool {
   4 * offset * offset >= i128(squared_width) * @squared_length()
 }
 
+// Whether some point of the segment is at most a distance from a spot. The segment may be as long
+// as the mask, so its squares may not fit in an Int.
+pub fn Segment.passes_within(self, distance: Int, spot: Spot) -> Bool {
+  (dx, dy) = (i128(@to.x - @from.x), i128(@to.y - @from.y))
+  (x, y) = (i128(spot.x - @from.x), i128(spot.y - @from.y))
+  (along, squared_length, limit) = (x * dx + y * dy, dx * dx + dy * dy, i128(distance) * distance)
+  if along <= 0 { return x * x + y * y <= limit }
+  if along >= squared_length { return (x - dx) * (x - dx) + (y - dy) * (y - dy) <= limit }
+  offset = i128(@offset_of(spot))
+  most = limit.checked_mul(squared_length) else return true
+  offset * offset <= most
+}
+
 pub fn Spot.squared_distance_to(self, other: Spot) -> Int {
   (other.x - @x) * (other.x - @x) + (other.y - @y) * (other.y - @y)
 }

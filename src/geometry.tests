@@ -39,3 +39,15 @@ test "segments clear each other at exactly half a width" {
 
   expect not floor.clears(segment(5, -90, 5, 90), 0)
 }
+
+test "a segment passes within exactly the distance of its nearest point" {
+  (line, spot) = each(
+    (segment(0, 0, 8, 6), Spot { x: 1, y: 7 }),
+    (segment(0, 0, 10, 0), Spot { x: 13, y: 4 }),
+    (segment(0, 0, 10, 0), Spot { x: -5, y: 0 }),
+    (segment(2, 2, 2, 2), Spot { x: 5, y: 6 }),
+    (segment(0, 0, 1 << 40, 0), Spot { x: 1 << 39, y: 5 }),
+  )
+  expect line.passes_within(5, spot) and not line.passes_within(4, spot)
+  expect line.passes_within(Int.max_value(), spot)
+}
