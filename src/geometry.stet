@@ -116,6 +116,28 @@ pub fn Segment.bounds(self) -> Bounds {
   }
 }
 
+// Bounds of about this side or less, which together hold the whole segment, with none of it on
+// their edges. They take up far less room than the bounds of a long slanting segment do.
+pub fn Segment.pieces(self, side: Int) -> List<Bounds> {
+  require side > 0
+
+  count = max((@to.x - @from.x).abs(), (@to.y - @from.y).abs()) / side + 1
+  List.filled_by(
+    count,
+    at => Segment { from: @spot_at(at, count), to: @spot_at(at + 1, count) }.bounds().grown_by(1),
+  )
+}
+
+// The point `step / count` of the way along, to the nearest unit.
+fn Segment.spot_at(self, step: Int, count: Int) -> Spot {
+  Spot {
+    x: @from.x
+      + ((@to.x - @from.x).mul_div(step, count, :half_even) else panic("it's between the ends")),
+    y: @from.y
+      + ((@to.y - @from.y).mul_div(step, count, :half_even) else panic("it's between the ends")),
+  }
+}
+
 pub fn Bounds.overlaps(self, other: Bounds) -> Bool {
   @left <= other.right and other.left <= @right and @top <= other.bottom and other.top <= @bottom
 }

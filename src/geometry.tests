@@ -51,3 +51,14 @@ test "a segment passes within exactly the distance of its nearest point" {
   expect line.passes_within(5, spot) and not line.passes_within(4, spot)
   expect line.passes_within(Int.max_value(), spot)
 }
+
+test "a segment's pieces are small, and hold all of it" (ends: [i8; 4]) {
+  line = segment(ends[0], ends[1], ends[2], ends[3])
+  pieces = line.pieces(10)
+  expect pieces.all(piece => max(piece.right - piece.left, piece.bottom - piece.top) <= 12)
+  for (x, y) in points_along(line) {
+    expect pieces.any(
+      piece => 120 * piece.left < x < 120 * piece.right and 120 * piece.top < y < 120 * piece.bottom
+    )
+  }
+}

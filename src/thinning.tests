@@ -1,0 +1,44 @@
+import ./shapes
+
+// These all have two cells to a pixel, and their points and tolerances are in pixels.
+
+fn closed(corners: [(Int, Int)]) -> List<Spot> {
+  (corners + [corners[0]]).map(((x, y)) => Spot { x: x * 2048, y: y * 2048 })
+}
+
+fn thinned(
+  paths: [List<Spot>],
+  tolerance: Int,
+  mask: Mask = shapes.rectangle(40, 40),
+) -> List<List<Spot>> {
+  thin(paths, tolerance * 2048, mask, 2)
+}
+
+// A square whose top side is bent down to, or up to, this row.
+fn bent(row: Int) -> List<Spot> { closed([(2, 10), (20, row), (38, 10), (38, 38), (2, 38)]) }
+
+fn square() -> List<Spot> { closed([(2, 10), (38, 10), (38, 38), (2, 38)]) }
+
+test "a bend goes if nothing is in the way" { expect thinned([bent(each(6, 14))], 4) == [square()] }
+
+test "a bend stays if the stroke would cross or touch another path" {
+  island = closed([(15, each(9, 10)), (25, 20), (15, 20)])
+  expect thinned([bent(6), island], 4) == [bent(6), island]
+}
+
+test "a bend stays if the stroke would enter or touch an empty pixel" {
+  hole = each((20, 9), (20, 10))
+  expect thinned([bent(14)], 4, shapes.pinholes(40, [hole])) == [bent(14)]
+  expect thinned([bent(14)], 4, shapes.pinholes(40, [(20, 8)])) == [square()]
+}
+
+test "a bend stays if the stroke would touch its own path" {
+  path = closed([(2, 10), (20, 6), (38, 10), (38, 38), (20, 10), (2, 38)])
+  expect thinned([path], 4) == [path]
+}
+
+test "a path is never less than a triangle" {
+  triangle = closed([(10, 10), (12, 10), (11, 11)])
+  expect thinned([triangle], 100) == [triangle]
+  expect thinned([square()], 100)[0].size is 4 | 5
+}
