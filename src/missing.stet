@@ -40,6 +40,17 @@ pub fn Target.new(rings: [Ring], mask: Mask, cells_per_pixel: Size, spacing: F64
   Target { pixels, cells_per_pixel, spacing }
 }
 
+pub fn Target.center_of(self, pixel: Pixel) -> Spot {
+  side = @grid().side
+  Spot { x: pixel.x * side + side / 2, y: pixel.y * side + side / 2 }
+}
+
+// How far a line reaches, rounded up.
+pub fn Target.reach_in_units(self) -> Int {
+  (reach_in_spacings * @spacing * F64(@grid().side)).ceil().to_int()
+    else panic("a spacing within the mask fits")
+}
+
 // In reading order.
 pub fn Target.missed_by(self, lines: [Segment]) -> List<Pixel> {
   is_missed = coverage_of(lines, @grid(), reach_in_spacings * @spacing)
@@ -87,7 +98,7 @@ pub fn Target.loses_a_pixel(
   for line in lines { bounds = bounds.joined_with(line.bounds()) }
 
   (side, reach) = (@grid().side, reach_in_spacings * @spacing)
-  margin = (reach * F64(side)).ceil().to_int() else panic("a spacing within the mask fits")
+  margin = @reach_in_units()
   reached = bounds.grown_by(margin)
   (left, top) = (reached.left.floor_div(side), reached.top.floor_div(side))
   window = Grid {
@@ -103,7 +114,7 @@ pub fn Target.loses_a_pixel(
     for column in 0..window.columns {
       (x, y) = (left + column, top + row)
       if is_out_of_reach[row * window.columns + column] or not @pixels.is_filled(x, y) { continue }
-      centers.push(Spot { x: x * side + side / 2, y: y * side + side / 2 })
+      centers.push(@center_of(Pixel { x, y }))
     }
   }
 

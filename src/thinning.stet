@@ -2,7 +2,8 @@
 
 import ./buckets { Buckets }
 import ./geometry { Bounds, Segment, Spot, units_per_cell }
-import ./mask { Mask }
+import ./mask { Mask, Pixel }
+import ./missing { Target }
 import ./selection { select }
 
 // Even at the finest spacing, only a few lines pass through a square of this side.
@@ -11,21 +12,32 @@ const square_side = 16 * units_per_cell
 // The line between two kept points of a path, which are at these positions in it.
 data Stroke { path: Size, from: Size, to: Size, line: Segment }
 
-// A point that was dropped, and has to be kept after all.
-data Needed { path: Size, position: Size }
+// A point of a path as it was, or the segment that starts there.
+data PathPoint { path: Size, position: Size }
 
-// The tolerance is in units. A stroke that breaks a rule is split, until none does. Each round
-// keeps more points than the last, so at worst that ends with the paths as they were.
+// The tolerance is in units. With a target, the strokes reach every pixel of it that the paths did.
+//
+// A stroke that breaks a rule is split, until none does. Each round keeps more points than the
+// last, so at worst that ends with the paths as they were.
 pub fn thin(
   paths: [List<Spot>],
   tolerance: Int,
   mask: Mask,
   cells_per_pixel: Size,
+  target: read Target?,
 ) -> List<List<Spot>> {
-  var kept = paths.map(path => select(path, [], tolerance))
+  var kept = paths.map(path => select(path, [], tolerance)), segments: Buckets<PathPoint>? = none
   loop {
     strokes = strokes_of(paths, kept)
-    needed = splits_of_strays(strokes, mask, cells_per_pixel)
+    var needed = splits_of_strays(strokes, mask, cells_per_pixel)
+
+    // This comes last, so that covering changes nothing if no pixel would be missed without it.
+    if needed.is_empty() and target is some(pixels) {
+      missed = pixels.missed_by(strokes.map(stroke => stroke.line))
+      if segments is none and not missed.is_empty() { segments = segments_of(paths) }
+      if segments is some(all) { needed = splits_toward(missed, pixels, paths, all, kept) }
+    }
+
     if needed.is_empty() { break }
     for points in needed.chunks_by(point => point.path) {
       id = points[0].path
@@ -51,13 +63,13 @@ fn strokes_of(paths: [List<Spot>], kept: [List<Size>]) -> List<Stroke> {
 }
 
 // The middle point of each new stroke that goes nowhere, leaves the shape or runs into another.
-fn splits_of_strays(strokes: [Stroke], mask: Mask, cells_per_pixel: Size) -> List<Needed> {
+fn splits_of_strays(strokes: [Stroke], mask: Mask, cells_per_pixel: Size) -> List<PathPoint> {
   var nearby = Buckets<Size>.new(square_side)
   for id, stroke in strokes {
     for piece in stroke.line.pieces(square_side) { nearby.add(piece, id) }
   }
 
-  var needed = List<Needed>()
+  var needed = List<PathPoint>()
   for id, stroke in strokes {
     if stroke.to == stroke.from + 1 { continue }
     line = stroke.line
@@ -67,7 +79,7 @@ fn splits_of_strays(strokes: [Stroke], mask: Mask, cells_per_pixel: Size) -> Lis
       )
       or not line.pieces(units_per_cell).all(piece => is_filled(piece, mask, cells_per_pixel))
     if is_stray {
-      needed.push(Needed { path: stroke.path, position: (stroke.from + stroke.to) / 2 })
+      needed.push(PathPoint { path: stroke.path, position: (stroke.from + stroke.to) / 2 })
     }
   }
 
@@ -92,4 +104,50 @@ fn is_filled(bounds: Bounds, mask: Mask, cells_per_pixel: Size) -> Bool {
   }
 
   true
+}
+
+fn segments_of(paths: [List<Spot>]) -> Buckets<PathPoint> {
+  var segments = Buckets<PathPoint>.new(square_side)
+  for path, points in paths {
+    for position in 0..points.size - 1 {
+      start = PathPoint { path, position }
+      for piece in segment_at(start, paths).pieces(square_side) { segments.add(piece, start) }
+    }
+  }
+
+  segments
+}
+
+fn segment_at(start: PathPoint, paths: [List<Spot>]) -> Segment {
+  Segment { from: paths[start.path][start.position], to: paths[start.path][start.position + 1] }
+}
+
+// The dropped ends of the segment that was nearest to each missed pixel. A stroke only gets the
+// middle one of those that it skips, since that's often enough for all its pixels.
+fn splits_toward(
+  missed: [Pixel],
+  target: Target,
+  paths: [List<Spot>],
+  segments: Buckets<PathPoint>,
+  kept: [List<Size>],
+) -> List<PathPoint> {
+  var ends = List<PathPoint>()
+  for pixel in missed {
+    center = target.center_of(pixel)
+    reach = Segment { from: center, to: center }.bounds().grown_by(target.reach_in_units())
+    nearest =
+      segments.near(reach).min_by(start => segment_at(start, paths).distance_to_spot(center))
+    if nearest is some(start) {
+      ends.extend([start, PathPoint { ..start, position: start.position + 1 }])
+    }
+  }
+
+  ends.retain(end => kept[end.path][next_kept(end, kept)] != end.position)
+  ends.sort_by(end => (end.path, end.position))
+  ends.chunks_by(end => (end.path, next_kept(end, kept))).map(skipped => skipped[skipped.size / 2])
+}
+
+// Where a point is among its path's kept ones, or else where the next one that's kept is.
+fn next_kept(point: PathPoint, kept: [List<Size>]) -> Size {
+  kept[point.path].partition_point(position => position < point.position)
 }

@@ -1,3 +1,5 @@
+import ./field
+import ./rings
 import ./shapes
 
 // These all have two cells to a pixel, and their points and tolerances are in pixels.
@@ -11,7 +13,7 @@ fn thinned(
   tolerance: Int,
   mask: Mask = shapes.rectangle(40, 40),
 ) -> List<List<Spot>> {
-  thin(paths, tolerance * 2048, mask, 2)
+  thin(paths, tolerance * 2048, mask, 2, none)
 }
 
 // A square whose top side is bent down to, or up to, this row.
@@ -41,4 +43,27 @@ test "a path is never less than a triangle" {
   triangle = closed([(10, 10), (12, 10), (11, 11)])
   expect thinned([triangle], 100) == [triangle]
   expect thinned([square()], 100)[0].size is 4 | 5
+}
+
+// The pixels in rows 4 to 13 are the target, and a line reaches 5 and a third.
+fn bar_target() -> Target {
+  bar = shapes.rectangle(40, 18)
+  Target.new(rings.trace_all(field.measure(bar, 2), 16.0), bar, 2, 8.0)
+}
+
+test "with a target, a bend stays if a pixel would be missed without it, and the others go" {
+  path = closed([(4, 2), (8, 4), (32, 4), (36, 2), (36, 14), (20, 15), (4, 14)])
+  expect thinned([path], 2) == [closed([(4, 2), (36, 2), (36, 14), (4, 14)])]
+
+  [line] = thin([path], 4096, shapes.rectangle(40, 18), 2, bar_target()) else panic("it's one path")
+  expect not line.has(path[5])
+  expect bar_target()
+    .missed_by(List.filled_by(line.size - 1, at => Segment { from: line[at], to: line[at + 1] }))
+    .is_empty()
+}
+
+test "a pixel that was missed already doesn't stop the thinning" {
+  path = closed([(4, 4), (12, 4), (12, 14), (4, 14), (3, 8)])
+  expect thin([path], 4096, shapes.rectangle(40, 18), 2, bar_target())
+    == [closed([(4, 4), (12, 4), (12, 14), (4, 14)])]
 }
