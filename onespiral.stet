@@ -20,6 +20,7 @@ import ./src/point
 import ./src/rings
 import ./src/slivers
 import ./src/splicing { Spliced }
+import ./src/thinning
 
 pub type Mask = mask.Mask
 pub type WrongPixelCount = mask.WrongPixelCount
@@ -51,12 +52,14 @@ pub data Fill { paths: List<ToolPath>, slivers: List<Sliver>, rings: List<Ring>,
 // twice as much.
 pub type SampleLimit = Int where 1 <= it < 1 << 32
 
-pub type FillError = bad_spacing(F64) | too_many_samples(SampleLimit)
+pub type FillError = bad_spacing(F64) | bad_tolerance(F64) | too_many_samples(SampleLimit)
 
 pub FillError is Shown {
   fn text(self) -> Text {
     match self {
       :bad_spacing(spacing) => "the spacing has to be a finite number above 0, and not {spacing}"
+      :bad_tolerance(tolerance) =>
+        "the tolerance has to be a finite number of 0 or more, and not {tolerance}"
       :too_many_samples(limit) =>
         "this mask and spacing need more than {limit} samples, which is the limit in max_samples"
     }
@@ -70,11 +73,15 @@ pub FillError is Shown {
 //
 // `covering` adds rings in the bare stripes that the regular ones leave, as part of the same paths.
 // It also gives a ring to each dot that would have no path.
+//
+// `tolerance` drops points from the paths, each at most that far from the stroke that replaces it.
+// Try 0.5. With 0, none is dropped.
 pub fn fill(
   mask: Mask,
   spacing: F64,
   max_samples: SampleLimit = 1 << 28,
   covering: Bool = false,
+  tolerance: F64 = 0.0,
 ) -> Fill fails FillError {
   // Every ring is inside the shape, and is spliced into exactly one path, by gates that all clear
   // each other. The regular rings are just those that were traced, and only covering adds others.
@@ -111,32 +118,41 @@ pub fn fill(
     any arrangement.arrange(_, _) returned layout { keeps_parts_apart(result, layout.part_of_ring) }
   }
 
-  // Only a bad spacing, or a grid with too many samples, is refused.
+  // Only a bad spacing or tolerance, or a grid with too many samples, is refused.
   claim fails
     == not (spacing.is_finite()
       and spacing > 0.0
+      and tolerance.is_finite()
+      and tolerance >= 0.0
       and cells_per_pixel(mask, spacing, max_samples) is not none)
 
   if not (spacing.is_finite() and spacing > 0.0) { fail :bad_spacing(spacing) }
+  if not (tolerance.is_finite() and tolerance >= 0.0) { fail :bad_tolerance(tolerance) }
   cells = cells_per_pixel(mask, spacing, max_samples) else fail :too_many_samples(max_samples)
 
-  if covering { return fill_covered(mask, spacing, cells) }
+  if covering { return fill_covered(mask, spacing, cells, tolerance) }
   traced = rings.trace_all(field.measure(mask, cells), spacing * F64(cells))
-  fill_with(traced, mask, spacing, cells)
+  fill_with(traced, mask, spacing, cells, tolerance)
 }
 
 // Makes the fill from rings that were traced with this many cells to a pixel.
-fn fill_with(take traced: List<rings.Ring>, mask: Mask, spacing: F64, cells: Size) -> Fill {
+fn fill_with(
+  take traced: List<rings.Ring>,
+  mask: Mask,
+  spacing: F64,
+  cells: Size,
+  tolerance: F64 = 0.0,
+) -> Fill {
   claim is_fill_of(result, old traced, cells) and is_linked_up(result)
   claim every arrangement.arrange(_, _) returned layout {
     keeps_parts_apart(result, layout.part_of_ring)
   }
 
   if traced.is_empty() { return bare_fill(mask, spacing) }
-  draw(joining.join(traced, in_units(spacing, cells)), mask, spacing, cells)
+  draw(joining.join(traced, in_units(spacing, cells)), mask, spacing, cells, tolerance, none)
 }
 
-fn fill_covered(mask: Mask, spacing: F64, cells: Size) -> Fill {
+fn fill_covered(mask: Mask, spacing: F64, cells: Size, tolerance: F64) -> Fill {
   claim any rings.trace_all(_, _) returned traced {
     is_covered_fill_of(result, traced, mask, cells)
   }
@@ -159,7 +175,7 @@ fn fill_covered(mask: Mask, spacing: F64, cells: Size) -> Fill {
 
   target = Target.new(dotted, mask, cells, spacing)
   joined = stripes.cover(dotted, target, depths, in_units(spacing, cells))
-  filled = draw(joined, mask, spacing, cells)
+  filled = draw(joined, mask, spacing, cells, tolerance, target)
   proof is_covered_witness(filled, joined.layout.rings, traced, mask, cells)
   filled
 }
@@ -173,7 +189,20 @@ fn in_units(spacing: F64, cells: Size) -> Int {
     else panic("a mask with a ring is wider than the spacing")
 }
 
-fn draw(joined: Joined, mask: Mask, spacing: F64, cells: Size) -> Fill {
+// It's rounded down. One that's too large for an Int is already longer than any mask.
+fn tolerance_in_units(tolerance: F64, cells: Size) -> Int {
+  (tolerance / unit_of(cells)).to_int_clamped()
+}
+
+// There's a target if covering is on.
+fn draw(
+  joined: Joined,
+  mask: Mask,
+  spacing: F64,
+  cells: Size,
+  tolerance: F64,
+  target: read Target?,
+) -> Fill {
   proved require joined.is_sound(), not joined.layout.rings.is_empty()
 
   claim is_fill_of(result, joined.layout.rings, cells) and is_linked_up(result)
@@ -183,7 +212,13 @@ fn draw(joined: Joined, mask: Mask, spacing: F64, cells: Size) -> Fill {
   Joined { layout, gates } = joined
   spliced = splicing.splice(layout.rings, gates)
 
-  filled = to_fill(layout, gates.gates, spliced, mask, spacing, cells)
+  filled = if tolerance == 0.0 {
+    to_fill(layout, gates.gates, spliced, spliced.paths, mask, spacing, cells)
+  } else {
+    paths = thinning.thin(spliced.paths, tolerance_in_units(tolerance, cells), mask, cells, target)
+    to_fill(layout, gates.gates, spliced, paths, mask, spacing, cells)
+  }
+
   proof gates_stay_in_paths(filled, layout, gates.gates, spliced, cells)
   proof paths_stay_in_parts(filled, layout, gates.gates, spliced, cells)
   proof is_witness(filled, layout, gates, spliced, cells)
@@ -194,6 +229,7 @@ fn to_fill(
   layout: Arrangement,
   gates: [gating.Gate],
   spliced: Spliced,
+  paths: [List<Spot>],
   mask: Mask,
   spacing: F64,
   cells: Size,
@@ -201,7 +237,7 @@ fn to_fill(
   claim shows(result, layout, gates, spliced, cells)
 
   unit = unit_of(cells)
-  lines = spliced.paths.map(path => in_pixels(path, unit))
+  lines = paths.map(path => in_pixels(path, unit))
   Fill {
     slivers: slivers.find(mask, lines, spacing),
     paths: List.filled_by(lines.size, id => ToolPath {

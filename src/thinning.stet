@@ -41,7 +41,7 @@ pub fn thin(
     if needed.is_empty() { break }
     for points in needed.chunks_by(point => point.path) {
       id = points[0].path
-      required = (kept[id] + points.map(point => point.position)).sorted()
+      required = (points.map(point => point.position) + kept[id]).sorted()
       kept[id] = select(paths[id], required, tolerance)
     }
   }

@@ -1,0 +1,90 @@
+// What a tolerance does for some plain shapes, at a spacing of 8.
+
+import onespiral { Fill, Mask }
+import ../src/shapes
+
+fn thinned(mask: Mask, tolerance: F64, covering: Bool = false) -> Fill {
+  onespiral.fill(mask, 8.0, covering: covering, tolerance: tolerance)
+}
+
+fn counts(filled: Fill) -> List<Int> { filled.paths.map(path => path.points.size) }
+
+fn expect_at_most(most: [Int], filled: Fill, full: Fill) {
+  expect filled.paths.size == most.size
+    and filled.rings == full.rings
+    and filled.gates == full.gates
+  for id, path in filled.paths {
+    start = full.paths[id].points[0]
+    expect path.points.size <= most[id] and path.part == id
+    expect path.points.first() == start and path.points.last() == start
+  }
+}
+
+fn disc() -> Mask {
+  Mask.new(200, 200, (x, y) => shapes.is_in_disc(x, y, 100, 100, 90))
+}
+
+test "a tolerance of 0 is the default, and drops nothing" {
+  full = onespiral.fill(disc(), 8.0)
+  expect counts(full) == [7371] and full.rings.size == 11 and full.gates.size == 10
+  expect onespiral.fill(disc(), 8.0, tolerance: each(0.0, -0.0)) == full
+}
+
+test "a disc loses most of its points" {
+  (tolerance, most) = each((0.5, 500), (0.1, 1200))
+  expect_at_most([most], thinned(disc(), tolerance), onespiral.fill(disc(), 8.0))
+}
+
+test "a slanting stroke loses nearly all of its points" {
+  stroke = Mask.new(240, 140, (x, y) => 0 <= 2 * y - x <= 35)
+  full = thinned(stroke, 0.0)
+  expect counts(full) == [1393]
+  expect_at_most([20], thinned(stroke, 0.5), full)
+}
+
+test "a covered letter O loses most of its points" {
+  letter = Mask.new(150, 150, (x, y) => 50.0 < (F64(x) - 74.5).hypot(F64(y) - 74.5) < 73.0)
+  full = thinned(letter, 0.0, covering: true)
+  expect counts(full) == [3388] and full.rings.size == 3 and full.gates.size == 2
+  expect_at_most([250], thinned(letter, 0.5, covering: true), full)
+}
+
+test "two parts are thinned, and each starts where it did" {
+  mask = Mask.new(
+    100,
+    150,
+    (x, y) => shapes.is_in_disc(x, y, 50, 30, 24) or shapes.is_in_disc(x, y, 50, 105, 40),
+  )
+  full = thinned(mask, 0.0)
+  expect counts(full) == [469, 1361]
+  expect_at_most([80, 150], thinned(mask, 0.5), full)
+}
+
+test "a mask with no path is still all slivers" {
+  filled = thinned(shapes.rectangle(200, 8), 0.5, each(false, true))
+  expect filled.paths.is_empty() and filled.slivers.sum(sliver => sliver.pixels.size) == 1600
+}
+
+test "a tolerance has to be finite, and 0 or more" {
+  tolerance = each(-0.5, F64.infinity(), -F64.infinity(), F64.nan())
+  bar = shapes.rectangle(200, each(24, 8))
+  expect onespiral.fill(
+    bar,
+    8.0,
+    covering: each(false, true),
+    tolerance: tolerance,
+  ) fails :bad_tolerance(_)
+}
+
+test "a bad tolerance's message gives its value" {
+  var message = ""
+  _ = onespiral.fill(disc(), 8.0, tolerance: -0.5) catch e { message = "{e}" }
+  expect message == "the tolerance has to be a finite number of 0 or more, and not -0.5"
+}
+
+test "a bad tolerance is reported after a bad spacing, and before too many samples" {
+  bar = shapes.rectangle(200, 24)
+  expect onespiral.fill(bar, 0.0, tolerance: -0.5) fails :bad_spacing(_)
+  expect onespiral.fill(bar, 8.0, max_samples: 19_648, tolerance: -0.5) fails :bad_tolerance(_)
+  expect onespiral.fill(bar, 8.0, max_samples: 19_648, tolerance: 0.5) fails :too_many_samples(_)
+}
