@@ -140,7 +140,7 @@ fn each_ring_drawn_once(filled: Fill, spacing: F64) {
   for _, (point, _) in onward { fail Fault { problem: "a ring isn't drawn", near: point } }
 }
 
-fn no_crossing(drawn: LineGrid) {
+pub fn no_crossing(drawn: LineGrid) {
   for square in drawn.squares {
     for at, id in square {
       line = drawn.lines[id]
@@ -253,7 +253,7 @@ pub fn one_path_for_each_part(filled: Fill, survey: Survey) {
   insist(is_tree, "the gates don't add up", Point { x: 0.0, y: 0.0 })
 }
 
-fn slivers_uncovered(filled: Fill, drawn: LineGrid, mask: Mask, spacing: F64) {
+pub fn slivers_uncovered(filled: Fill, drawn: LineGrid, mask: Mask, spacing: F64) {
   var sliver_at = Map<(Int, Int), Int>()
   for id, sliver in filled.slivers {
     first = sliver.pixels[0]

@@ -3,6 +3,7 @@ import random
 import ../src/shapes
 import ./checks
 import ./covering_checks
+import ./thinning_checks
 
 fn expect_all_rules(mask: Mask, spacing: F64) {
   expect checks.all_rules(onespiral.fill(mask, spacing), mask, spacing) succeeds
@@ -78,4 +79,34 @@ test "two small rings aren't shut in by the gates to the holes around them" {
   above = [(7, 5), (9, 5), (16, 5), (13, 6), (3, 7), (18, 7), (3, 9), (3, 10)]
   below = [(17, 10), (15, 11), (16, 13), (4, 14), (13, 17), (0, 18), (8, 18)]
   expect_all_rules(shapes.pinholes(22, above[..] + below), 2.0)
+}
+
+// From a hundredth of a spacing to ten spacings.
+fn tolerance_for(seed: Int, spacing: F64) -> F64 {
+  var rng = random.stream(seed, 2)
+  spacing * (10.0).pow(3.0 * rng.float() - 2.0)
+}
+
+test "the rules hold with a tolerance" (seed: Int) {
+  set_time_limit(120s)
+  (mask, spacing) = match each(0..4) {
+    0 => (shapes.blobs(seed, 32), spacing_between(seed, 1.5, 7.0))
+    1 => (shapes.noise(seed, 10), spacing_between(seed, 0.4, 2.5))
+    2 => (shapes.slant(seed, 32), spacing_between(seed, 1.5, 6.0))
+    else => (shapes.strokes(seed, 32), spacing_between(seed, 1.5, 6.0))
+  }
+
+  expect thinning_checks.all_rules(mask, spacing, tolerance_for(seed, spacing)) succeeds
+}
+
+test "the rules hold with the least and the greatest tolerances" {
+  set_time_limit(120s)
+  (mask, spacing) = each(
+    (shapes.moat(), 2.0),
+    (shapes.dumbbell(5), 4.0),
+    (shapes.perforated(8, 4, 5), 2.05),
+    (shapes.rectangle(12, 12), 10.0),
+    (Mask.new(48, 48, (x, y) => shapes.is_in_disc(x, y, 24, 24, 24)), 3.0),
+  )
+  expect thinning_checks.all_rules(mask, spacing, each(5e-324, 0.5, F64.max_value())) succeeds
 }
