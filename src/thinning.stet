@@ -41,8 +41,9 @@ pub fn thin(
     if needed.is_empty() { break }
     for points in needed.chunks_by(point => point.path) {
       id = points[0].path
-      required = (points.map(point => point.position) + kept[id]).sorted()
-      kept[id] = select(paths[id], required, tolerance)
+      kept[id].append(points.map(point => point.position))
+      kept[id].sort()
+      kept[id] = select(paths[id], kept[id], tolerance)
     }
   }
 

@@ -20,3 +20,8 @@ pub fn fill_and_check(name: Str, mask: Mask, spacing: F64) {
 pub fn waves() -> Mask {
   Mask.new(2500, 3500, (x, y) => (F64(x) / 210.0).sin() + (F64(y) / 170.0).sin() > -0.9)
 }
+
+// A page that's full of strokes 34 pixels wide.
+pub fn slanting_strokes() -> Mask {
+  Mask.new(2500, 3500, (x, y) => (F64(x) * (0.5).cos() + F64(y) * (0.5).sin()) % 42.0 < 34.0)
+}

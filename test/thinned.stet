@@ -1,0 +1,24 @@
+// Thins large masks that have long strokes, many levels or many holes, and checks every rule on
+// each.
+
+import onespiral { Mask }
+import random
+import ../tests/large_fills
+import ../tests/thinning_checks
+
+fn main() {
+  thinning_checks.all_rules(large_fills.slanting_strokes(), 12.0, 0.5)
+
+  var rng = random.new(1)
+  pinholes = Mask.new(300, 300, (_, _) => rng.chance(0.98))
+  waves = Mask.new(600, 600, (x, y) => (F64(x) / 70.0).sin() + (F64(y) / 60.0).sin() > -0.9)
+  for tolerance in [0.5, 1e9] {
+    thinning_checks.all_rules(pinholes, 2.0, tolerance)
+    thinning_checks.all_rules(waves, 4.0, tolerance)
+  }
+
+  // In whole units, the square of this ribbon's length doesn't fit in an Int.
+  ribbon = Mask.new(1_600_000, 4, (x, y) => y > 0 or x % 1000 < 500)
+  points = onespiral.fill(ribbon, 2.0, tolerance: 1.5).paths[0].points
+  if points.size > 100 { panic("the ribbon wasn't thinned") }
+}
