@@ -85,13 +85,14 @@ pub fn fill(
 ) -> Fill fails FillError {
   // Every ring is inside the shape, and is spliced into exactly one path, by gates that all clear
   // each other. The regular rings are just those that were traced, and only covering adds others.
+  // The paths then lose no point if the tolerance is 0, and otherwise only points within it.
   claim if succeeds {
     any rings.trace_all(_, _) returned traced {
       cells_per_pixel(mask, spacing, max_samples) is some(cells)
         and if covering {
-          is_covered_fill_of(result, traced, mask, cells)
+          is_covered_fill_of(result, traced, mask, cells, tolerance)
         } else {
-          is_fill_of(result, traced, cells)
+          is_fill_of(result, traced, cells, tolerance)
             and every ring in traced { not ring.is_added and ring.stays_inside(mask, cells) }
         }
     }
@@ -143,7 +144,7 @@ fn fill_with(
   cells: Size,
   tolerance: F64 = 0.0,
 ) -> Fill {
-  claim is_fill_of(result, old traced, cells) and is_linked_up(result)
+  claim is_fill_of(result, old traced, cells, tolerance) and is_linked_up(result)
   claim every arrangement.arrange(_, _) returned layout {
     keeps_parts_apart(result, layout.part_of_ring)
   }
@@ -154,7 +155,7 @@ fn fill_with(
 
 fn fill_covered(mask: Mask, spacing: F64, cells: Size, tolerance: F64) -> Fill {
   claim any rings.trace_all(_, _) returned traced {
-    is_covered_fill_of(result, traced, mask, cells)
+    is_covered_fill_of(result, traced, mask, cells, tolerance)
   }
 
   claim is_linked_up(result)
@@ -169,14 +170,14 @@ fn fill_covered(mask: Mask, spacing: F64, cells: Size, tolerance: F64) -> Fill {
   dotted = dots.with_dots(traced, mask, depths, spacing)
   if dotted.is_empty() {
     filled = bare_fill(mask, spacing)
-    proof is_covered_witness(filled, dotted, traced, mask, cells)
+    proof is_covered_witness(filled, dotted, traced, mask, cells, tolerance)
     return filled
   }
 
   target = Target.new(dotted, mask, cells, spacing)
   joined = stripes.cover(dotted, target, depths, in_units(spacing, cells))
   filled = draw(joined, mask, spacing, cells, tolerance, target)
-  proof is_covered_witness(filled, joined.layout.rings, traced, mask, cells)
+  proof is_covered_witness(filled, joined.layout.rings, traced, mask, cells, tolerance)
   filled
 }
 
@@ -205,23 +206,23 @@ fn draw(
 ) -> Fill {
   proved require joined.is_sound(), not joined.layout.rings.is_empty()
 
-  claim is_fill_of(result, joined.layout.rings, cells) and is_linked_up(result)
+  claim is_fill_of(result, joined.layout.rings, cells, tolerance) and is_linked_up(result)
   claim keeps_parts_apart(result, joined.layout.part_of_ring)
   claim has_a_path_for_each_loop(result, joined)
 
   Joined { layout, gates } = joined
   spliced = splicing.splice(layout.rings, gates)
 
-  filled = if tolerance == 0.0 {
-    to_fill(layout, gates.gates, spliced, spliced.paths, mask, spacing, cells)
+  paths: [List<Spot>] = if tolerance == 0.0 {
+    spliced.paths
   } else {
-    paths = thinning.thin(spliced.paths, tolerance_in_units(tolerance, cells), mask, cells, target)
-    to_fill(layout, gates.gates, spliced, paths, mask, spacing, cells)
+    thinning.thin(spliced.paths, tolerance_in_units(tolerance, cells), mask, cells, target)
   }
 
+  filled = to_fill(layout, gates.gates, spliced, paths, mask, spacing, cells)
   proof gates_stay_in_paths(filled, layout, gates.gates, spliced, cells)
   proof paths_stay_in_parts(filled, layout, gates.gates, spliced, cells)
-  proof is_witness(filled, layout, gates, spliced, cells)
+  proof is_witness(filled, layout, gates, spliced, paths, cells, tolerance)
   filled
 }
 
@@ -234,7 +235,9 @@ fn to_fill(
   spacing: F64,
   cells: Size,
 ) -> Fill {
-  claim shows(result, layout, gates, spliced, cells)
+  proved require paths.size == spliced.paths.size
+
+  claim shows(result, layout, gates, spliced, cells) and shows_lines(result, paths, cells)
 
   unit = unit_of(cells)
   lines = paths.map(path => in_pixels(path, unit))

@@ -1,7 +1,7 @@
 // Points and segments with whole coordinates, so that whether two lines touch or keep clear is
 // never a matter of rounding. Only distances are floats.
 
-part proofs/contact, proofs/clearance
+part proofs/contact, proofs/clearance, proofs/nearness
 
 // How many units of a Spot's coordinates make one cell of the distance field.
 pub const units_per_cell = 1024
@@ -73,13 +73,17 @@ fn Segment.clears_spot(self, spot: Spot, squared_width: Int) -> Bool {
 // Whether some point of the segment is at most a distance from a spot. The segment may be as long
 // as the mask, so its squares may not fit in an Int.
 pub fn Segment.passes_within(self, distance: Int, spot: Spot) -> Bool {
+  claim if result { comes_within(self, distance, spot) }
+
+  proof nearest_point_is_within(self, distance, spot)
   (dx, dy) = (i128(@to.x - @from.x), i128(@to.y - @from.y))
   (x, y) = (i128(spot.x - @from.x), i128(spot.y - @from.y))
   (along, squared_length, limit) = (x * dx + y * dy, dx * dx + dy * dy, i128(distance) * distance)
   if along <= 0 { return x * x + y * y <= limit }
   if along >= squared_length { return (x - dx) * (x - dx) + (y - dy) * (y - dy) <= limit }
   offset = i128(@offset_of(spot))
-  most = limit.checked_mul(squared_length) else return true
+  most = limit.checked_mul(squared_length) else i128.max_value()
+  prove most <= limit * squared_length
   offset * offset <= most
 }
 

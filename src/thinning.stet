@@ -4,7 +4,7 @@ import ./buckets { Buckets }
 import ./geometry { Bounds, Segment, Spot, units_per_cell }
 import ./mask { Mask, Pixel }
 import ./missing { Target }
-import ./selection { select }
+import ./selection { is_selection, select }
 
 // Even at the finest spacing, only a few lines pass through a square of this side.
 const square_side = 16 * units_per_cell
@@ -14,6 +14,19 @@ data Stroke { path: Size, from: Size, to: Size, line: Segment }
 
 // A point of a path as it was, or the segment that starts there.
 data PathPoint { path: Size, position: Size }
+
+spec data Choice { kept: List<Size> }
+
+// The line has some of the path's points and no others, as `is_selection` says.
+pub spec fn is_thinned(line: [Spot], path: [Spot], tolerance: Int) -> Bool {
+  any choice: Choice {
+    is_selection(choice.kept, path, tolerance) and has_points(line, path, choice.kept)
+  }
+}
+
+spec fn has_points(line: [Spot], path: [Spot], kept: [Size]) -> Bool {
+  line.size == kept.size and every at, position in kept { path.get(position) == line[at] }
+}
 
 // The tolerance is in units. With a target, the strokes reach every pixel of it that the paths did.
 //
@@ -26,8 +39,13 @@ pub fn thin(
   cells_per_pixel: Size,
   target: read Target?,
 ) -> List<List<Spot>> {
+  claim result.size == paths.size
+  claim every id, line in result { is_thinned(line, paths[id], tolerance) }
+
   var kept = paths.map(path => select(path, [], tolerance)), segments: Buckets<PathPoint>? = none
   loop {
+    invariant are_selections(kept, paths, tolerance)
+
     strokes = strokes_of(paths, kept)
     var needed = splits_of_strays(strokes, mask, cells_per_pixel)
 
@@ -40,6 +58,8 @@ pub fn thin(
 
     if needed.is_empty() { break }
     for points in needed.chunks_by(point => point.path) {
+      invariant are_selections(kept, paths, tolerance)
+
       id = points[0].path
       kept[id].append(points.map(point => point.position))
       kept[id].sort()
@@ -47,7 +67,21 @@ pub fn thin(
     }
   }
 
-  List.filled_by(paths.size, id => kept[id].map(position => paths[id][position]))
+  List.filled_by(paths.size, id => points_at(kept[id], paths[id], tolerance))
+}
+
+spec fn are_selections(kept: [List<Size>], paths: [List<Spot>], tolerance: Int) -> Bool {
+  kept.size == paths.size
+    and every id, positions in kept { is_selection(positions, paths[id], tolerance) }
+}
+
+fn points_at(kept: List<Size>, path: [Spot], tolerance: Int) -> List<Spot> {
+  claim if is_selection(kept, path, tolerance) { is_thinned(result, path, tolerance) }
+
+  line = kept.map(position => path[position])
+  spec choice = Choice { kept }
+  prove has_points(line, path, choice.kept)
+  line
 }
 
 fn strokes_of(paths: [List<Spot>], kept: [List<Size>]) -> List<Stroke> {

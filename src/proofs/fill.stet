@@ -3,7 +3,7 @@
 part of onespiral
 
 // There's a way to join the traced rings that keeps the rules, and the fill shows it.
-spec fn is_fill_of(filled: Fill, traced: [rings.Ring], cells: Size) -> Bool {
+spec fn is_fill_of(filled: Fill, traced: [rings.Ring], cells: Size, tolerance: F64) -> Bool {
   if traced.is_empty() {
     return filled.rings.is_empty() and filled.paths.is_empty() and filled.gates.is_empty()
   }
@@ -11,14 +11,22 @@ spec fn is_fill_of(filled: Fill, traced: [rings.Ring], cells: Size) -> Bool {
   any work: Work {
     identical(work.layout.rings, traced)
       and keeps_the_rules(work.layout.rings, work.gates.gates, work.spliced)
+      and are_drawn_as(work.spliced.paths, work.lines, tolerance, cells)
       and shows(filled, work.layout, work.gates.gates, work.spliced, cells)
+      and shows_lines(filled, work.lines, cells)
   }
 }
 
 // The same goes for the traced rings with some others added, which are inside the shape too.
-spec fn is_covered_fill_of(filled: Fill, traced: [rings.Ring], mask: Mask, cells: Size) -> Bool {
+spec fn is_covered_fill_of(
+  filled: Fill,
+  traced: [rings.Ring],
+  mask: Mask,
+  cells: Size,
+  tolerance: F64,
+) -> Bool {
   any all: RingList {
-    is_fill_of(filled, all.rings, cells)
+    is_fill_of(filled, all.rings, cells, tolerance)
       and identical(rings.regular_among(all.rings), traced)
       and every ring in all.rings { ring.stays_inside(mask, cells) }
   }
@@ -52,7 +60,20 @@ spec fn has_a_path_for_each_loop(filled: Fill, joined: Joined) -> Bool {
   }
 }
 
-spec data Work { layout: Arrangement, gates: GateList, spliced: Spliced }
+spec data Work { layout: Arrangement, gates: GateList, spliced: Spliced, lines: List<List<Spot>> }
+
+// With a tolerance of 0 the lines are just the paths, and with any other they're thinned from them.
+spec fn are_drawn_as(
+  paths: [List<Spot>],
+  lines: [List<Spot>],
+  tolerance: F64,
+  cells: Size,
+) -> Bool {
+  if tolerance == 0.0 { return identical(lines, paths) }
+  lines.size == paths.size and every id, line in lines {
+    thinning.is_thinned(line, paths[id], tolerance_in_units(tolerance, cells))
+  }
+}
 
 spec fn keeps_the_rules(traced: [rings.Ring], gates: [gating.Gate], spliced: Spliced) -> Bool {
   joining.are_clear(gates, traced)
@@ -60,7 +81,7 @@ spec fn keeps_the_rules(traced: [rings.Ring], gates: [gating.Gate], spliced: Spl
     and spliced.has_a_path_for_each_loop(gates)
 }
 
-// The fill has just these rings, gates and paths, in the same order.
+// The fill has just these rings and gates, and a path for each of these, in the same order.
 spec fn shows(
   filled: Fill,
   layout: Arrangement,
@@ -77,9 +98,7 @@ spec fn shows(
         and are_in_pixels(ring.points, layout.rings[id].points, cells)
     })
     and (every id, path in filled.paths {
-      are_in_pixels(path.points, spliced.paths[id], cells)
-        and spliced.first_rings.get(id) is some(first)
-        and layout.part_of_ring.get(first) == path.part
+      spliced.first_rings.get(id) is some(first) and layout.part_of_ring.get(first) == path.part
     })
     and every id, gate in filled.gates {
       gate.rings == (gates[id].near.ring, gates[id].far.ring)
@@ -87,6 +106,11 @@ spec fn shows(
           is_in_pixels(gate.corners[at], side.from, cells)
         }
     }
+}
+
+spec fn shows_lines(filled: Fill, lines: [List<Spot>], cells: Size) -> Bool {
+  filled.paths.size == lines.size
+    and every id, path in filled.paths { are_in_pixels(path.points, lines[id], cells) }
 }
 
 spec fn are_in_pixels(points: [Point], spots: [Spot], cells: Size) -> Bool {
@@ -156,14 +180,17 @@ proof fn is_witness(
   layout: Arrangement,
   gates: GateList,
   spliced: Spliced,
+  lines: [List<Spot>],
   cells: Size,
+  tolerance: F64,
 ) {
   require not layout.rings.is_empty(), keeps_the_rules(layout.rings, gates.gates, spliced)
-  require shows(filled, layout, gates.gates, spliced, cells)
+  require are_drawn_as(spliced.paths, lines, tolerance, cells)
+  require shows(filled, layout, gates.gates, spliced, cells), shows_lines(filled, lines, cells)
 
-  claim is_fill_of(filled, layout.rings, cells)
+  claim is_fill_of(filled, layout.rings, cells, tolerance)
 
-  spec work = Work { layout, gates, spliced }
+  spec work = Work { layout, gates, spliced, lines }
   prove identical(work.layout.rings, layout.rings)
     and keeps_the_rules(work.layout.rings, work.gates.gates, work.spliced)
 }
@@ -174,12 +201,13 @@ proof fn is_covered_witness(
   traced: [rings.Ring],
   mask: Mask,
   cells: Size,
+  tolerance: F64,
 ) {
-  require is_fill_of(filled, all, cells), identical(rings.regular_among(all), traced)
+  require is_fill_of(filled, all, cells, tolerance), identical(rings.regular_among(all), traced)
   require every ring in all { ring.stays_inside(mask, cells) }
 
-  claim is_covered_fill_of(filled, traced, mask, cells)
+  claim is_covered_fill_of(filled, traced, mask, cells, tolerance)
 
   spec witness = RingList { rings: all }
-  prove is_fill_of(filled, witness.rings, cells)
+  prove is_fill_of(filled, witness.rings, cells, tolerance)
 }
