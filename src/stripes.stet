@@ -11,6 +11,7 @@ import ./joining { Joined }
 import ./missing { Target }
 import ./rings { Ring }
 import ./splicing
+import ./strokes
 
 // The traced rings are joined first, just as without covering, and added rings keep clear of those
 // gates. So they can't come between two rings that need to be joined. The spacing is in units.
@@ -47,11 +48,7 @@ pub fn cover(take traced: List<Ring>, target: Target, field: Field, spacing: Int
 }
 
 fn path_lines(joined: Joined) -> List<Segment> {
-  splicing.splice(joined.layout.rings, joined.gates).paths
-    .flat_map(path => List.filled_by(path.size - 1, at => Segment {
-      from: path[at],
-      to: path[at + 1],
-    }))
+  strokes.all_of(splicing.splice(joined.layout.rings, joined.gates).paths)
 }
 
 fn bridges_of(joined: Joined) -> List<Segment> {
