@@ -85,14 +85,15 @@ pub fn fill(
 ) -> Fill fails FillError {
   // Every ring is inside the shape, and is spliced into exactly one path, by gates that all clear
   // each other. The regular rings are just those that were traced, and only covering adds others.
-  // The paths then lose no point if the tolerance is 0, and otherwise only points within it.
+  // The paths then lose no point if the tolerance is 0, and otherwise only points within it. A
+  // stroke that replaces those meets no empty pixel and no other stroke.
   claim if succeeds {
     any rings.trace_all(_, _) returned traced {
       cells_per_pixel(mask, spacing, max_samples) is some(cells)
         and if covering {
           is_covered_fill_of(result, traced, mask, cells, tolerance)
         } else {
-          is_fill_of(result, traced, cells, tolerance)
+          is_fill_of(result, traced, mask, cells, tolerance)
             and every ring in traced { not ring.is_added and ring.stays_inside(mask, cells) }
         }
     }
@@ -144,7 +145,7 @@ fn fill_with(
   cells: Size,
   tolerance: F64 = 0.0,
 ) -> Fill {
-  claim is_fill_of(result, old traced, cells, tolerance) and is_linked_up(result)
+  claim is_fill_of(result, old traced, mask, cells, tolerance) and is_linked_up(result)
   claim every arrangement.arrange(_, _) returned layout {
     keeps_parts_apart(result, layout.part_of_ring)
   }
@@ -206,7 +207,7 @@ fn draw(
 ) -> Fill {
   proved require joined.is_sound(), not joined.layout.rings.is_empty()
 
-  claim is_fill_of(result, joined.layout.rings, cells, tolerance) and is_linked_up(result)
+  claim is_fill_of(result, joined.layout.rings, mask, cells, tolerance) and is_linked_up(result)
   claim keeps_parts_apart(result, joined.layout.part_of_ring)
   claim has_a_path_for_each_loop(result, joined)
 
@@ -222,7 +223,7 @@ fn draw(
   filled = to_fill(layout, gates.gates, spliced, paths, mask, spacing, cells)
   proof gates_stay_in_paths(filled, layout, gates.gates, spliced, cells)
   proof paths_stay_in_parts(filled, layout, gates.gates, spliced, cells)
-  proof is_witness(filled, layout, gates, spliced, paths, cells, tolerance)
+  proof is_witness(filled, layout, gates, spliced, paths, mask, cells, tolerance)
   filled
 }
 

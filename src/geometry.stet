@@ -1,7 +1,7 @@
 // Points and segments with whole coordinates, so that whether two lines touch or keep clear is
 // never a matter of rounding. Only distances are floats.
 
-part proofs/contact, proofs/clearance, proofs/nearness
+part proofs/contact, proofs/clearance, proofs/nearness, proofs/pieces
 
 // How many units of a Spot's coordinates make one cell of the distance field.
 pub const units_per_cell = 1024
@@ -125,21 +125,31 @@ pub fn Segment.bounds(self) -> Bounds {
 pub fn Segment.pieces(self, side: Int) -> List<Bounds> {
   require side > 0
 
+  claim hold_all_of(result, self)
+
   count = max((@to.x - @from.x).abs(), (@to.y - @from.y).abs()) / side + 1
-  List.filled_by(
-    count,
-    at => Segment { from: @spot_at(at, count), to: @spot_at(at + 1, count) }.bounds().grown_by(1),
-  )
+  pieces = List.filled_by(count, step => @piece(step, count))
+  proof pieces_leave_no_gap(pieces, self)
+  pieces
 }
 
-// The point `step / count` of the way along, to the nearest unit.
-fn Segment.spot_at(self, step: Int, count: Int) -> Spot {
-  Spot {
-    x: @from.x
-      + ((@to.x - @from.x).mul_div(step, count, :half_even) else panic("it's between the ends")),
-    y: @from.y
-      + ((@to.y - @from.y).mul_div(step, count, :half_even) else panic("it's between the ends")),
-  }
+fn Segment.piece(self, step: Int, count: Int) -> Bounds {
+  claim is_piece(result, self, step, count)
+
+  (left, right) = range_around(@from.x, @to.x, step, count)
+  (top, bottom) = range_around(@from.y, @to.y, step, count)
+  Bounds { left, top, right, bottom }
+}
+
+// Numbers just below and just above one of `count` equal steps from one coordinate to another.
+fn range_around(from: Int, to: Int, step: Int, count: Int) -> (Int, Int) {
+  require count > 0
+
+  claim surround_step(result.0, result.1, from, to, step, count)
+
+  start = (to - from).mul_div(step, count, :floor) else panic("it's between the ends")
+  end = (to - from).mul_div(step + 1, count, :floor) else panic("it's between the ends")
+  (from + min(start, end) - 1, from + max(start, end) + 1)
 }
 
 pub fn Bounds.overlaps(self, other: Bounds) -> Bool {

@@ -1,7 +1,9 @@
 // Finds the straight strokes of paths by where they are, and tells whether one is safe to draw.
 
+part proofs/safety
+
 import ./buckets { Buckets }
-import ./geometry { Bounds, Segment, Spot, units_per_cell }
+import ./geometry { Bounds, Segment, Spot, Square, hold_all_of, share_a_point, units_per_cell }
 import ./mask { Mask }
 
 // Even at the finest spacing, only a few lines pass through a square of this side.
@@ -23,15 +25,45 @@ pub fn all_of(paths: [List<Spot>]) -> List<Segment> {
 
 // Lists each stroke by its start.
 pub fn index(paths: [List<Spot>]) -> Buckets<PathPoint> {
+  claim is_index_of(result, paths)
+
   var starts = Buckets<PathPoint>.new(square_side)
   for path, points in paths {
+    invariant is_index_of(starts, paths[..path])
+
     for position in 0..points.size - 1 {
+      invariant is_index_of(starts, paths[..path]) and lists_up_to(starts, points, path, position)
+
       start = PathPoint { path, position }
-      for piece in start.stroke(paths).pieces(square_side) { starts.add(piece, start) }
+      add(edit starts, start, start.stroke(paths))
     }
   }
 
   starts
+}
+
+fn add(edit starts: Buckets<PathPoint>, start: PathPoint, stroke: Segment) {
+  claim lists(starts, start, stroke)
+  claim every other: PathPoint {
+    every line: Segment {
+      if lists(old starts, other, line) { lists(starts, other, line) }
+    }
+  }
+
+  pieces = stroke.pieces(square_side)
+  for at, piece in pieces {
+    invariant every done in pieces[..at] { starts.holds(done, start) }
+    invariant every other: PathPoint {
+      every held: Bounds {
+        if (old starts).holds(held, other) { starts.holds(held, other) }
+      }
+    }
+
+    starts.add(piece, start)
+  }
+
+  spec listed = Pieces { all: pieces }
+  prove lists_by(starts, start, stroke, listed.all)
 }
 
 // Whether a stroke goes somewhere, stays in the shape and runs into no other.
@@ -42,22 +74,41 @@ pub fn is_safe(
   mask: Mask,
   cells_per_pixel: Size,
 ) -> Bool {
+  proved require is_index_of(starts, paths)
+
+  claim if result {
+    keeps_the_rules(start.path, start.position, paths, mask, cells_per_pixel)
+  }
+
   stroke = start.stroke(paths)
   stroke.from != stroke.to
     and not meets_another(start, paths, starts)
-    and stroke.pieces(units_per_cell).all(piece => is_filled(piece, mask, cells_per_pixel))
+    and is_inside(stroke, mask, cells_per_pixel * units_per_cell)
 }
 
 fn meets_another(start: PathPoint, paths: [List<Spot>], starts: Buckets<PathPoint>) -> Bool {
+  proved require is_index_of(starts, paths)
+
+  claim result or meets_no_other(start.path, start.position, paths)
+
   stroke = start.stroke(paths)
-  stroke.pieces(square_side).any(
-    piece => starts.near(piece)
-      .any(other => other != start and collide(stroke, other.stroke(paths)))
-  )
+  pieces = stroke.pieces(square_side)
+  for at, piece in pieces {
+    invariant every done in pieces[..at] { is_clear_in(done, start, paths, starts) }
+
+    if starts.near(piece).any(other => other != start and collide(stroke, other.stroke(paths))) {
+      return true
+    }
+  }
+
+  proof nearby_is_enough(start, paths, starts, pieces)
+  false
 }
 
 // One line may start where the other ends, as long as it doesn't double back.
 fn collide(a: Segment, b: Segment) -> Bool {
+  claim result == not keep_apart(a, b)
+
   if a.to == b.from { return is_on(a.from, b) or is_on(b.to, a) }
   if b.to == a.from { return is_on(b.from, a) or is_on(a.to, b) }
   a.touches(b)
@@ -65,10 +116,44 @@ fn collide(a: Segment, b: Segment) -> Bool {
 
 fn is_on(spot: Spot, line: Segment) -> Bool { line.touches(Segment { from: spot, to: spot }) }
 
-fn is_filled(bounds: Bounds, mask: Mask, cells_per_pixel: Size) -> Bool {
-  side = cells_per_pixel * units_per_cell
-  for y in bounds.top.floor_div(side)..=bounds.bottom.floor_div(side) {
-    for x in bounds.left.floor_div(side)..=bounds.right.floor_div(side) {
+// The side is a pixel's, in units.
+fn is_inside(stroke: Segment, mask: Mask, side: Int) -> Bool {
+  require side > 0
+
+  claim if result { meets_no_empty_pixel(stroke, mask, side) }
+
+  pieces = stroke.pieces(units_per_cell)
+  if not pieces.all(piece => is_filled(piece, mask, side)) { return false }
+  prove every square: Square {
+    if square.side == side and square.is_met_by(stroke) { mask.has(square.column, square.row) }
+  } by {
+    geometry.pieces_find_square(stroke, pieces, square)
+  }
+
+  true
+}
+
+fn is_filled(bounds: Bounds, mask: Mask, side: Int) -> Bool {
+  require side > 0
+
+  claim if result {
+    every square: Square {
+      if square.side == side and square.is_reached_by(bounds) {
+        mask.has(square.column, square.row)
+      }
+    }
+  }
+
+  (left, right) = (bounds.left.floor_div(side), bounds.right.floor_div(side))
+  (top, bottom) = (bounds.top.floor_div(side), bounds.bottom.floor_div(side))
+  for y in top..bottom + 1 {
+    invariant every row in top..y {
+      every column in left..=right { mask.has(column, row) }
+    }
+
+    for x in left..right + 1 {
+      invariant every column in left..x { mask.has(column, y) }
+
       if not mask.is_filled(x, y) { return false }
     }
   }

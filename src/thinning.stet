@@ -20,6 +20,25 @@ spec fn has_points(line: [Spot], path: [Spot], kept: [Size]) -> Bool {
   line.size == kept.size and every at, position in kept { path.get(position) == line[at] }
 }
 
+// Each stroke of the lines was one of its path's already, or else it's safe to draw.
+pub spec fn break_no_rule(
+  lines: [List<Spot>],
+  paths: [List<Spot>],
+  mask: Mask,
+  cells_per_pixel: Int,
+) -> Bool {
+  lines.size == paths.size and every id, line in lines {
+    every at in 0..line.size - 1 {
+      has_stroke(paths[id], line[at], line[at + 1])
+        or strokes.keeps_the_rules(id, at, lines, mask, cells_per_pixel)
+    }
+  }
+}
+
+spec fn has_stroke(path: [Spot], from: Spot, to: Spot) -> Bool {
+  any at in 0..path.size - 1 { path[at] == from and path[at + 1] == to }
+}
+
 // The tolerance is in units. With a target, the strokes reach every pixel of it that the paths did.
 //
 // A stroke that breaks a rule is split, until none does. Each round keeps more points than the
@@ -31,7 +50,7 @@ pub fn thin(
   cells_per_pixel: Size,
   target: read Target?,
 ) -> List<List<Spot>> {
-  claim result.size == paths.size
+  claim break_no_rule(result, paths, mask, cells_per_pixel)
   claim every id, line in result { is_thinned(line, paths[id], tolerance) }
 
   var kept = paths.map(path => select(path, [], tolerance)), segments: Buckets<PathPoint>? = none
@@ -66,6 +85,7 @@ spec fn are_selections(kept: [List<Size>], paths: [List<Spot>], tolerance: Int) 
 }
 
 fn points_at(kept: List<Size>, path: [Spot], tolerance: Int) -> List<Spot> {
+  claim has_points(result, path, kept)
   claim if is_selection(kept, path, tolerance) { is_thinned(result, path, tolerance) }
 
   line = kept.map(position => path[position])
@@ -81,10 +101,27 @@ fn splits_of_strays(
   mask: Mask,
   cells_per_pixel: Size,
 ) -> List<PathPoint> {
+  claim if result.is_empty() {
+    every path, positions in kept {
+      is_safe_up_to(positions.size - 1, path, positions, lines, mask, cells_per_pixel)
+    }
+  }
+
   drawn = strokes.index(lines)
   var needed = List<PathPoint>()
   for path, positions in kept {
+    invariant if needed.is_empty() {
+      every done, earlier in kept[..path] {
+        is_safe_up_to(earlier.size - 1, done, earlier, lines, mask, cells_per_pixel)
+      }
+    }
+
+    spec was_empty = needed.is_empty()
     for at in 0..positions.size - 1 {
+      invariant if needed.is_empty() {
+        was_empty and is_safe_up_to(at, path, positions, lines, mask, cells_per_pixel)
+      }
+
       (from, to) = (positions[at], positions[at + 1])
       if to == from + 1 { continue }
       if not strokes.is_safe(
@@ -100,6 +137,19 @@ fn splits_of_strays(
   }
 
   needed
+}
+
+spec fn is_safe_up_to(
+  end: Int,
+  path: Int,
+  kept: [Size],
+  lines: [List<Spot>],
+  mask: Mask,
+  cells_per_pixel: Int,
+) -> Bool {
+  every at in 0..min(end, kept.size - 1) {
+    kept[at + 1] == kept[at] + 1 or strokes.keeps_the_rules(path, at, lines, mask, cells_per_pixel)
+  }
 }
 
 // The dropped ends of the segment that was nearest to each missed pixel. A stroke only gets the

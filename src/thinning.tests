@@ -57,9 +57,7 @@ test "with a target, a bend stays if a pixel would be missed without it, and the
 
   [line] = thin([path], 4096, shapes.rectangle(40, 18), 2, bar_target()) else panic("it's one path")
   expect not line.has(path[5])
-  expect bar_target()
-    .missed_by(List.filled_by(line.size - 1, at => Segment { from: line[at], to: line[at + 1] }))
-    .is_empty()
+  expect bar_target().missed_by(strokes.all_of([line])).is_empty()
 }
 
 test "a pixel that was missed already doesn't stop the thinning" {

@@ -166,3 +166,10 @@ proof fn is_contact(a: Segment, b: Segment, contact: Contact) {
   spec swapped = Contact { s: contact.t, t: contact.s, n: contact.n }
   prove meet_at(b, a, swapped.s, swapped.t, swapped.n)
 }
+
+pub proof fn joined_ends_meet(a: Segment, b: Segment) {
+  claim if a.to == b.from or b.to == a.from { share_a_point(a, b) }
+
+  if a.to == b.from { is_contact(a, b, Contact { s: 1, t: 0, n: 1 }) }
+  if b.to == a.from { is_contact(a, b, Contact { s: 0, t: 1, n: 1 }) }
+}

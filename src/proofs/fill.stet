@@ -3,7 +3,13 @@
 part of onespiral
 
 // There's a way to join the traced rings that keeps the rules, and the fill shows it.
-spec fn is_fill_of(filled: Fill, traced: [rings.Ring], cells: Size, tolerance: F64) -> Bool {
+spec fn is_fill_of(
+  filled: Fill,
+  traced: [rings.Ring],
+  mask: Mask,
+  cells: Size,
+  tolerance: F64,
+) -> Bool {
   if traced.is_empty() {
     return filled.rings.is_empty() and filled.paths.is_empty() and filled.gates.is_empty()
   }
@@ -11,7 +17,7 @@ spec fn is_fill_of(filled: Fill, traced: [rings.Ring], cells: Size, tolerance: F
   any work: Work {
     identical(work.layout.rings, traced)
       and keeps_the_rules(work.layout.rings, work.gates.gates, work.spliced)
-      and are_drawn_as(work.spliced.paths, work.lines, tolerance, cells)
+      and are_drawn_as(work.spliced.paths, work.lines, mask, cells, tolerance)
       and shows(filled, work.layout, work.gates.gates, work.spliced, cells)
       and shows_lines(filled, work.lines, cells)
   }
@@ -26,7 +32,7 @@ spec fn is_covered_fill_of(
   tolerance: F64,
 ) -> Bool {
   any all: RingList {
-    is_fill_of(filled, all.rings, cells, tolerance)
+    is_fill_of(filled, all.rings, mask, cells, tolerance)
       and identical(rings.regular_among(all.rings), traced)
       and every ring in all.rings { ring.stays_inside(mask, cells) }
   }
@@ -66,11 +72,12 @@ spec data Work { layout: Arrangement, gates: GateList, spliced: Spliced, lines: 
 spec fn are_drawn_as(
   paths: [List<Spot>],
   lines: [List<Spot>],
-  tolerance: F64,
+  mask: Mask,
   cells: Size,
+  tolerance: F64,
 ) -> Bool {
   if tolerance == 0.0 { return identical(lines, paths) }
-  lines.size == paths.size and every id, line in lines {
+  thinning.break_no_rule(lines, paths, mask, cells) and every id, line in lines {
     thinning.is_thinned(line, paths[id], tolerance_in_units(tolerance, cells))
   }
 }
@@ -181,14 +188,15 @@ proof fn is_witness(
   gates: GateList,
   spliced: Spliced,
   lines: [List<Spot>],
+  mask: Mask,
   cells: Size,
   tolerance: F64,
 ) {
   require not layout.rings.is_empty(), keeps_the_rules(layout.rings, gates.gates, spliced)
-  require are_drawn_as(spliced.paths, lines, tolerance, cells)
+  require are_drawn_as(spliced.paths, lines, mask, cells, tolerance)
   require shows(filled, layout, gates.gates, spliced, cells), shows_lines(filled, lines, cells)
 
-  claim is_fill_of(filled, layout.rings, cells, tolerance)
+  claim is_fill_of(filled, layout.rings, mask, cells, tolerance)
 
   spec work = Work { layout, gates, spliced, lines }
   prove identical(work.layout.rings, layout.rings)
@@ -203,11 +211,12 @@ proof fn is_covered_witness(
   cells: Size,
   tolerance: F64,
 ) {
-  require is_fill_of(filled, all, cells, tolerance), identical(rings.regular_among(all), traced)
+  require is_fill_of(filled, all, mask, cells, tolerance),
+    identical(rings.regular_among(all), traced)
   require every ring in all { ring.stays_inside(mask, cells) }
 
   claim is_covered_fill_of(filled, traced, mask, cells, tolerance)
 
   spec witness = RingList { rings: all }
-  prove is_fill_of(filled, witness.rings, cells, tolerance)
+  prove is_fill_of(filled, witness.rings, mask, cells, tolerance)
 }
