@@ -28,11 +28,7 @@ pub fn select(path: [Spot], required: [Size], tolerance: Int) -> List<Size> {
   claim is_selection(result, path, tolerance)
 
   var kept: List<Size> = [0]
-  for position in required {
-    invariant is_begun(kept, path, tolerance)
-
-    extend_to(edit kept, path, position, tolerance)
-  }
+  for position in required { extend_to(edit kept, path, position, tolerance) }
 
   extend_to(edit kept, path, path.size - 1, tolerance)
   kept
@@ -45,8 +41,6 @@ fn extend_to(edit kept: List<Size>, path: [Spot], end: Size, tolerance: Int) {
   claim is_begun(kept, path, tolerance) and kept[kept.size - 1] >= end
 
   while kept[kept.size - 1] < end {
-    invariant is_begun(kept, path, tolerance)
-
     kept.push(end_of_stroke(path, kept[kept.size - 1], end, tolerance))
   }
 }
@@ -61,8 +55,6 @@ fn end_of_stroke(path: [Spot], from: Size, end: Size, tolerance: Int) -> Size {
   if can_skip(path, from, end, tolerance) { return end }
   var good: Size = from + 1, bad = end
   while bad - good > 1 {
-    invariant is_stroke(path, from, good, tolerance) and bad <= end
-
     to = (good + bad) / 2
     if can_skip(path, from, to, tolerance) { good = to } else { bad = to }
   }

@@ -29,8 +29,6 @@ pub fn index(paths: [List<Spot>]) -> Buckets<PathPoint> {
 
   var starts = Buckets<PathPoint>.new(square_side)
   for path, points in paths {
-    invariant is_index_of(starts, paths[..path])
-
     for position in 0..points.size - 1 {
       invariant is_index_of(starts, paths[..path]) and lists_up_to(starts, points, path, position)
 
@@ -53,17 +51,9 @@ fn add(edit starts: Buckets<PathPoint>, start: PathPoint, stroke: Segment) {
   pieces = stroke.pieces(square_side)
   for at, piece in pieces {
     invariant every done in pieces[..at] { starts.holds(done, start) }
-    invariant every other: PathPoint {
-      every held: Bounds {
-        if (old starts).holds(held, other) { starts.holds(held, other) }
-      }
-    }
 
     starts.add(piece, start)
   }
-
-  spec listed = Pieces { all: pieces }
-  prove lists_by(starts, start, stroke, listed.all)
 }
 
 // Whether a stroke goes somewhere, stays in the shape and runs into no other.
@@ -94,6 +84,7 @@ fn meets_another(start: PathPoint, paths: [List<Spot>], starts: Buckets<PathPoin
   stroke = start.stroke(paths)
   pieces = stroke.pieces(square_side)
   for at, piece in pieces {
+    // This is all that the search shows. `nearby_is_enough` extends it to every other stroke.
     invariant every done in pieces[..at] { is_clear_in(done, start, paths, starts) }
 
     if starts.near(piece).any(other => other != start and collide(stroke, other.stroke(paths))) {
@@ -152,8 +143,6 @@ fn is_filled(bounds: Bounds, mask: Mask, side: Int) -> Bool {
     }
 
     for x in left..right + 1 {
-      invariant every column in left..x { mask.has(column, y) }
-
       if not mask.is_filled(x, y) { return false }
     }
   }

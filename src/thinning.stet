@@ -69,8 +69,6 @@ pub fn thin(
 
     if needed.is_empty() { return lines }
     for points in needed.chunks_by(point => point.path) {
-      invariant are_selections(kept, paths, tolerance)
-
       id = points[0].path
       kept[id].append(points.map(point => point.position))
       kept[id].sort()
@@ -88,10 +86,7 @@ fn points_at(kept: List<Size>, path: [Spot], tolerance: Int) -> List<Spot> {
   claim has_points(result, path, kept)
   claim if is_selection(kept, path, tolerance) { is_thinned(result, path, tolerance) }
 
-  line = kept.map(position => path[position])
-  spec choice = Choice { kept }
-  prove has_points(line, path, choice.kept)
-  line
+  kept.map(position => path[position])
 }
 
 // The middle point of each new stroke that isn't safe to draw.

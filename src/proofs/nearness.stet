@@ -45,6 +45,7 @@ proof fn straight_across(x: Int, y: Int, dx: Int, dy: Int) {
 
   claim squared(dx * along - x * length, dy * along - y * length) == across * across * length
 
+  // The way from the spot to that point is at a right angle to the segment.
   prove dx * along - x * length == dy * across
   prove dy * along - y * length == -dx * across
 }

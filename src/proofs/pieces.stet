@@ -84,7 +84,6 @@ proof fn step_surrounds(
   spec (start, end) = (blend(from, to, step, count), blend(from, to, step + 1, count))
   spec beyond = at.s * count - step * at.n
   prove blend(from, to, at.s, at.n) * count == blend(start, end, beyond, at.n)
-  blend_is_between(start, end, beyond, at.n)
   prove (low * at.n) * count < blend(from, to, at.s, at.n) * count < (high * at.n) * count
 }
 
