@@ -147,7 +147,7 @@ spec fn is_safe_up_to(
   }
 }
 
-// The dropped ends of the segment that was nearest to each missed pixel. A stroke only gets the
+// The dropped ends of the segment that was nearest to a missed pixel. A stroke only gets the
 // middle one of those that it skips, since that's often enough for all its pixels.
 fn splits_toward(
   missed: [Pixel],
@@ -156,17 +156,23 @@ fn splits_toward(
   segments: Buckets<PathPoint>,
   kept: [List<Size>],
 ) -> List<PathPoint> {
-  var ends = List<PathPoint>()
+  reach = target.reach_in_units()
+  var ends = List<PathPoint>(), mended = Set<(Int, Int)>()
   for pixel in missed {
+    // A bare place may be huge, so one pixel stands for those around it until the next round.
     center = target.center_of(pixel)
-    reach = Segment { from: center, to: center }.bounds().grown_by(target.reach_in_units())
-    nearest = segments.near(reach).min_by(start => start.stroke(paths).distance_to_spot(center))
-    if nearest is some(start) {
-      ends.extend([start, PathPoint { ..start, position: start.position + 1 }])
+    square = (center.x / reach, center.y / reach)
+    if mended.has(square) { continue }
+
+    nearby = segments.near(Segment { from: center, to: center }.bounds().grown_by(reach))
+    nearest = nearby.min_by(start => start.stroke(paths).distance_to_spot(center)) else continue
+    for end in [nearest, PathPoint { ..nearest, position: nearest.position + 1 }] {
+      if kept[end.path][next_kept(end, kept)] == end.position { continue }
+      ends.push(end)
+      mended.add(square)
     }
   }
 
-  ends.retain(end => kept[end.path][next_kept(end, kept)] != end.position)
   ends.sort_by(end => (end.path, end.position))
   ends.chunks_by(end => (end.path, next_kept(end, kept))).map(skipped => skipped[skipped.size / 2])
 }

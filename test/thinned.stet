@@ -14,7 +14,7 @@ fn main() {
   waves = Mask.new(600, 600, (x, y) => (F64(x) / 70.0).sin() + (F64(y) / 60.0).sin() > -0.9)
   for tolerance in [0.5, 1e9] {
     thinning_checks.all_rules(pinholes, 2.0, tolerance)
-    thinning_checks.all_rules(waves, 4.0, tolerance)
+    for spacing in [4.0, 50.0] { thinning_checks.all_rules(waves, spacing, tolerance) }
   }
 
   // In whole units, the square of this ribbon's length doesn't fit in an Int.
