@@ -30,6 +30,7 @@ To see a picture, build the demo with `stet build demo/main.stet -o tmp/demo`, a
 | `Mask.from_text(drawing)` | Makes one from lines of text, where spaces and dots are empty. |
 | `fill(mask, spacing)` | Returns a `Fill`. It fails if the spacing isn't a finite number above 0, or the work would pass `max_samples`. |
 | `fill(mask, spacing, covering: true)` | Also draws the stripes and dots that would be left bare. It fails in just the same cases. |
+| `fill(mask, spacing, tolerance: 0.5)` | Draws with [fewer points](#fewer-points), with covering on or off. It also fails if the tolerance isn't a finite number of 0 or more. |
 
 | A Fill has | Which are |
 |-|-|
@@ -61,8 +62,20 @@ A pixel is *missed* if it's in a part that has a path, and its center is more th
 
 Covering takes about twice the time and memory. A page of 2,500 by 3,500 that's full of strokes 34 wide, at a spacing of 12, takes about twice as long, or a little over three times if the strokes make a dense grid.
 
+## Fewer points
+On curves and slants, a path's points are less than half a pixel apart, which is far more than a machine needs. `tolerance` is a distance in pixels, within which points may be dropped. It's 0 by default, which drops none.
+
+**Try 0.5,** or a sixteenth of the spacing if that's less. At a spacing of 8, it takes a disc 180 pixels across from 7,371 points to 262, and 0.1 takes it to 733.
+
+- Each path keeps some of its points, in order, and starts and ends where it did. A dropped point is at most the tolerance from the straight stroke between the kept points before and after it.
+- The parts, `rings` and `gates` are the same as with a tolerance of 0, so a path may no longer pass exactly through a gate's corners. The `slivers` go by the paths that are returned.
+- Whatever the tolerance, paths never cross, touch or leave the shape, and with covering on they miss no more pixels. The points that this takes are kept. But a path can come nearer to another, or to the edge, by as much as the tolerance.
+- The points aren't always the fewest possible. A tolerance of more than about half a spacing distorts the fill, and may even keep more points than a smaller one.
+
+A tolerance of 0.5 takes about as long as none. One of many spacings can take seven times as long.
+
 ## What's proved
-These hold for every fill that's returned, whatever the mask and the spacing, with covering on or off. They cover added rings and their gates too.
+These hold for every fill that's returned, whatever the mask and the spacing, with covering on or off. They cover added rings and their gates too. What they say of a path's points and lines is true before a tolerance drops any, and the last two rows say what that can change.
 
 | Rule | Where the proof stops |
 |-|-|
@@ -74,8 +87,10 @@ These hold for every fill that's returned, whatever the mask and the spacing, wi
 | No ring leaves the filled region. | That the lines through a gate don't is only tested, and so is how far from the edge they all stay. |
 | The two lines through a gate never touch each other. They cross no ring, and touch only the segments that they start and end on. | That rings don't cross each other or themselves is only tested. |
 | Gates never touch. All four sides of one are at least half the narrower gate's width from all four sides of any other. | A gate has no least width, so that may be a small fraction of a pixel. |
+| A tolerance of 0 drops no point. With any other, each path keeps some of its points in order, including its first and last, and gains none. A dropped point is at most the tolerance from the stroke that replaces it. | That many are dropped is only tested. So is turning the tolerance into whole coordinates, and that the rings and gates are the same as with a tolerance of 0. |
+| A stroke that replaces points meets no empty pixel, even at its edge. It touches no other stroke of any path, apart from one that it starts or ends on, and doesn't double back along that. | That no pixel is missed with covering on is only tested. |
 
-The proofs are about whole coordinates, which are at least 2,048 to a pixel, and show that the fill's points are those times one scale. That this is the right scale, and rounds nothing, is only tested. `fill` is proved to fail only for a bad spacing or too many samples. Counting those is only tested, and so is that it never panics or runs forever.
+The proofs are about whole coordinates, which are at least 2,048 to a pixel, and show that the fill's points are those times one scale. That this is the right scale, and rounds nothing, is only tested. `fill` is proved to fail only for a bad spacing, a bad tolerance or too many samples. Counting those is only tested, and so is that it never panics or runs forever.
 
 The tests for whether two lines touch or keep clear are proved exact, so they neither miss a contact nor make one up. The search for nearby lines and gates is proved to miss none.
 
@@ -88,11 +103,12 @@ The tests for whether two lines touch or keep clear are proved exact, so they ne
 ## What's only tested
 These are tested by checks that share no code with the package. They run on generated masks of up to 40 pixels a side, and on fixed ones of up to 2,500 by 3,500 pixels, or with over 20,000 rings, or 10,000 with covering on.
 - Every regular ring that's due is traced, and no other. What's due is worked out from the mask. Only a speck may be missing, which the check takes to be an area less than half a spacing across.
-- Paths never cross or touch, and stay at least 0.42 spacings inside the edge.
+- Paths never cross or touch. With no tolerance, they stay at least 0.42 spacings inside the edge.
 - Each part that's more than a speck is one path, and they come in order from the top.
 - A gate takes out less than half of a ring, and less than 1.25 spacings of it.
 - The slivers are exactly the uncovered pixels, in connected groups.
 - With covering on, no pixel is missed. Each added ring goes around a pixel that the regular rings don't reach, and stays a third of a spacing from them. Just the dots that are due a path get one, and if there's nothing to cover, the fill is the same.
+- With a tolerance, the parts, rings and gates don't change, the slivers are still exact, and covering still misses no pixel. The tolerances range from the least above 0 to the greatest that's finite.
 
 These are tested on small masks alone:
 - The distances from the edge are exact.
@@ -101,4 +117,4 @@ These are tested on small masks alone:
 - If no gate fits, the part gets another path, and still nothing crosses. No mask is known to cause that, so these tests start from rings that were made or picked by hand.
 - Gates make room for an added ring, and one that no gate reaches is left out. These start from such rings too.
 
-Scripts also check that a place where gates are hard to fit doesn't make the whole fill slow, and that covering a page of strokes takes at most four times as long as not covering it.
+Scripts also check that a place where gates are hard to fit doesn't make the whole fill slow, that covering a page of strokes takes at most four times as long as not covering it, and that a tolerance of 0.5 at most doubles the time for a page of slanting strokes.

@@ -75,7 +75,7 @@ pub FillError is Shown {
 // It also gives a ring to each dot that would have no path.
 //
 // `tolerance` drops points from the paths, each at most that far from the stroke that replaces it.
-// Try 0.5. With 0, none is dropped.
+// Try 0.5. With 0, none is dropped. It doesn't change the rings and gates that are reported.
 pub fn fill(
   mask: Mask,
   spacing: F64,
