@@ -75,7 +75,9 @@ On curves and slants, a path's points are less than half a pixel apart, which is
 A tolerance of 0.5 takes about as long as none. One of many spacings can take seven times as long.
 
 ## What's proved
-These hold for every fill that's returned, whatever the mask and the spacing, with covering on or off. They cover added rings and their gates too. What they say of a path's points and lines is true before a tolerance drops any, and the last two rows say what that can change.
+These hold for every fill that's returned, whatever the mask and the spacing, with covering on or off. They cover added rings and their gates too. All but the last two rows describe the paths before a tolerance drops any points.
+
+That paths never cross or leave the shape is only partly proved. The table says which parts, and the whole rule is tested.
 
 | Rule | Where the proof stops |
 |-|-|
@@ -83,16 +85,16 @@ These hold for every fill that's returned, whatever the mask and the spacing, wi
 | A path is a closed line that follows its rings and goes through their gates, and goes nowhere else. A point is only left out of it where the line runs straight through that point. | |
 | Two rings share a path exactly when gates join them, and rings that were found to be in different parts never do. | Finding the parts, and joining up all of each one, are only tested. |
 | The regular rings have just the points that were traced, and only covering adds others. | That they're the same rings as with covering off, at the same depths, is only tested. |
-| Covering a stripe never costs a path. Rings that were joined before still share one, and each ring that's added for a stripe is in one of their paths. | That they were joined before as they are with covering off is only tested, and so is which dots get paths. |
+| Covering a stripe never costs a path. The other rings are joined first, and those that share a path then still do at the end. Each ring that's added for a stripe is in one of their paths. | That this first joining is the same as with covering off is only tested, and so is which dots get paths. |
 | No ring leaves the filled region. | That the lines through a gate don't is only tested, and so is how far from the edge they all stay. |
 | The two lines through a gate never touch each other. They cross no ring, and touch only the segments that they start and end on. | That rings don't cross each other or themselves is only tested. |
 | Gates never touch. All four sides of one are at least half the narrower gate's width from all four sides of any other. | A gate has no least width, so that may be a small fraction of a pixel. |
 | A tolerance of 0 drops no point. With any other, each path keeps some of its points in order, including its first and last, and gains none. A dropped point is at most the tolerance from the stroke that replaces it. | That many are dropped is only tested. So is turning the tolerance into whole coordinates, and that the rings and gates are the same as with a tolerance of 0. |
-| A stroke that replaces points meets no empty pixel, even at its edge. It touches no other stroke of any path, apart from one that it starts or ends on, and doesn't double back along that. | That no pixel is missed with covering on is only tested. |
+| A stroke that replaces points meets no empty pixel, even at its edge. It touches another stroke, of any path, only where one ends and the other starts. | Nothing keeps it out of a narrow neck, and a tolerance of more than half a spacing can take it through one. That no pixel is missed with covering on is only tested. |
 
-The proofs are about whole coordinates, which are at least 2,048 to a pixel, and show that the fill's points are those times one scale. That this is the right scale, and rounds nothing, is only tested. `fill` is proved to fail only for a bad spacing, a bad tolerance or too many samples. Counting those is only tested, and so is that it never panics or runs forever.
+The proofs are about whole coordinates, which are at least 2,048 to a pixel, and show that the fill's points are those times one scale. That this is the right scale, and rounds nothing, is only tested. `fill` is proved to fail only for a bad spacing, a bad tolerance or too many samples. That it counts the samples correctly is only tested, and so is that it never panics or runs forever.
 
-The tests for whether two lines touch or keep clear are proved exact, so they neither miss a contact nor make one up. The search for nearby lines and gates is proved to miss none.
+The code that decides whether two lines touch or keep clear is proved exact, so it neither misses a contact nor makes one up. The search for nearby lines and gates is proved to miss none.
 
 `stet prove --list-claims` lists the claims. Those on `fill` are defined in src/proofs/fill.stet.
 
@@ -112,7 +114,7 @@ These are tested by checks that share no code with the package. They run on gene
 
 These are tested on small masks alone:
 - The distances from the edge are exact.
-- A neck that's no wider than the spacing is never passed, and one that's a pixel wider always is, whether it's level, slanting, bent or between two corners.
+- With no tolerance, a neck that's no wider than the spacing is never passed, and one that's a pixel wider always is, whether it's level, slanting, bent or between two corners.
 - Small rings that compete for room are all joined.
 - If no gate fits, the part gets another path, and still nothing crosses. No mask is known to cause that, so these tests start from rings that were made or picked by hand.
 - Gates make room for an added ring, and one that no gate reaches is left out. These start from such rings too.
