@@ -47,3 +47,41 @@ All of it went through a caller that isn't committed. The first two items used t
 - Empty masks, a single pixel, extreme spacings and tolerances, `Mask.from_text` with CR LF, tabs and wide characters, the demo, and README.md's example in a new project.
 
 The largest mask, 8,191 square, wasn't tried.
+
+## 2027-01-08, of f8ee219
+No new kind of bug, but both of the last review's reach further than it says. The code hasn't changed, so they're still open. None was found with no tolerance, or with 0.5 held to a sixteenth of the spacing, as README.md suggests.
+
+### Bugs
+**1. A disc takes minutes, with covering on and a tolerance of 0.5 that's half the spacing.** This may be the last review's first bug, but that was thought to need more than half a spacing.
+- Input: `fill(Mask.new(2500, 2500, (x, y) => (F64(x) - 1249.5).hypot(F64(y) - 1249.5) < 1240.0), 1.0, covering: true, tolerance: 0.5)`.
+- Right: about 16 s, as with a tolerance of 0. README.md says "A tolerance of 0.5 takes about as long as none", and that one of many spacings can take seven times as long.
+- Seen: 149 s, with nothing else running, which is over nine times as long. It takes 25 s with a tolerance of 0.4.
+
+These are all discs with covering on, at a tolerance of half a spacing. All but the first shared the machine with two other fills.
+
+| Across | Spacing | Tolerance | Time | With a tolerance of 0 |
+|-|-|-|-|-|
+| 2,480 | 1 | 0.5 | 149 s | 16 s |
+| 1,230 | 1 | 0.5 | 20 s | 4.3 s |
+| 4,980 | 2 | 1 | 158 s | 22 s |
+| 2,480 | 2 | 1 | 26 s | 5.2 s |
+
+With covering off, that tolerance at most about doubles the time. A disc 480 across, at a spacing of 1, passed the project's checks, so only the time is known to be wrong.
+
+**2. A thinned path goes through a narrow neck with covering on, too.** The last review only saw that with covering off.
+- Input: `fill(Mask.new(40, 23, (x, y) => not (20 <= x < 30 and y == 5)), 8.0, covering: true, tolerance: 6.0)`. That leaves a neck 5 wide and 10 long between the slit and the top edge.
+- Right: the path goes below the slit, as it does with a tolerance of 0. NOTES.md says "A neck has to be wider than the spacing to be passed".
+- Seen: the first stroke goes from (4.0005, 5) to (35.9995, 4.5), through the whole neck. The project's checks pass this fill.
+- Of 12,000 such masks at a spacing of 8, with tolerances from 4 to 100, 97 did it with covering on and 667 with it off. None did at a tolerance of 5 or less.
+
+There's nothing new for the owner to decide.
+
+### What was tried
+All of it went through callers that aren't committed. The first four items used the checks in tests/, and none broke a rule or panicked. No mask was found where no gate fits.
+- Real lettering: 1,754 masks of DejaVu's letters and symbols, in several scripts and styles, each at four spacings. Most had covering on, and some a tolerance of up to half a spacing.
+- About 18,000 rings, frames, wheels, bars and discs, with covering on, whose widths are within 2.5 pixels of where a ring or a missed pixel first appears. Also 24 letter Os that are thick on one side only.
+- Every mask of 4 by 4, at eight spacings from 0.5 to 2, with covering off and on.
+- About 825,000 small masks with pinholes, two thirds of them mirrored so that distances tie. A quarter had a spacing a hair under a distance that two pixels can be apart.
+- Pages of 2,500 by 3,500, for times, panics and extra paths alone: text, halftones and their negatives, dithering, random blocks, a maze, a fractal, a spiral, rays, polygons and pinholes. Also 880 shapes at spacings from 40 to 400. The slowest was a page of pinholes at a spacing of 2, which took 65 s with covering and a tolerance.
+- The largest mask, 8,191 square, full, as a disc and as text, at spacings from 2 to 8,190. Each took 10 to 34 s and at most 7.4 GB, and 8,192 square is refused. A mask of 3 by 19,000,000 took 36 s and 8.9 GB. These weren't put through the checks.
+- A new project that imports the package: eight fills at once match the same fills one by one, huge sizes and a tiny negative tolerance are refused, and `stet release` passes.
