@@ -82,3 +82,14 @@ pub fn perforated(across: Int, down: Int, shift: Int) -> Mask {
 pub fn pinholes(side: Size, holes: [(Int, Int)]) -> Mask {
   Mask.new(side, side, (x, y) => not holes.has((x, y)))
 }
+
+// A square with a few small holes, which leave necks between each other and beside the edge.
+pub fn holes(seed: Int, side: Size) -> Mask {
+  var rng = random.new(seed), boxes = List<(Int, Int, Int, Int)>()
+  for _ in 0..rng.between(1, 4) {
+    (left, top) = (rng.below(side), rng.below(side))
+    boxes.push((left, top, left + rng.between(1, 4), top + rng.between(1, 4)))
+  }
+
+  Mask.new(side, side, (x, y) => not boxes.any(box => box.0 <= x < box.2 and box.1 <= y < box.3))
+}

@@ -91,6 +91,11 @@ fn LineGrid.index(self, coordinate: F64, count: Int) -> Int {
   round_down(coordinate / @side).clamp(0, count - 1)
 }
 
+pub fn LineGrid.meets(self, line: Line) -> Bool {
+  @squares_around(line.at(0.5), 0.501 * distance(line.a, line.b))
+    .any(square => @squares[square].any(id => @lines[id].meets(line)))
+}
+
 // The distance from a line that crosses none of these to the nearest, or `limit` if that's less.
 pub fn LineGrid.distance_to_line(self, line: Line, limit: F64) -> F64 {
   var least = min(@distance_to(line.a, limit), @distance_to(line.b, limit))

@@ -99,6 +99,13 @@ test "the rules hold with a tolerance" (seed: Int) {
   expect thinning_checks.all_rules(mask, spacing, tolerance_for(seed, spacing)) succeeds
 }
 
+test "the rules hold around small holes, with a tolerance that could skip one" (seed: Int) {
+  set_time_limit(120s)
+  spacing = spacing_between(seed, 3.0, 9.0)
+  tolerance = spacing * each(0.75, 1.25, 1e9)
+  expect thinning_checks.all_rules(shapes.holes(seed, 32), spacing, tolerance) succeeds
+}
+
 test "the rules hold with the least and the greatest tolerances" {
   set_time_limit(120s)
   (mask, spacing) = each(

@@ -4,7 +4,7 @@
 import onespiral { Fill, Mask, Point }
 import ./checks { center_of, insist }
 import ./covering_checks
-import ./lines { Line, distance, lines_of, round_down, sides_of }
+import ./lines { Line, LineGrid, distance, lines_of, round_down, sides_of }
 import ./survey { Survey }
 
 // Fills a mask with covering off and on, and checks both. Like the checks of covering, it allows no
@@ -32,6 +32,7 @@ fn checked_fills(mask: Mask, spacing: F64, covering: Bool, tolerance: F64) -> (F
 
   drawn = checks.drawing_of(filled, mask, spacing)
   checks.no_crossing(drawn)
+  no_narrow_neck_passed(drawn, mask, spacing)
   checks.slivers_uncovered(filled, drawn, mask, spacing)
   (filled, full)
 }
@@ -85,7 +86,35 @@ fn within_filled_pixels(filled: Fill, mask: Mask) {
 }
 
 fn meets_pixel(line: Line, x: Int, y: Int) -> Bool {
-  corners =
-    [(0, 0), (1, 0), (1, 1), (0, 1)].map(((dx, dy)) => Point { x: F64(x + dx), y: F64(y + dy) })
+  corners = [(0, 0), (1, 0), (1, 1), (0, 1)].map(((dx, dy)) => corner_of(x + dx, y + dy))
   sides_of(corners).any(side => side.meets(line))
+}
+
+// Two pixels are nearest at their corners. So each narrow neck is spanned by a line between two
+// corners on the edge, which is no longer than the spacing, and a path may meet no such line.
+fn no_narrow_neck_passed(drawn: LineGrid, mask: Mask, spacing: F64) {
+  reach = round_down(spacing)
+  for y in 0..=mask.height {
+    for x in 0..=mask.width {
+      if not is_on_edge(mask, x, y) { continue }
+      for down in 0..=reach {
+        for across in -reach..=reach {
+          // Squares are compared, since a root could round down to the spacing.
+          is_narrow = 0.0 < F64(across * across + down * down) <= spacing * spacing
+          if not (is_narrow and is_on_edge(mask, x + across, y + down)) { continue }
+          span = Line { a: corner_of(x, y), b: corner_of(x + across, y + down) }
+          insist(not drawn.meets(span), "a path passes a narrow neck", span.at(0.5))
+        }
+      }
+    }
+  }
+}
+
+fn corner_of(x: Int, y: Int) -> Point { Point { x: F64(x), y: F64(y) } }
+
+// Whether the top left corner of a pixel has both filled and empty pixels around it.
+fn is_on_edge(mask: Mask, x: Int, y: Int) -> Bool {
+  [(x - 1, y - 1), (x, y - 1), (x - 1, y)].any(
+    ((column, row)) => mask.is_filled(column, row) != mask.is_filled(x, y)
+  )
 }

@@ -31,3 +31,11 @@ test "a line that only touches the corner of an empty pixel is noticed" {
   expect within_filled_pixels(filled, shapes.pinholes(40, [(7, 5)])) succeeds
   expect within_filled_pixels(filled, shapes.pinholes(40, [(6, 5)])) fails Fault { .. }
 }
+
+test "a line through a neck is noticed, unless that's wider than the spacing" {
+  mask = shapes.pinholes(40, [(20, 17), (24, 22)])
+  line = Line { a: center_of(18, 23), b: center_of(26, 17) }
+  drawn = LineGrid.new([line], 40, 40, 2.0)
+  expect no_narrow_neck_passed(drawn, mask, 4.99) succeeds
+  expect no_narrow_neck_passed(drawn, mask, 5.0) fails Fault { .. }
+}
