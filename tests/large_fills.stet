@@ -1,6 +1,6 @@
 // What the scripts in test/ share.
 
-import onespiral { Mask }
+import onespiral { Fill, Mask }
 import ./checks
 
 // Prints how long the fill took, and fails if it breaks any rule.
@@ -14,6 +14,28 @@ pub fn fill_and_check(name: Str, mask: Mask, spacing: F64) {
 
   if filled.paths.is_empty() { panic("there's no path") }
   checks.all_rules(filled, mask, spacing)
+}
+
+// Returns the fill with a tolerance. If that takes over a second, it may take seven times as long
+// as with none, or three times if it's at most half a spacing. Other scripts are running too, so
+// the best of three tries counts.
+pub fn thin_in_time(name: Str, mask: Mask, spacing: F64, covering: Bool, tolerance: F64) -> Fill {
+  most_slowdown = if tolerance <= spacing / 2.0 { 3 } else { 7 }
+  var full: Duration = forever, thinned: Duration = forever
+  for _ in 0..3 {
+    start = Clock.monotonic()
+    if onespiral.fill(mask, spacing, covering: covering).paths.is_empty() {
+      panic("there's no path")
+    }
+
+    middle = Clock.monotonic()
+    filled = onespiral.fill(mask, spacing, covering: covering, tolerance: tolerance)
+    (full, thinned) = (min(full, middle - start), min(thinned, Clock.monotonic() - middle))
+    Console.print("{name} at {spacing}: a tolerance of {tolerance} takes {thinned}, against {full}")
+    if thinned <= max(full * most_slowdown, 1s) { return filled }
+  }
+
+  panic("a tolerance makes the fill too slow")
 }
 
 // About an A4 page at 300 pixels to the inch.
