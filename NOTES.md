@@ -10,14 +10,14 @@ These hold at every tolerance. Those about paths go by the paths that are return
 2. No path crosses or touches itself or another path.
 3. The tool never leaves the filled region.
 4. A gate is only placed where it clears all the other gates.
-5. The tool is lifted only between parts, and parts that a narrow neck separates never share a path.
+5. The tool is lifted only between parts, and parts that a narrow neck separates never share a path. No path passes a neck that's no wider than the spacing, even within a part.
 6. Each filled pixel whose center the paths leave uncovered is in a sliver, and no other is.
 7. Regular rings are traced half a spacing from the edge and at each spacing further in, wherever the shape is deeper than that. Only specks are left out. Covering changes none of them.
 8. With covering on, no pixel is missed, except where no gate fits. A pixel is missed if it's in a part that has a path, and its center is more than half a spacing from the edge and more than two thirds of a spacing from every path.
 9. Covering never lifts the tool more often within a part. The only new paths are those of dots, and an added ring that no gate fits is left out.
 10. An added ring is at least a third of a spacing from every regular ring.
 11. Covering changes nothing if no dot needs a ring and no pixel is missed, either before or after points are dropped.
-12. A tolerance only drops points from the paths, and never a path's first or last. A dropped point is at most the tolerance from the stroke between the kept points before and after it.
+12. A tolerance only drops points from the paths, and never a path's first or last. A dropped point is at most the tolerance from the stroke between the kept points before and after it, and at most a third of a spacing.
 13. With a tolerance of 0, no point is dropped.
 
 ## Other rules

@@ -69,8 +69,9 @@ On curves and slants, a path's points are less than half a pixel apart, which is
 
 - Each path keeps some of its points, in order, and starts and ends where it did. A dropped point is at most the tolerance from the straight stroke between the kept points before and after it.
 - The parts, `rings` and `gates` are the same as with a tolerance of 0, so a path may no longer pass exactly through a gate's corners. The `slivers` go by the paths that are returned.
-- Whatever the tolerance, paths never cross, touch or leave the shape, and with covering on they miss no more pixels. The points that this takes are kept. But a path can come nearer to another, or to the edge, by as much as the tolerance.
-- The points aren't always the fewest possible. A tolerance of more than about half a spacing distorts the fill, and may even keep more points than a smaller one.
+- Whatever the tolerance, paths never cross, touch, leave the shape or pass a neck that's no wider than the spacing, and with covering on they miss no more pixels. The points that this takes are kept. But a path can come nearer to another, or to the edge, by as much as the tolerance.
+- A tolerance of more than a third of the spacing does the same as a third. That's what keeps a stroke from cutting through a narrow neck.
+- The points aren't always the fewest possible, and a larger tolerance may even keep more than a smaller one.
 
 A tolerance of 0.5 takes about as long as none. One of many spacings can take seven times as long.
 
@@ -89,8 +90,8 @@ That paths never cross or leave the shape is only partly proved. The table says 
 | No ring leaves the filled region. | That the lines through a gate don't is only tested, and so is how far from the edge they all stay. |
 | The two lines through a gate never touch each other. They cross no ring, and touch only the segments that they start and end on. | That rings don't cross each other or themselves is only tested. |
 | Gates never touch. All four sides of one are at least half the narrower gate's width from all four sides of any other. | A gate has no least width, so that may be a small fraction of a pixel. |
-| A tolerance of 0 drops no point. With any other, each path keeps some of its points in order, including its first and last, and gains none. A dropped point is at most the tolerance from the stroke that replaces it. | That many are dropped is only tested. So is turning the tolerance into whole coordinates, and that the rings and gates are the same as with a tolerance of 0. |
-| A stroke that replaces points meets no empty pixel, even at its edge. It touches another stroke, of any path, only where one ends and the other starts. | Nothing keeps it out of a narrow neck, and a tolerance of more than half a spacing can take it through one. That no pixel is missed with covering on is only tested. |
+| A tolerance of 0 drops no point. With any other, each path keeps some of its points in order, including its first and last, and gains none. A dropped point is at most the tolerance from the stroke that replaces it, and at most a third of a spacing. | That many are dropped is only tested. So is turning the tolerance into whole coordinates, and that the rings and gates are the same as with a tolerance of 0. |
+| A stroke that replaces points meets no empty pixel, even at its edge. It touches another stroke, of any path, only where one ends and the other starts. | That it passes no narrow neck is only tested, and so is that no pixel is missed with covering on. |
 
 The proofs are about whole coordinates, which are at least 2,048 to a pixel, and show that the fill's points are those times one scale. That this is the right scale, and rounds nothing, is only tested. `fill` is proved to fail only for a bad spacing, a bad tolerance or too many samples. That it counts the samples correctly is only tested, and so is that it never panics or runs forever.
 
@@ -110,7 +111,7 @@ These are tested by checks that share no code with the package. They run on gene
 - A gate takes out less than half of a ring, and less than 1.25 spacings of it.
 - The slivers are exactly the uncovered pixels, in connected groups.
 - With covering on, no pixel is missed. Each added ring goes around a pixel that the regular rings don't reach, and stays a third of a spacing from them. Just the dots that are due a path get one, and if there's nothing to cover, the fill is the same.
-- With a tolerance, the parts, rings and gates don't change, the slivers are still exact, and covering still misses no pixel. The tolerances range from the least above 0 to the greatest that's finite.
+- With a tolerance, the parts, rings and gates don't change, the slivers are still exact, no path passes a neck that's no wider than the spacing, and covering still misses no pixel. The tolerances range from the least above 0 to the greatest that's finite.
 
 These are tested on small masks alone:
 - The distances from the edge are exact.

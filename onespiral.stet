@@ -75,7 +75,8 @@ pub FillError is Shown {
 // It also gives a ring to each dot that would have no path.
 //
 // `tolerance` drops points from the paths, each at most that far from the stroke that replaces it.
-// Try 0.5. With 0, none is dropped. It doesn't change the rings and gates that are reported.
+// Try 0.5. With 0, none is dropped, and more than a third of the spacing does the same as a third.
+// It doesn't change the rings and gates that are reported.
 pub fn fill(
   mask: Mask,
   spacing: F64,
@@ -85,15 +86,18 @@ pub fn fill(
 ) -> Fill fails FillError {
   // Every ring is inside the shape, and is spliced into exactly one path, by gates that all clear
   // each other. The regular rings are just those that were traced, and only covering adds others.
-  // The paths then lose no point if the tolerance is 0, and otherwise only points within it. A
-  // stroke that replaces those meets no empty pixel and no other stroke.
+  // The paths then lose no point if the tolerance is 0, and otherwise only points within both it
+  // and a third of the spacing. A stroke that replaces those meets no empty pixel and no other
+  // stroke.
+  spec within = min(tolerance, spacing / 3.0)
+
   claim if succeeds {
     any rings.trace_all(_, _) returned traced {
       cells_per_pixel(mask, spacing, max_samples) is some(cells)
         and if covering {
-          is_covered_fill_of(result, traced, mask, cells, tolerance)
+          is_covered_fill_of(result, traced, mask, cells, within)
         } else {
-          is_fill_of(result, traced, mask, cells, tolerance)
+          is_fill_of(result, traced, mask, cells, within)
             and every ring in traced { not ring.is_added and ring.stays_inside(mask, cells) }
         }
     }
@@ -132,9 +136,14 @@ pub fn fill(
   if not (tolerance.is_finite() and tolerance >= 0.0) { fail :bad_tolerance(tolerance) }
   cells = cells_per_pixel(mask, spacing, max_samples) else fail :too_many_samples(max_samples)
 
-  if covering { return fill_covered(mask, spacing, cells, tolerance) }
+  // To pass a narrow neck, a stroke would have to skip a piece of path that goes around an empty
+  // pixel. That pixel would be within the tolerance of the path, and none is nearer than 0.42
+  // spacings.
+  safe_tolerance = min(tolerance, spacing / 3.0)
+
+  if covering { return fill_covered(mask, spacing, cells, safe_tolerance) }
   traced = rings.trace_all(field.measure(mask, cells), spacing * F64(cells))
-  fill_with(traced, mask, spacing, cells, tolerance)
+  fill_with(traced, mask, spacing, cells, safe_tolerance)
 }
 
 // Makes the fill from rings that were traced with this many cells to a pixel.

@@ -18,7 +18,7 @@ fn main() {
   }
 
   // In whole units, the square of this ribbon's length doesn't fit in an Int.
-  ribbon = Mask.new(1_600_000, 4, (x, y) => y > 0 or x % 1000 < 500)
-  points = onespiral.fill(ribbon, 2.0, tolerance: 1.5).paths[0].points
+  ribbon = Mask.new(1_600_000, 7, (x, y) => y > 0 or x % 1000 < 500)
+  points = onespiral.fill(ribbon, 4.5, tolerance: 1.5).paths[0].points
   if points.size > 100 { panic("the ribbon wasn't thinned") }
 }

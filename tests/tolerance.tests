@@ -60,6 +60,13 @@ test "two parts are thinned, and each starts where it did" {
   expect_at_most([80, 150], thinned(mask, 0.5), full)
 }
 
+test "a tolerance of more than a third of the spacing does the same as a third" {
+  covering = each(false, true)
+  third = thinned(disc(), 8.0 / 3.0, covering)
+  expect thinned(disc(), each(2.7, 8.0, 1e9), covering) == third
+  expect thinned(disc(), 2.6, covering) != third
+}
+
 test "a mask with no path is still all slivers" {
   filled = thinned(shapes.rectangle(200, 8), 0.5, each(false, true))
   expect filled.paths.is_empty() and filled.slivers.sum(sliver => sliver.pixels.size) == 1600
