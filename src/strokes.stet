@@ -7,7 +7,7 @@ import ./geometry { Bounds, Segment, Spot, Square, hold_all_of, share_a_point, u
 import ./mask { Mask }
 
 // Even at the finest spacing, only a few lines pass through a square of this side.
-const square_side = 16 * units_per_cell
+pub const square_side = 16 * units_per_cell
 
 pub data PathPoint { path: Size, position: Size }
 
@@ -97,7 +97,7 @@ fn meets_another(start: PathPoint, paths: [List<Spot>], starts: Buckets<PathPoin
 }
 
 // One line may start where the other ends, as long as it doesn't double back.
-fn collide(a: Segment, b: Segment) -> Bool {
+pub fn collide(a: Segment, b: Segment) -> Bool {
   claim result == not keep_apart(a, b)
 
   if a.to == b.from { return is_on(a.from, b) or is_on(b.to, a) }

@@ -3,6 +3,7 @@
 import ./buckets { Buckets }
 import ./geometry { Segment, Spot }
 import ./mask { Mask, Pixel }
+import ./mending
 import ./missing { Target }
 import ./selection { is_selection, select }
 import ./strokes { PathPoint }
@@ -68,12 +69,8 @@ pub fn thin(
     }
 
     if needed.is_empty() { return lines }
-    for points in needed.chunks_by(point => point.path) {
-      id = points[0].path
-      kept[id].append(points.map(point => point.position))
-      kept[id].sort()
-      kept[id] = select(paths[id], kept[id], tolerance)
-    }
+    mended = mending.untangle(kept, needed, paths, tolerance)
+    kept = List.filled_by(paths.size, id => select(paths[id], mended[id], tolerance))
   }
 }
 

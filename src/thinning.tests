@@ -65,3 +65,22 @@ test "a pixel that was missed already doesn't stop the thinning" {
   expect thin([path], 4096, shapes.rectangle(40, 18), 2, bar_target())
     == [closed([(4, 4), (12, 4), (12, 14), (4, 14)])]
 }
+
+// A mask's rings, as paths. The spacing is in cells.
+fn ring_paths(mask: Mask, spacing: F64) -> List<List<Spot>> {
+  rings.trace_all(field.measure(mask, 2), spacing).map(ring => ring.points + [ring.points[0]])
+}
+
+fn lines_at(kept: [List<Size>], paths: [List<Spot>]) -> List<List<Spot>> {
+  List.filled_by(paths.size, id => kept[id].map(position => paths[id][position]))
+}
+
+// If it left any, then the whole fill would have to be checked again and again.
+test "untangling once leaves no stroke to split" (seed: Int) {
+  mask = each(shapes.blobs(seed, 40), shapes.slant(seed, 40), shapes.holes(seed, 40))
+  (paths, tolerance) = (ring_paths(mask, 6.0), 2048)
+  kept = paths.map(path => select(path, [], tolerance))
+  strays = splits_of_strays(lines_at(kept, paths), kept, mask, 2)
+  mended = mending.untangle(kept, strays, paths, tolerance)
+  expect splits_of_strays(lines_at(mended, paths), mended, mask, 2).is_empty()
+}
