@@ -1,5 +1,6 @@
 // Finds which pixels of a grid have their centers within reach of some line.
 
+import ./mask { Pixel }
 import ./point { Point }
 
 // Each line only marks where its cover begins and ends in each row, so a long reach costs no more
@@ -36,6 +37,41 @@ pub fn Coverage.bare_pixels(self, is_wanted: fn(Int, Int) -> Bool) -> List<Bool>
   }
 
   is_bare
+}
+
+// Counts the lines that reach each pixel, so that they can be taken out again. Unlike a Coverage,
+// it visits every pixel that a line reaches.
+pub type Tally { width: Size, height: Size, reach: F64, counts: List<i32> }
+
+pub fn Coverage.into_tally(take self) -> Tally {
+  // Each row's changes add up to 0, so one sum can run through them all.
+  Coverage { width, height, reach, changes } = take self
+  var counts = changes
+  for at in 1..counts.size { counts[at] += counts[at - 1] }
+
+  Tally { width, height, reach, counts }
+}
+
+pub fn Tally.is_bare(self, pixel: Pixel) -> Bool { @counts[pixel.y * (@width + 1) + pixel.x] == 0 }
+
+pub fn Tally.add(edit self, from: Point, to: Point) { _ = @change(from, to, 1) }
+
+// The line has to be one that was added. Returns the pixels that only it reached.
+pub fn Tally.remove(edit self, from: Point, to: Point) -> List<Pixel> { @change(from, to, -1) }
+
+fn Tally.change(edit self, from: Point, to: Point, step: i32) -> List<Pixel> {
+  var bared = List<Pixel>()
+  stroke = Stroke.new(from, to, @reach)
+  (top, bottom) = pixels_centered_in(stroke.extent(), @height)
+  for y in top..bottom {
+    (left, right) = pixels_centered_in(stroke.span_at(F64(y) + 0.5), @width)
+    for x in left..right {
+      @counts[y * (@width + 1) + x] += step
+      if @is_bare(Pixel { x, y }) { bared.push(Pixel { x, y }) }
+    }
+  }
+
+  bared
 }
 
 // It's empty if low is above high.

@@ -1,6 +1,6 @@
 // Finds the pixels that lines would miss, and traces rings to cover them.
 
-import ./coverage { Coverage }
+import ./coverage { Coverage, Tally }
 import ./field { Field }
 import ./geometry { Bounds, Segment, Spot, units_per_cell }
 import ./mask { Mask, Pixel }
@@ -52,17 +52,39 @@ pub fn Target.reach_in_units(self) -> Int {
 }
 
 // In reading order.
-pub fn Target.missed_by(self, lines: [Segment]) -> List<Pixel> {
-  is_missed = coverage_of(lines, @grid(), reach_in_spacings * @spacing)
-    .bare_pixels((x, y) => @pixels.is_filled(x, y))
-  var missed = List<Pixel>()
-  for at in 0..is_missed.size {
-    if is_missed[at] {
-      missed.push(Pixel { x: at % @pixels.width, y: at / @pixels.width })
+pub fn Target.missed_by(self, lines: [Segment]) -> List<Pixel> { Misses.new(self, lines).pixels }
+
+// The pixels of a target that some lines miss, in reading order. They're kept up to date as lines
+// are replaced, without looking at the others.
+pub type Misses { pub readonly pixels: List<Pixel>, target: read Target, tally: Tally }
+
+pub fn Misses.new(target: Target, lines: [Segment]) -> Misses {
+  from target
+
+  tally = coverage_of(lines, target.grid(), reach_in_spacings * target.spacing).into_tally()
+  var pixels = List<Pixel>()
+  for y in 0..target.pixels.height {
+    for x in 0..target.pixels.width {
+      pixel = Pixel { x, y }
+      if tally.is_bare(pixel) and target.pixels.is_filled(x, y) { pixels.push(pixel) }
     }
   }
 
-  missed
+  Misses { pixels, target, tally }
+}
+
+// A line that's removed may be one of those that are added.
+pub fn Misses.replace(edit self, removed: [Segment], added: [Segment]) {
+  grid = @target.grid()
+  for line in added { @tally.add(grid.point(line.from), grid.point(line.to)) }
+
+  @pixels.retain(pixel => @tally.is_bare(pixel))
+  for line in removed {
+    bared = @tally.remove(grid.point(line.from), grid.point(line.to))
+    @pixels.append(bared.filter(pixel => @target.pixels.is_filled(pixel.x, pixel.y)))
+  }
+
+  @pixels.sort_by(pixel => (pixel.y, pixel.x))
 }
 
 // Returns a ring around each bare place where these rings and bridges miss a pixel.

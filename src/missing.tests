@@ -1,3 +1,4 @@
+import random
 import ./field
 import ./shapes
 
@@ -64,4 +65,28 @@ test "a pixel is only lost if the lines that are taken out reach it, and no othe
 
   // These pixels aren't in the target, since they're too near the edge.
   expect not target.loses_a_pixel([Segment { from: spot(20, -1), to: spot(28, -1) }], _ => [])
+}
+
+fn out_of_reach(target: Target, lines: [Segment]) -> List<Pixel> {
+  List.filled_by(40 * 40, at => Pixel { x: at % 40, y: at / 40 }).filter(pixel => {
+    target.pixels.is_filled(pixel.x, pixel.y)
+      and lines.all(line => line.distance_to_spot(target.center_of(pixel)) > 2048.0 * 16.0 / 3.0)
+  })
+}
+
+test "as lines are replaced, the misses are the pixels that none of them reaches" (seed: Int) {
+  var rng = random.new(seed)
+  target = target_of(shapes.frame(40, 14))
+  all = List.filled_by(12, _ => {
+    from = Spot { x: rng.between(-9000, 90_000), y: rng.between(-9000, 90_000) }
+    Segment { from, to: Spot { x: from.x + rng.between(1, 60_000), y: rng.below(80_000) } }
+  })
+
+  var misses = Misses.new(target, all[..3])
+  var first = 0, end = 3
+  for (next_first, next_end) in [(0, 3), (2, 5), (7, 8), (7, 12)] {
+    misses.replace(all[first..next_first], all[end..next_end])
+    (first, end) = (next_first, next_end)
+    expect misses.pixels == out_of_reach(target, all[first..end])
+  }
 }
