@@ -6,6 +6,7 @@
 import sorted { SortedMap }
 import ./buckets { Buckets }
 import ./geometry { Segment, Spot }
+import ./missing { Misses }
 import ./selection { select }
 import ./strokes { PathPoint, collide, square_side }
 
@@ -18,7 +19,29 @@ pub fn untangle(
   tolerance: Int,
 ) -> List<List<Size>> {
   var draft = Draft.new(kept, paths, tolerance)
-  draft.put_back(needed)
+  _ = draft.put_back(needed)
+  draft.kept()
+}
+
+// Returns the positions to keep, so as to miss no pixel that the full paths reach, or none if no
+// point has to be put back. No new stroke meets another.
+pub fn cover(
+  kept: [List<Size>],
+  take misses: Misses,
+  paths: [List<Spot>],
+  tolerance: Int,
+) -> List<List<Size>>? {
+  if misses.pixels.is_empty() { return none }
+
+  segments = strokes.index(paths)
+  var draft = Draft.new(kept, paths, tolerance), needed = draft.splits_toward(misses, segments)
+  if needed.is_empty() { return none }
+  while not needed.is_empty() {
+    change = draft.put_back(needed)
+    misses.replace(change.removed, change.added)
+    needed = draft.splits_toward(misses, segments)
+  }
+
   draft.kept()
 }
 
@@ -80,15 +103,26 @@ fn Draft.add(edit self, stroke: Stroke) {
   for piece in @line(stroke).pieces(square_side) { @drawn.add(piece, stroke) }
 }
 
-fn Draft.put_back(edit self, take needed: List<PathPoint>) {
+data Change { removed: List<Segment> = [], added: List<Segment> = [] }
+
+// It goes on to split each stroke that meets another, until none does.
+fn Draft.put_back(edit self, take needed: List<PathPoint>) -> Change {
+  var change = Change {}
   while not needed.is_empty() {
     var added = List<Stroke>()
-    for point in needed { added.append(@split(@stroke_at(point), point.position)) }
+    for point in needed {
+      stroke = @stroke_at(point)
+      change.removed.push(@line(stroke))
+      added.append(@split(stroke, point.position))
+    }
 
+    change.added.append(added.map(stroke => @line(stroke)))
     needed = added.flat_map(stroke => @collisions_of(stroke)).filter_map(stroke => stroke.middle())
     needed.sort_by(point => (point.path, point.position))
     needed.dedup()
   }
+
+  change
 }
 
 // Returns the strokes that replace it. There may be more than two, to stay within the tolerance.
@@ -111,4 +145,29 @@ fn Draft.collisions_of(self, stroke: Stroke) -> List<Stroke> {
   })
 
   if others.is_empty() { [] } else { others + [stroke] }
+}
+
+// The dropped ends of the segment that was nearest to a missed pixel. A stroke only gets the
+// middle one of those that it skips, since that's often enough for all its pixels.
+fn Draft.splits_toward(self, misses: Misses, segments: Buckets<PathPoint>) -> List<PathPoint> {
+  reach = misses.target.reach_in_units()
+  var ends = List<PathPoint>(), mended = Set<(Int, Int)>()
+  for pixel in misses.pixels {
+    // A bare place may be large, so one pixel stands for those around it until the next round.
+    center = misses.target.center_of(pixel)
+    square = (center.x / reach, center.y / reach)
+    if mended.has(square) { continue }
+
+    nearby = segments.near(Segment { from: center, to: center }.bounds().grown_by(reach))
+    nearest = nearby.min_by(start => start.stroke(@paths).distance_to_spot(center)) else continue
+    stroke = @stroke_at(nearest)
+    for position in nearest.position..=nearest.position + 1 {
+      if not (stroke.from < position < stroke.to) { continue }
+      ends.push(PathPoint { ..nearest, position })
+      mended.add(square)
+    }
+  }
+
+  ends.sort_by(end => (end.path, end.position))
+  ends.chunks_by(end => @stroke_at(end)).map(skipped => skipped[skipped.size / 2])
 }

@@ -56,7 +56,7 @@ pub fn Target.missed_by(self, lines: [Segment]) -> List<Pixel> { Misses.new(self
 
 // The pixels of a target that some lines miss, in reading order. They're kept up to date as lines
 // are replaced, without looking at the others.
-pub type Misses { pub readonly pixels: List<Pixel>, target: read Target, tally: Tally }
+pub type Misses { pub readonly pixels: List<Pixel>, pub readonly target: read Target, tally: Tally }
 
 pub fn Misses.new(target: Target, lines: [Segment]) -> Misses {
   from target

@@ -1,10 +1,9 @@
 // Drops points from the paths, within a tolerance, but puts back those that the fill's rules need.
 
-import ./buckets { Buckets }
-import ./geometry { Segment, Spot }
-import ./mask { Mask, Pixel }
+import ./geometry { Spot }
+import ./mask { Mask }
 import ./mending
-import ./missing { Target }
+import ./missing { Misses, Target }
 import ./selection { is_selection, select }
 import ./strokes { PathPoint }
 
@@ -42,8 +41,9 @@ spec fn has_stroke(path: [Spot], from: Spot, to: Spot) -> Bool {
 
 // The tolerance is in units. With a target, the strokes reach every pixel of it that the paths did.
 //
-// A stroke that breaks a rule is split, until none does. Each round keeps more points than the
-// last, so at worst that ends with the paths as they were.
+// Each round checks the whole fill, and then mends it. That leaves nothing of the same kind to
+// find, so there's a round for strays, one for missed pixels and one that finds neither. Mending
+// doesn't have to be trusted, though, since the lines are only returned once they pass.
 pub fn thin(
   paths: [List<Spot>],
   tolerance: Int,
@@ -54,22 +54,22 @@ pub fn thin(
   claim break_no_rule(result, paths, mask, cells_per_pixel)
   claim every id, line in result { is_thinned(line, paths[id], tolerance) }
 
-  var kept = paths.map(path => select(path, [], tolerance)), segments: Buckets<PathPoint>? = none
+  var kept = paths.map(path => select(path, [], tolerance))
   loop {
     invariant are_selections(kept, paths, tolerance)
 
     lines = List.filled_by(paths.size, id => points_at(kept[id], paths[id], tolerance))
-    var needed = splits_of_strays(lines, kept, mask, cells_per_pixel)
+    strays = splits_of_strays(lines, kept, mask, cells_per_pixel)
 
-    // This comes last, so that covering changes nothing if no pixel would be missed without it.
-    if needed.is_empty() and target is some(pixels) {
-      missed = pixels.missed_by(strokes.all_of(lines))
-      if segments is none and not missed.is_empty() { segments = strokes.index(paths) }
-      if segments is some(all) { needed = splits_toward(missed, pixels, paths, all, kept) }
+    // Covering comes last, so that it changes nothing if no pixel would be missed without it.
+    mended = if strays.is_empty() {
+      pixels = target else return lines
+      misses = Misses.new(pixels, strokes.all_of(lines))
+      mending.cover(kept, misses, paths, tolerance) else return lines
+    } else {
+      mending.untangle(kept, strays, paths, tolerance)
     }
 
-    if needed.is_empty() { return lines }
-    mended = mending.untangle(kept, needed, paths, tolerance)
     kept = List.filled_by(paths.size, id => select(paths[id], mended[id], tolerance))
   }
 }
@@ -142,39 +142,4 @@ spec fn is_safe_up_to(
   every at in 0..min(end, kept.size - 1) {
     kept[at + 1] == kept[at] + 1 or strokes.keeps_the_rules(path, at, lines, mask, cells_per_pixel)
   }
-}
-
-// The dropped ends of the segment that was nearest to a missed pixel. A stroke only gets the
-// middle one of those that it skips, since that's often enough for all its pixels.
-fn splits_toward(
-  missed: [Pixel],
-  target: Target,
-  paths: [List<Spot>],
-  segments: Buckets<PathPoint>,
-  kept: [List<Size>],
-) -> List<PathPoint> {
-  reach = target.reach_in_units()
-  var ends = List<PathPoint>(), mended = Set<(Int, Int)>()
-  for pixel in missed {
-    // A bare place may be huge, so one pixel stands for those around it until the next round.
-    center = target.center_of(pixel)
-    square = (center.x / reach, center.y / reach)
-    if mended.has(square) { continue }
-
-    nearby = segments.near(Segment { from: center, to: center }.bounds().grown_by(reach))
-    nearest = nearby.min_by(start => start.stroke(paths).distance_to_spot(center)) else continue
-    for end in [nearest, PathPoint { ..nearest, position: nearest.position + 1 }] {
-      if kept[end.path][next_kept(end, kept)] == end.position { continue }
-      ends.push(end)
-      mended.add(square)
-    }
-  }
-
-  ends.sort_by(end => (end.path, end.position))
-  ends.chunks_by(end => (end.path, next_kept(end, kept))).map(skipped => skipped[skipped.size / 2])
-}
-
-// Where a point is among its path's kept ones, or else where the next one that's kept is.
-fn next_kept(point: PathPoint, kept: [List<Size>]) -> Size {
-  kept[point.path].partition_point(position => position < point.position)
 }

@@ -75,12 +75,29 @@ fn lines_at(kept: [List<Size>], paths: [List<Spot>]) -> List<List<Spot>> {
   List.filled_by(paths.size, id => kept[id].map(position => paths[id][position]))
 }
 
+fn untangled(paths: [List<Spot>], tolerance: Int, mask: Mask) -> List<List<Size>> {
+  kept = paths.map(path => select(path, [], tolerance))
+  mending.untangle(kept, splits_of_strays(lines_at(kept, paths), kept, mask, 2), paths, tolerance)
+}
+
 // If it left any, then the whole fill would have to be checked again and again.
 test "untangling once leaves no stroke to split" (seed: Int) {
   mask = each(shapes.blobs(seed, 40), shapes.slant(seed, 40), shapes.holes(seed, 40))
   (paths, tolerance) = (ring_paths(mask, 6.0), 2048)
-  kept = paths.map(path => select(path, [], tolerance))
-  strays = splits_of_strays(lines_at(kept, paths), kept, mask, 2)
-  mended = mending.untangle(kept, strays, paths, tolerance)
+  mended = untangled(paths, tolerance, mask)
   expect splits_of_strays(lines_at(mended, paths), mended, mask, 2).is_empty()
+}
+
+test "covering once leaves no stroke to split, and no more pixels missed" (seed: Int) {
+  mask = each(shapes.blobs(seed, 40), shapes.slant(seed, 40), shapes.holes(seed, 40))
+  (paths, tolerance) = (ring_paths(mask, 6.0), 2048)
+  target = Target.new(rings.trace_all(field.measure(mask, 2), 6.0), mask, 2, 3.0)
+  kept = untangled(paths, tolerance, mask)
+  misses = Misses.new(target, strokes.all_of(lines_at(kept, paths)))
+  mended = mending.cover(kept, misses, paths, tolerance) else kept
+
+  lines = lines_at(mended, paths)
+  expect splits_of_strays(lines, mended, mask, 2).is_empty()
+  expect Set.of(target.missed_by(strokes.all_of(paths)))
+    .has_all(Set.of(target.missed_by(strokes.all_of(lines))))
 }
