@@ -19,6 +19,7 @@ These hold at every tolerance. Those about paths go by the paths that are return
 11. Covering changes nothing if no dot needs a ring and no pixel is missed, either before or after points are dropped.
 12. A tolerance only drops points from the paths, and never a path's first or last. A dropped point is at most the tolerance from the stroke between the kept points before and after it, and at most a third of a spacing.
 13. With a tolerance of 0, no point is dropped.
+14. A fill takes at most seven times as long as with a tolerance of 0, and at most three times if the tolerance is half a spacing or less. Fills that are over within a second needn't meet either bound.
 
 ## Other rules
 - Everything beyond the mask's border counts as empty.
@@ -32,7 +33,7 @@ These hold at every tolerance. Those about paths go by the paths that are return
 - If a gate's opening is all that makes a pixel missed, covering moves or narrows the gate, and adds no ring. If no other gate can join its rings, it stays, and so does the missed pixel.
 - Rings that are added for stripes are listed after the others. A dot's ring is listed where a scan from the top meets it.
 - Slivers go by the centers of pixels, so at a spacing of about a pixel or less, a bare band between two rows of centers isn't reported or covered.
-- Lines never touch, but apart from rule 10 they keep no least distance. A tolerance can bring a path nearer to another line or to the edge, by up to that much, but never onto it.
+- Lines never touch, but apart from rule 10 they keep no least distance. A tolerance can bring a line nearer to the edge by up to that much, and nearer to another line by twice that, but never onto either.
 - However large the tolerance, a path keeps the points that rules 2, 3 and 8 need, so it's at least a triangle. With covering off, a tolerance may leave more pixels bare.
 - Paths are in the order that a scan from the top meets their parts. A part's extra path, if it had one, would come where the scan meets that path's first ring.
 - A mask with no room for a ring isn't an error. It has no paths, and all of it is slivers.

@@ -69,11 +69,13 @@ On curves and slants, a path's points are less than half a pixel apart, which is
 
 - Each path keeps some of its points, in order, and starts and ends where it did. A dropped point is at most the tolerance from the straight stroke between the kept points before and after it.
 - The parts, `rings` and `gates` are the same as with a tolerance of 0, so a path may no longer pass exactly through a gate's corners. The `slivers` go by the paths that are returned.
-- Whatever the tolerance, paths never cross, touch, leave the shape or pass a neck that's no wider than the spacing, and with covering on they miss no more pixels. The points that this takes are kept. But a path can come nearer to another, or to the edge, by as much as the tolerance.
+- Whatever the tolerance, paths never cross, touch, leave the shape or pass a neck that's no wider than the spacing, and with covering on they miss no more pixels. The points that this takes are kept.
+- A line can come nearer to the edge by as much as the tolerance. Two lines can close up by twice the tolerance, since both may move.
+- With covering off, a tolerance can leave more pixels bare. At a third of the spacing or more, that's 2% of a disc 980 across at a spacing of 2, and 6% of one 180 across at a spacing of 8. A shape with a single ring can lose far more of its cover: at a spacing of 8, a disc 16 across becomes a triangle, and is a quarter bare.
 - A tolerance of more than a third of the spacing does the same as a third. That's what keeps a stroke from cutting through a narrow neck.
 - The points aren't always the fewest possible, and a larger tolerance may even keep more than a smaller one.
 
-A tolerance of 0.5 takes about as long as none. One of many spacings can take seven times as long.
+Whatever the tolerance, a fill usually takes about as long as with none, with covering on or off. The slowest that were measured took under twice as long. Those were large masks with many holes or strokes, where hundreds of thousands of points are kept.
 
 ## What's proved
 These hold for every fill that's returned, whatever the mask and the spacing, with covering on or off. They cover added rings and their gates too. All but the last two rows describe the paths before a tolerance drops any points.
@@ -120,4 +122,4 @@ These are tested on small masks alone:
 - If no gate fits, the part gets another path, and still nothing crosses. No mask is known to cause that, so these tests start from rings that were made or picked by hand.
 - Gates make room for an added ring, and one that no gate reaches is left out. These start from such rings too.
 
-Scripts also check that a place where gates are hard to fit doesn't make the whole fill slow, that covering a page of strokes takes at most four times as long as not covering it, and that a tolerance of 0.5 at most doubles the time for a page of slanting strokes.
+Scripts also check that a place where gates are hard to fit doesn't make the whole fill slow, that covering a page of strokes takes at most four times as long as not covering it, and that a tolerance of 0.5 at most doubles the time for a page of slanting strokes. On full pages, a large disc and generated shapes, they check that a tolerance takes at most seven times as long as none, or three times if it's at most half a spacing.

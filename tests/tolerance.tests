@@ -2,6 +2,7 @@
 
 import onespiral { Fill, Mask }
 import ../src/shapes
+import ./lines { lines_of }
 
 fn thinned(mask: Mask, tolerance: F64, covering: Bool = false) -> Fill {
   onespiral.fill(mask, 8.0, covering: covering, tolerance: tolerance)
@@ -65,6 +66,27 @@ test "a tolerance of more than a third of the spacing does the same as a third" 
   third = thinned(disc(), 8.0 / 3.0, covering)
   expect thinned(disc(), each(2.7, 8.0, 1e9), covering) == third
   expect thinned(disc(), 2.6, covering) != third
+}
+
+// Where a fill's only path crosses an upright line, from the top.
+fn crossings_at(x: F64, filled: Fill) -> List<F64> {
+  lines_of(filled.paths[0].points)
+    .filter(line => (line.a.x < x) != (line.b.x < x))
+    .map(line => line.at((x - line.a.x) / (line.b.x - line.a.x)).y)
+    .sorted_by(y => y)
+}
+
+test "each side of a lens may move in by the tolerance, so they close up by twice that" {
+  lens = Mask.new(200, 24, (x, y) => (F64(x) - 99.5).hypot((F64(y) - 11.5).abs() + 391.0) < 400.0)
+  [top, bottom] = crossings_at(83.0, thinned(lens, 0.0)) else panic("it crosses twice")
+  expect top.is_near(7.0, 0.01) and bottom.is_near(17.0, 0.01)
+
+  [new_top, new_bottom] = crossings_at(83.0, thinned(lens, 0.5)) else panic("it crosses twice")
+  expect (new_top - top).abs() <= 0.5 and (new_bottom - bottom).abs() <= 0.5
+}
+
+test "the greatest tolerance leaves little of a disc bare, with covering off" {
+  expect thinned(disc(), 1e9).slivers.sum(sliver => sliver.pixels.size) < 25_448 * 6 / 100
 }
 
 test "a mask with no path is still all slivers" {
