@@ -41,6 +41,8 @@ To see a picture, build the demo with `stet build demo/main.stet -o tmp/demo`, a
 
 Everything is in pixels, with (0, 0) at the mask's top left corner. The spacing may be a fraction. The outermost ring is half a spacing from the edge, and follows the steps of the pixels, so for smooth curves draw the mask large enough that the spacing is 8 or more.
 
+**Draw thin strokes at least 2 pixels wider than the spacing.** The steps of the pixels pinch a slanting or curved stroke, so one that's barely wider than the spacing comes out in pieces, with a path for each, or gets no path at all. At a spacing of 8, a slanting stroke that's 9 wide and 440 long can get 13 paths and be nearly two thirds bare, even with covering on. At 9.5 wide it gets one path. But a pixel and a half isn't enough at every spacing: at 14, a stroke that's 15.5 wide can still break up.
+
 A fill takes 4 samples for each pixel, and more if the spacing is under 2. The optional `max_samples` defaults to 2^28, which allows 8,191 by 8,191 pixels. A mask of 2,500 by 3,500 takes about 2 seconds at a spacing of 12, and 5 seconds and 850 MB at a spacing of 2. One that's full of pinholes can take ten times as long, and over twice the memory.
 
 ## Covering
@@ -118,6 +120,7 @@ These are tested by checks that share no code with the package. They run on gene
 These are tested on small masks alone:
 - The distances from the edge are exact.
 - With no tolerance, a neck that's no wider than the spacing is never passed, and one that's a pixel wider always is, whether it's level, slanting, bent or between two corners.
+- A straight stroke that's 2 pixels wider than the spacing is one path, at any angle.
 - Small rings that compete for room are all joined.
 - If no gate fits, the part gets another path, and still nothing crosses. No mask is known to cause that, so these tests start from rings that were made or picked by hand.
 - Gates make room for an added ring, and one that no gate reaches is left out. These start from such rings too.

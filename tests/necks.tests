@@ -1,6 +1,7 @@
 // Which necks are passed. Their widths are measured between the mask's empty pixels, so unlike a
 // survey, these tests don't depend on where the package takes its samples.
 
+import math { pi }
 import onespiral { Fill, Mask, Pixel, Point }
 import random
 import ./lines { Line, lines_of }
@@ -130,4 +131,23 @@ test "a neck that's wide enough is still passed with a tolerance" {
   (full, thinned) = (onespiral.fill(mask, 8.0), onespiral.fill(mask, 8.0, tolerance: 0.5))
   expect meetings(full, 55.0, 0.0, 9.0) == 2 and meetings(thinned, 55.0, 0.0, 9.0) == 2
   expect thinned.paths[0].points.size <= 60
+}
+
+fn slanting_stroke(width: F64, angle: F64, shift: F64) -> Mask {
+  Mask.new(80, 80, (x, y) => {
+    (F64(y - 40) * angle.cos() - F64(x - 40) * angle.sin() + shift).abs() < width / 2.0
+  })
+}
+
+test "a stroke that's 2 pixels wider than the spacing is one path, at any angle" (seed: Int) {
+  var rng = random.new(seed)
+  spacing = each(8.0, 1.0 + 15.0 * rng.float())
+  stroke = slanting_stroke(spacing + 2.0, pi * rng.float(), rng.float())
+  expect onespiral.fill(stroke, spacing).paths.size == 1
+}
+
+test "a slanting stroke that's barely wider than the spacing comes out in pieces" {
+  (spacing, width, angle) = each((8.0, 9.0, 0.45), (14.0, 15.5, 1.07))
+  stroke = slanting_stroke(width, angle, 0.0)
+  expect onespiral.fill(stroke, spacing, covering: each(false, true)).paths.size > 1
 }
