@@ -1,5 +1,5 @@
 # onespiral
-Fills a shape with one unbroken line, for plotters, sand tables and embroidery machines. It traces rings inward from the edge, and joins them through small gates into a spiral that goes into each lobe, around each hole and back to its start. Parts that are separate, or joined only by a neck narrower than the spacing, get a path each. A dot that's barely wider than the spacing gets none, and is reported as a sliver, unless [covering](#covering) is on.
+Fills a shape with one unbroken line, for plotters, sand tables and embroidery machines. It traces rings inward from the edge, and joins them through small gates into a spiral that goes into each lobe, around each hole and back to its start. Parts that are separate, or joined only by a neck that's no wider than the spacing, get a path each. A dot that's barely wider than the spacing gets none, and is reported as a sliver, unless [covering](#covering) is on.
 
 Add it to a Stet project with `stet add PATH/TO/THIS/FOLDER local/onespiral`, and then:
 
@@ -119,7 +119,7 @@ These are tested by checks that share no code with the package. They run on gene
 
 These are tested on small masks alone:
 - The distances from the edge are exact.
-- With no tolerance, a neck that's no wider than the spacing is never passed, and one that's a pixel wider always is, whether it's level, slanting, bent or between two corners.
+- Two rooms share a path if the neck between them is a pixel wider than the spacing, and don't if it's no wider, whether it's level, slanting, bent or between two corners.
 - A straight stroke that's 2 pixels wider than the spacing is one path, at any angle.
 - Small rings that compete for room are all joined.
 - If no gate fits, the part gets another path, and still nothing crosses. No mask is known to cause that, so these tests start from rings that were made or picked by hand.

@@ -43,7 +43,8 @@ spec fn has_stroke(path: [Spot], from: Spot, to: Spot) -> Bool {
 //
 // Each round checks the whole fill, and then mends it. That leaves nothing of the same kind to
 // find, so there's a round for strays, one for missed pixels and one that finds neither. Mending
-// doesn't have to be trusted, though, since the lines are only returned once they pass.
+// needs no proof, since the lines are only returned once they pass. It always keeps more points, so
+// at worst this ends with the paths as they were.
 pub fn thin(
   paths: [List<Spot>],
   tolerance: Int,
