@@ -4,37 +4,28 @@
 None.
 
 ## What must always hold
-These hold at every tolerance. Those about paths go by the paths that are returned, and those about rings and gates by the ones that are reported.
+README.md explains the terms. These hold at every tolerance. Those about paths go by the paths that are returned, and those about rings and gates by the ones that are reported.
 
 1. Every ring, regular or added, is drawn by exactly one path, to within the tolerance, all of it but the openings of its gates.
-2. No path crosses or touches itself or another path.
-3. The tool never leaves the filled region.
-4. A gate is only placed where it clears all the other gates.
-5. The tool is lifted only between parts, and parts that a narrow neck separates never share a path. No path passes a neck that's no wider than the spacing, even within a part.
+2. No path crosses or touches itself or another path, and none leaves the filled region. So however large the tolerance, a path is at least a triangle.
+3. A gate is only placed where it clears all the other gates, which means by half the narrower one's width.
+4. No path passes a neck that's no wider than the spacing, even within a part, so the parts that such a neck separates never share a path. A wider neck separates nothing if it's straight, and level or upright. Any other may need up to a pixel more.
+5. The tool is lifted only between parts. The one exception is a regular ring that no gate fits, even when the gates are placed again and it chooses first. Its part then gets another path, with the same `part`, and the fill doesn't fail. An added ring that no gate fits is left out, so the only paths that covering adds are those of dots.
 6. Each filled pixel whose center the paths leave uncovered is in a sliver, and no other is.
-7. Regular rings are traced half a spacing from the edge and at each spacing further in, wherever the shape is deeper than that. Only specks are left out. Covering changes none of them.
-8. With covering on, no pixel is missed, except where no gate fits. A pixel is missed if it's in a part that has a path, and its center is more than half a spacing from the edge and more than two thirds of a spacing from every path.
-9. Covering never lifts the tool more often within a part. The only new paths are those of dots, and an added ring that no gate fits is left out.
-10. An added ring is at least a third of a spacing from every regular ring.
-11. Covering changes nothing if no dot needs a ring and no pixel is missed, either before or after points are dropped.
-12. A tolerance only drops points from the paths, and never a path's first or last. A dropped point is at most the tolerance from the stroke between the kept points before and after it, and at most a third of a spacing.
-13. With a tolerance of 0, no point is dropped.
-14. A fill takes at most seven times as long as with a tolerance of 0, and at most three times if the tolerance is half a spacing or less. Fills that are over within a second needn't meet either bound.
+7. Regular rings are traced half a spacing from the edge and at each spacing further in, wherever the shape is deeper than that. Only specks are left out, which are contours shorter than a spacing. Covering changes no regular ring, and keeps each added ring at least a third of a spacing from them all.
+8. With covering on, no pixel is missed, except where no gate fits. If no dot needs a ring and no pixel is missed without covering, either before or after points are dropped, covering changes nothing.
+9. A tolerance only drops points from the paths, and never a path's first or last. A tolerance of 0 drops none. A dropped point is at most the tolerance from the stroke between the kept points before and after it, and at most a third of a spacing.
+10. A fill takes at most seven times as long as with a tolerance of 0, and at most three times if the tolerance is half a spacing or less. Fills that are over within a second needn't meet either bound.
+11. The same mask, spacing and options always give the same fill.
 
 ## Other rules
 - Everything beyond the mask's border counts as empty.
-- A neck has to be wider than the spacing to be passed. That's exact to the pixel for a straight neck that's level or upright. Any other may need up to a pixel more.
-- A gate is about a spacing wide, and narrower on a small ring or where there's little room. It clears another if they're at least half the narrower one's width apart.
-- If gates shut a ring in, they're placed again, and that ring chooses first. If even then no gate fits a regular ring, the part gets another path, with the same `part`, and the fill doesn't fail. That's the one exception to rule 5.
-- A speck is a contour that's shorter than a spacing. It isn't a ring, and a part that's only a speck has no path, unless covering is on and it's a dot.
-- A dot is a group of filled pixels that touches no other, even at a corner, and fits in an upright square two spacings wide. With covering on, one that has no path gets one added ring, if a pixel's center is more than half a spacing from its edge.
-- A dot that's deep enough in two separate places still gets one ring, around the place that's nearest the middle of them all.
-- An added ring goes around the whole of the bare place that a missed pixel is in, even where that narrows.
-- If a gate's opening is all that makes a pixel missed, covering moves or narrows the gate, and adds no ring. If no other gate can join its rings, it stays, and so does the missed pixel.
-- Rings that are added for stripes are listed after the others. A dot's ring is listed where a scan from the top meets it.
-- Slivers go by the centers of pixels, so at a spacing of about a pixel or less, a bare band between two rows of centers isn't reported or covered.
-- Lines never touch, but apart from rule 10 they keep no least distance. A tolerance can bring a line nearer to the edge by up to that much, and nearer to another line by twice that, but never onto either.
-- However large the tolerance, a path keeps the points that rules 2, 3 and 8 need, so it's at least a triangle. With covering off, a tolerance may leave more pixels bare.
-- Paths are in the order that a scan from the top meets their parts. A part's extra path, if it had one, would come where the scan meets that path's first ring.
 - A mask with no room for a ring isn't an error. It has no paths, and all of it is slivers.
-- The same mask, spacing and options always give the same fill.
+- A gate is about a spacing wide, and narrower on a small ring or where there's little room.
+- A dot that's deep enough in two separate places gets its one ring around the place that's nearest the middle of them all.
+- An added ring goes around the whole of the bare place that a missed pixel is in, even where that narrows.
+- If a gate's opening is all that makes a pixel missed, covering adds no ring for it. If no other gate can join its rings, the gate stays, and so does the missed pixel.
+- Rings that are added for stripes are listed after the others. A dot's ring is listed where a scan from the top meets it, and a part's extra path where the scan meets that path's first ring.
+- Paths are in the order that a scan from the top meets their parts.
+- Slivers go by the centers of pixels, so at a spacing of about a pixel or less, a bare band between two rows of centers isn't reported or covered.
+- Apart from the third of a spacing in rule 7, lines keep no least distance.
