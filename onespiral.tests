@@ -1,6 +1,7 @@
 import math
 import ./src/shapes
 import ./tests/checks
+import ./tests/fills
 
 test "a strip with room for one ring is that ring" {
   filled = fill(shapes.rectangle(12, 6), 4.0)
@@ -30,6 +31,28 @@ test "a path goes around a hole, and an island in the hole gets its own" {
   expect fill(shapes.moat(), 2.0).paths.map(path => path.part) == [0, 1]
 }
 
+test "two squares that meet at a corner get a path each" {
+  mask = Mask.new(40, 40, (x, y) => (x < 20) == (y < 20))
+  filled = fill(mask, each(0.5, 4.0), covering: each(false, true), tolerance: each(0.0, 1e9))
+  expect filled.paths.map(path => path.part) == [0, 1]
+  expect filled.paths[0].points.all(point => point.x < 20.0 and point.y < 20.0)
+  expect filled.paths[1].points.all(point => point.x > 20.0 and point.y > 20.0)
+}
+
+test "lines keep no least distance" {
+  filled = fill(shapes.rectangle(200, 8), 7.99)
+  [top, bottom] = fills.crossings_at(100.25, filled) else panic("it crosses twice")
+  expect top.is_near(3.995, 0.001) and bottom.is_near(4.005, 0.001)
+}
+
+test "a bare band between two rows of centers is neither reported nor covered" {
+  strip = shapes.rectangle(200, 2)
+  filled = fill(strip, 0.7)
+  [top, bottom] = fills.crossings_at(100.25, filled) else panic("it crosses twice")
+  expect filled.rings.size == 1 and top.is_near(0.35, 0.001) and bottom.is_near(1.65, 0.001)
+  expect filled.slivers.is_empty() and fill(strip, 0.7, covering: true) == filled
+}
+
 test "a spacing may be finer than a pixel" {
   filled = fill(shapes.rectangle(1, 1), 0.125)
   expect filled.paths.size == 1 and filled.rings.size == 4
@@ -55,6 +78,13 @@ test "a fill that needs too many samples is refused" {
   expect "{FillError.too_many_samples(440)}".contains("more than 440 samples")
 }
 
+test "a spacing under 1 takes more samples than one under 2" {
+  (square, covering) = (shapes.rectangle(10, 10), each(false, true))
+  (spacing, needed) = each((1.0, 1681), (1.99, 1681), (0.99, 6561))
+  expect fill(square, spacing, needed - 1, covering) fails :too_many_samples(_)
+  expect fill(square, spacing, needed, covering).paths.size == 1
+}
+
 test "a neck that's too narrow is reported as a sliver" {
   slivers = fill(shapes.dumbbell(2), 4.0).slivers
   neck = slivers.first_where(sliver => sliver.pixels.has(Pixel { x: 25, y: 5 }))
@@ -67,7 +97,7 @@ test "a shape with no room for a ring is all sliver" {
 
 test "a disc is nearly all covered" {
   disc = Mask.new(80, 80, (x, y) => shapes.is_in_disc(x, y, 40, 40, 40))
-  expect fill(disc, 5.0).slivers.sum(sliver => sliver.pixels.size) < 50
+  expect fills.bare_count(fill(disc, 5.0)) < 50
 }
 
 test "a disc's path is a double spiral, which winds in on half of the rings and out on the rest" {

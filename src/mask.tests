@@ -19,3 +19,8 @@ test "a list of the wrong size is refused" {
   expect "{WrongPixelCount { width: 2, height: 3, given: 1 }}"
     == "a mask of 2 by 3 can't be made of 1 pixels"
 }
+
+test "a tab is a filled pixel, and a line may end with CR LF" {
+  expect Mask.from_text("#\t#\r\n#.\r\n")
+    == Mask.from_pixels(3, 2, [true, true, true, true, false, false])
+}

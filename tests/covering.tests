@@ -3,8 +3,9 @@
 import onespiral { Fill, Mask, Pixel }
 import ../src/shapes
 import ./covering_checks
-import ./survey { Survey }
+import ./fills { bare_count }
 import ./lines { distance, lines_of }
+import ./survey { Survey }
 
 fn plain(mask: Mask) -> Fill { onespiral.fill(mask, 8.0) }
 
@@ -13,8 +14,6 @@ fn covered(mask: Mask, spacing: F64 = 8.0) -> Fill {
   expect covering_checks.all_rules(filled, mask, spacing) succeeds
   filled
 }
-
-fn bare_count(filled: Fill) -> Int { filled.slivers.sum(sliver => sliver.pixels.size) }
 
 fn missed_count(mask: Mask) -> Int {
   covering_checks.missed_pixels(plain(mask), mask, Survey.new(mask, 8.0)).size

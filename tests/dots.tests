@@ -21,9 +21,10 @@ fn boxes(list: [(Int, Int, Int, Int)]) -> Mask {
   )
 }
 
+fn letter_i() -> Mask { Mask.new(12, 80, (_, y) => y is not 12..=19) }
+
 test "the dot of an i is the first part, and its stem is as before" {
-  letter = Mask.new(12, 80, (_, y) => y is not 12..=19)
-  (plain, filled) = (onespiral.fill(letter, 10.0), covered(letter, 10.0))
+  (plain, filled) = (onespiral.fill(letter_i(), 10.0), covered(letter_i(), 10.0))
   expect plain.paths.size == 1 and plain.paths[0].points.all(point => point.y > 20.0)
   expect filled.paths.map(path => path.part) == [0, 1] and filled.gates.is_empty()
   expect filled.rings.map(ring => (ring.is_added, ring.depth, ring.path))
@@ -31,6 +32,13 @@ test "the dot of an i is the first part, and its stem is as before" {
   expect filled.paths[0].points.all(point => point.y < 12.0)
   expect filled.rings[1].points == plain.rings[0].points
   expect filled.paths[1].points == plain.paths[0].points
+}
+
+test "a dot outlasts any tolerance" {
+  filled = onespiral.fill(letter_i(), 10.0, covering: true, tolerance: 1e9)
+  expect filled.paths.map(path => (path.part, path.points.size)) == [(0, 5), (1, 4)]
+  expect filled.paths[0].points.all(point => point.y < 12.0)
+  expect filled.rings == covered(letter_i(), 10.0).rings
 }
 
 test "dots are numbered from the top, and then from the left, among the other parts" {

@@ -2,7 +2,7 @@
 
 import onespiral { Fill, Mask }
 import ../src/shapes
-import ./lines { lines_of }
+import ./fills { bare_count, crossings_at }
 
 fn thinned(mask: Mask, tolerance: F64, covering: Bool = false) -> Fill {
   onespiral.fill(mask, 8.0, covering: covering, tolerance: tolerance)
@@ -68,14 +68,6 @@ test "a tolerance of more than a third of the spacing does the same as a third" 
   expect thinned(disc(), 2.6, covering) != third
 }
 
-// Where a fill's only path crosses an upright line, from the top.
-fn crossings_at(x: F64, filled: Fill) -> List<F64> {
-  lines_of(filled.paths[0].points)
-    .filter(line => (line.a.x < x) != (line.b.x < x))
-    .map(line => line.at((x - line.a.x) / (line.b.x - line.a.x)).y)
-    .sorted_by(y => y)
-}
-
 test "each side of a lens may move in by the tolerance, so they close up by twice that" {
   lens = Mask.new(200, 24, (x, y) => (F64(x) - 99.5).hypot((F64(y) - 11.5).abs() + 391.0) < 400.0)
   [top, bottom] = crossings_at(83.0, thinned(lens, 0.0)) else panic("it crosses twice")
@@ -86,12 +78,22 @@ test "each side of a lens may move in by the tolerance, so they close up by twic
 }
 
 test "the greatest tolerance leaves little of a disc bare, with covering off" {
-  expect thinned(disc(), 1e9).slivers.sum(sliver => sliver.pixels.size) < 25_448 * 6 / 100
+  expect bare_count(thinned(disc(), 1e9)) < 25_448 * 6 / 100
+}
+
+test "the greatest tolerance makes a triangle of a disc with one ring" {
+  small = Mask.new(16, 16, (x, y) => shapes.is_in_disc(x, y, 8, 8, 8))
+  expect List.filled_by(16 * 16, at => at).count(at => small.is_filled(at % 16, at / 16)) == 208
+  expect thinned(small, 0.0).slivers.is_empty()
+
+  filled = thinned(small, 1e9)
+  expect counts(filled) == [4] and bare_count(filled) == 49
+  expect filled.paths[0].points.first() == filled.paths[0].points.last()
 }
 
 test "a mask with no path is still all slivers" {
   filled = thinned(shapes.rectangle(200, 8), 0.5, each(false, true))
-  expect filled.paths.is_empty() and filled.slivers.sum(sliver => sliver.pixels.size) == 1600
+  expect filled.paths.is_empty() and bare_count(filled) == 1600
 }
 
 test "a tolerance has to be finite, and 0 or more" {
