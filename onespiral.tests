@@ -95,14 +95,10 @@ test "a shape with no room for a ring is all sliver" {
   expect fill(shapes.rectangle(4, 9), 4.0).slivers.map(sliver => sliver.pixels.size) == [36]
 }
 
-test "a disc is nearly all covered" {
-  disc = Mask.new(80, 80, (x, y) => shapes.is_in_disc(x, y, 40, 40, 40))
-  expect fills.bare_count(fill(disc, 5.0)) < 50
-}
+test "a disc is nearly all covered" { expect fills.bare_count(fill(shapes.disc(40), 5.0)) < 50 }
 
 test "a disc's path is a double spiral, which winds in on half of the rings and out on the rest" {
-  disc = Mask.new(80, 80, (x, y) => shapes.is_in_disc(x, y, 40, 40, 40))
-  filled = fill(disc, 4.0)
+  filled = fill(shapes.disc(40), 4.0)
   angles = filled.paths[0].points.map(point => (point.y - 40.0).atan2(point.x - 40.0) / math.tau)
   var turns = 0.0, least = 0.0, most = 0.0
   for at in 1..angles.size {

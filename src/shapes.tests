@@ -9,6 +9,40 @@ pub fn is_in_disc(x: Int, y: Int, center_x: Int, center_y: Int, radius: Int) -> 
   (F64(x - center_x) + 0.5).hypot(F64(y - center_y) + 0.5) < F64(radius)
 }
 
+// A disc that just fits its mask, or leaves this margin around it.
+pub fn disc(radius: Size, margin: Size = 0) -> Mask {
+  middle = radius + margin
+  Mask.new(2 * middle, 2 * middle, (x, y) => is_in_disc(x, y, middle, middle, radius))
+}
+
+// Its stroke is 23 pixels wide.
+pub fn letter_o() -> Mask {
+  Mask.new(150, 150, (x, y) => 50.0 < (F64(x) - 74.5).hypot(F64(y) - 74.5) < 73.0)
+}
+
+// A box of pixels, as its left, its top, its width and its height.
+pub type Block = (Int, Int, Int, Int)
+
+fn is_in_any(blocks: [Block], x: Int, y: Int) -> Bool {
+  blocks.any(((left, top, width, height)) => left <= x < left + width and top <= y < top + height)
+}
+
+// A mask with just these blocks filled.
+pub fn made_of(width: Size, height: Size, blocks: [Block]) -> Mask {
+  Mask.new(width, height, (x, y) => is_in_any(blocks, x, y))
+}
+
+// A mask with just these blocks empty.
+pub fn with_holes(width: Size, height: Size, blocks: [Block]) -> Mask {
+  Mask.new(width, height, (x, y) => not is_in_any(blocks, x, y))
+}
+
+pub fn filled_count(mask: Mask) -> Int {
+  List
+    .filled_by(mask.width * mask.height, at => mask.is_filled(at % mask.width, at / mask.width))
+    .count(is_filled => is_filled)
+}
+
 // Pixels that are filled at random, which gives many small holes and narrow necks.
 pub fn noise(seed: Int, largest_side: Int) -> Mask {
   var rng = random.new(seed)
@@ -61,15 +95,15 @@ pub fn slant(seed: Int, side: Size) -> Mask {
 
 // Level and upright strokes and dots, which may cross, touch at a corner or stand alone.
 pub fn strokes(seed: Int, side: Size) -> Mask {
-  var rng = random.new(seed), boxes = List<(Int, Int, Int, Int)>()
+  var rng = random.new(seed), blocks = List<Block>()
   for _ in 0..rng.between(1, 8) {
     (left, top, thickness) = (rng.below(side), rng.below(side), rng.between(1, side / 3))
     length = if rng.chance(0.5) { thickness } else { rng.between(thickness, side) }
     (width, height) = if rng.chance(0.5) { (length, thickness) } else { (thickness, length) }
-    boxes.push((left, top, left + width, top + height))
+    blocks.push((left, top, width, height))
   }
 
-  Mask.new(side, side, (x, y) => boxes.any(box => box.0 <= x < box.2 and box.1 <= y < box.3))
+  made_of(side, side, blocks)
 }
 
 // A sheet with rows of one-pixel holes, each row shifted from the last. It leaves small rings
@@ -85,11 +119,11 @@ pub fn pinholes(side: Size, holes: [(Int, Int)]) -> Mask {
 
 // A square with a few small holes, which leave necks between each other and beside the edge.
 pub fn holes(seed: Int, side: Size) -> Mask {
-  var rng = random.new(seed), boxes = List<(Int, Int, Int, Int)>()
+  var rng = random.new(seed), blocks = List<Block>()
   for _ in 0..rng.between(1, 4) {
     (left, top) = (rng.below(side), rng.below(side))
-    boxes.push((left, top, left + rng.between(1, 4), top + rng.between(1, 4)))
+    blocks.push((left, top, rng.between(1, 4), rng.between(1, 4)))
   }
 
-  Mask.new(side, side, (x, y) => not boxes.any(box => box.0 <= x < box.2 and box.1 <= y < box.3))
+  with_holes(side, side, blocks)
 }

@@ -3,17 +3,11 @@
 import onespiral { Fill, Mask, Pixel }
 import ../src/shapes
 import ./covering_checks
-import ./fills { bare_count }
+import ./fills { bare_count, covered }
 import ./lines { distance, lines_of }
 import ./survey { Survey }
 
 fn plain(mask: Mask) -> Fill { onespiral.fill(mask, 8.0) }
-
-fn covered(mask: Mask, spacing: F64 = 8.0) -> Fill {
-  filled = onespiral.fill(mask, spacing, covering: true)
-  expect covering_checks.all_rules(filled, mask, spacing) succeeds
-  filled
-}
 
 fn missed_count(mask: Mask) -> Int {
   covering_checks.missed_pixels(plain(mask), mask, Survey.new(mask, 8.0)).size
@@ -31,9 +25,8 @@ test "a bar's stripe is drawn by the same path" {
 }
 
 test "so is a stripe that runs around the hole of an O" {
-  letter = Mask.new(150, 150, (x, y) => 50.0 < (F64(x) - 74.5).hypot(F64(y) - 74.5) < 73.0)
-  expect List.filled_by(150 * 150, at => at).count(at => letter.is_filled(at % 150, at / 150))
-    == 8892
+  letter = shapes.letter_o()
+  expect shapes.filled_count(letter) == 8892
 
   (before, after) = (plain(letter), covered(letter))
   expect before.paths.size == 1 and bare_count(before) == 2070

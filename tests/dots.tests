@@ -1,25 +1,10 @@
 // Which dots get a ring when covering is on.
 
-import onespiral { Fill, Mask }
-import ../src/shapes
-import ./covering_checks
+import onespiral { Mask }
+import ../src/shapes { Block }
+import ./fills { covered }
 
-fn covered(mask: Mask, spacing: F64) -> Fill {
-  filled = onespiral.fill(mask, spacing, covering: true)
-  expect covering_checks.all_rules(filled, mask, spacing) succeeds
-  filled
-}
-
-// Each is a left, a top, a width and a height.
-fn boxes(list: [(Int, Int, Int, Int)]) -> Mask {
-  Mask.new(
-    80,
-    80,
-    (x, y) => list.any(
-      ((left, top, width, height)) => left <= x < left + width and top <= y < top + height
-    ),
-  )
-}
+fn boxes(blocks: [Block]) -> Mask { shapes.made_of(80, 80, blocks) }
 
 fn letter_i() -> Mask { Mask.new(12, 80, (_, y) => y is not 12..=19) }
 

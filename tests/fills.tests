@@ -1,7 +1,15 @@
 // Helpers for the tests that look at whole fills.
 
-import onespiral { Fill }
+import onespiral { Fill, Mask }
+import ./covering_checks
 import ./lines { lines_of }
+
+// Fills a mask with covering on, and expects that to keep every rule.
+pub fn covered(mask: Mask, spacing: F64 = 8.0) -> Fill {
+  filled = onespiral.fill(mask, spacing, covering: true)
+  expect covering_checks.all_rules(filled, mask, spacing) succeeds
+  filled
+}
 
 pub fn bare_count(filled: Fill) -> Int { filled.slivers.sum(sliver => sliver.pixels.size) }
 

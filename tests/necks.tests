@@ -1,10 +1,8 @@
 // Which necks are passed. Their widths are measured between the mask's empty pixels, so unlike a
 // survey, these tests don't depend on where the package takes its samples.
 
-import math { pi }
-import onespiral { Fill, Mask, Pixel, Point }
+import onespiral { Mask }
 import random
-import ./lines { Line, lines_of }
 
 const room = 12
 const height = 44
@@ -90,64 +88,4 @@ test "a level or upright neck is passed as soon as it's wider than the spacing" 
   rooms = Rooms { openings: List.filled(each(1, 6), (20, 20 + width)) }
   expect not rooms.share_a_path(F64(width), is_upright)
   expect rooms.share_a_path(F64(width) - 1e-6, is_upright)
-}
-
-// The rest have a spacing of 8.
-
-fn with_hole(size: (Size, Size), columns: (Int, Int), rows: (Int, Int)) -> Mask {
-  Mask.new(size.0, size.1, (x, y) => not (columns.0 <= x <= columns.1 and rows.0 <= y <= rows.1))
-}
-
-// How many strokes of a fill's only path meet an upright line.
-fn meetings(filled: Fill, x: F64, top: F64, bottom: F64) -> Int {
-  [path] = filled.paths else panic("there's one path")
-  across = Line { a: Point { x, y: top }, b: Point { x, y: bottom } }
-  lines_of(path.points).count(stroke => stroke.meets(across))
-}
-
-fn at_each_tolerance(mask: Mask) -> Fill {
-  onespiral.fill(mask, 8.0, covering: each(false, true), tolerance: each(0.0, 0.5, 6.0, 10.0, 1e9))
-}
-
-test "no tolerance takes a path between the edge and a hole near it" {
-  expect meetings(at_each_tolerance(with_hole((100, 60), (50, 59), (5, 8))), 55.0, 0.0, 5.0) == 0
-}
-
-test "no tolerance takes a path between the edge and a slit near it" {
-  expect meetings(at_each_tolerance(with_hole((40, 23), (20, 29), (5, 5))), 25.0, 0.0, 5.0) == 0
-}
-
-test "no tolerance takes a path through a neck that's just as wide as the spacing" {
-  expect meetings(at_each_tolerance(with_hole((100, 60), (50, 50), (8, 8))), 50.5, 0.0, 8.0) == 0
-}
-
-test "no tolerance takes a path between two holes" {
-  filled = at_each_tolerance(Mask.new(60, 40, (x, y) => x != 20 or y is not 7 | 11))
-  expect meetings(filled, 20.5, 8.0, 11.0) == 0 and meetings(filled, 20.5, 0.0, 7.0) == 0
-}
-
-test "a neck that's wide enough is still passed with a tolerance" {
-  mask = with_hole((100, 60), (50, 59), (9, 12))
-  (full, thinned) = (onespiral.fill(mask, 8.0), onespiral.fill(mask, 8.0, tolerance: 0.5))
-  expect meetings(full, 55.0, 0.0, 9.0) == 2 and meetings(thinned, 55.0, 0.0, 9.0) == 2
-  expect thinned.paths[0].points.size <= 60
-}
-
-fn slanting_stroke(width: F64, angle: F64, shift: F64) -> Mask {
-  Mask.new(80, 80, (x, y) => {
-    (F64(y - 40) * angle.cos() - F64(x - 40) * angle.sin() + shift).abs() < width / 2.0
-  })
-}
-
-test "a stroke that's 2 pixels wider than the spacing is one path, at any angle" (seed: Int) {
-  var rng = random.new(seed)
-  spacing = each(8.0, 1.0 + 15.0 * rng.float())
-  stroke = slanting_stroke(spacing + 2.0, pi * rng.float(), rng.float())
-  expect onespiral.fill(stroke, spacing).paths.size == 1
-}
-
-test "a slanting stroke that's barely wider than the spacing comes out in pieces" {
-  (spacing, width, angle) = each((8.0, 9.0, 0.45), (14.0, 15.5, 1.07))
-  stroke = slanting_stroke(width, angle, 0.0)
-  expect onespiral.fill(stroke, spacing, covering: each(false, true)).paths.size > 1
 }

@@ -2,14 +2,12 @@ import onespiral { Mask }
 import random
 import ../src/shapes
 import ./checks
-import ./covering_checks
+import ./fills
 import ./thinning_checks
 
 fn expect_all_rules(mask: Mask, spacing: F64) {
   expect checks.all_rules(onespiral.fill(mask, spacing), mask, spacing) succeeds
-
-  covered = onespiral.fill(mask, spacing, covering: true)
-  expect covering_checks.all_rules(covered, mask, spacing) succeeds
+  _ = fills.covered(mask, spacing)
 }
 
 // Half are multiples of a half, which put rings exactly on samples.
@@ -42,7 +40,7 @@ test "the rules hold for strokes and dots" (seed: Int) {
 test "the rules hold for shapes with many levels" {
   set_time_limit(120s)
   expect_all_rules(shapes.rectangle(70, 66), 2.0)
-  expect_all_rules(Mask.new(64, 64, (x, y) => shapes.is_in_disc(x, y, 32, 32, 32)), 1.3)
+  expect_all_rules(shapes.disc(32), 1.3)
 }
 
 test "the rules hold for every mask of 3 by 3" {
@@ -113,7 +111,7 @@ test "the rules hold with the least and the greatest tolerances" {
     (shapes.dumbbell(5), 4.0),
     (shapes.perforated(8, 4, 5), 2.05),
     (shapes.rectangle(12, 12), 10.0),
-    (Mask.new(48, 48, (x, y) => shapes.is_in_disc(x, y, 24, 24, 24)), 3.0),
+    (shapes.disc(24), 3.0),
   )
   expect thinning_checks.all_rules(mask, spacing, each(5e-324, 0.5, F64.max_value())) succeeds
 }

@@ -3,10 +3,7 @@
 import ../src/shapes
 import ./checks { Fault }
 
-fn disc_fill(tolerance: F64) -> Fill {
-  disc = Mask.new(40, 40, (x, y) => shapes.is_in_disc(x, y, 20, 20, 20))
-  onespiral.fill(disc, 8.0, tolerance: tolerance)
-}
+fn disc_fill(tolerance: F64) -> Fill { onespiral.fill(shapes.disc(20), 8.0, tolerance: tolerance) }
 
 test "a dropped point that's too far is noticed" {
   expect only_points_dropped(disc_fill(0.5), disc_fill(0.0), 0.5) succeeds

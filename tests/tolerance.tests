@@ -21,9 +21,7 @@ fn expect_at_most(most: [Int], filled: Fill, full: Fill) {
   }
 }
 
-fn disc() -> Mask {
-  Mask.new(200, 200, (x, y) => shapes.is_in_disc(x, y, 100, 100, 90))
-}
+fn disc() -> Mask { shapes.disc(90, margin: 10) }
 
 test "a tolerance of 0 is the default, and drops nothing" {
   full = onespiral.fill(disc(), 8.0)
@@ -44,7 +42,7 @@ test "a slanting stroke loses nearly all of its points" {
 }
 
 test "a covered letter O loses most of its points" {
-  letter = Mask.new(150, 150, (x, y) => 50.0 < (F64(x) - 74.5).hypot(F64(y) - 74.5) < 73.0)
+  letter = shapes.letter_o()
   full = thinned(letter, 0.0, covering: true)
   expect counts(full) == [3388] and full.rings.size == 3 and full.gates.size == 2
   expect_at_most([250], thinned(letter, 0.5, covering: true), full)
@@ -82,9 +80,8 @@ test "the greatest tolerance leaves little of a disc bare, with covering off" {
 }
 
 test "the greatest tolerance makes a triangle of a disc with one ring" {
-  small = Mask.new(16, 16, (x, y) => shapes.is_in_disc(x, y, 8, 8, 8))
-  expect List.filled_by(16 * 16, at => at).count(at => small.is_filled(at % 16, at / 16)) == 208
-  expect thinned(small, 0.0).slivers.is_empty()
+  small = shapes.disc(8)
+  expect shapes.filled_count(small) == 208 and thinned(small, 0.0).slivers.is_empty()
 
   filled = thinned(small, 1e9)
   expect counts(filled) == [4] and bare_count(filled) == 49
