@@ -1,4 +1,5 @@
 import math
+import ./src/figures { ring_through, spots }
 import ./src/shapes
 import ./tests/checks
 import ./tests/fills
@@ -131,20 +132,16 @@ test "rings that no gate can reach get a path of their own, after the parts that
   expect checks.drawing_rules(filled, mask, 4.0) succeeds
 }
 
-// The corners are in halves of a cell, so only those with an even y are on a row of samples.
-fn polygon(level: Size, corners: [(Int, Int)]) -> rings.Ring {
-  points = corners.map(((x, y)) => Spot { x: x * units_per_cell / 2, y: y * units_per_cell / 2 })
-  var ring = rings.Ring { level, points, length: 0.0 }
-  for at in 0..points.size { ring.length += ring.segment(at).length() }
-  ring
-}
-
 test "a ring gets a path of its own if every gate to it would crowd another" {
   mask = shapes.rectangle(20, 20)
 
+  // Only the corners with an even y are on a row of samples.
+  half_cell = units_per_cell / 2
+
   // A gate takes two points of a ring, so the diamond has room for two, and a triangle for one.
-  diamond = polygon(0, [(4, 20), (30, 1), (56, 20), (30, 39)])
-  triangles = [14, 26, 38].map(x => polygon(1, [(x, 20), (x + 8, 20), (x + 4, 17)]))
+  diamond = ring_through(0, spots([(4, 20), (30, 1), (56, 20), (30, 39)], half_cell))
+  triangles =
+    [14, 26, 38].map(x => ring_through(1, spots([(x, 20), (x + 8, 20), (x + 4, 17)], half_cell)))
   for triangle in triangles {
     expect fill_with([diamond, triangle], mask, 4.0, 2).paths.size == 1
   }

@@ -1,5 +1,5 @@
 import ./field
-import ./geometry { Spot }
+import ./figures { spot_in_cells }
 import ./mask { Mask }
 import ./rings
 import ./shapes
@@ -10,7 +10,7 @@ pub fn arranged(mask: Mask) -> Arrangement {
 }
 
 fn sight(x1: Int, y1: Int, x2: Int, y2: Int) -> Segment {
-  Segment { from: Spot { x: x1 * 1024, y: y1 * 1024 }, to: Spot { x: x2 * 1024, y: y2 * 1024 } }
+  Segment { from: spot_in_cells(x1, y1), to: spot_in_cells(x2, y2) }
 }
 
 test "lobes are one part, unless their neck is too narrow" {
@@ -35,6 +35,8 @@ test "the places within a distance come nearest first" {
   place = square.neighbor_along(0, sight(2, 12, 12, 12)) else panic("ring 1 is in sight")
   distances = square.neighbors_within(place, 5000.0)
     .map(other => square.segment(place).distance_to(square.segment(other)))
-  expect distances.is_sorted() and distances.first() == 4096.0 and distances.size > 10
+  expect distances.is_sorted()
+    and distances.first() == F64(4 * units_per_cell)
+    and distances.size > 10
   expect square.neighbors_within(place, 4000.0).is_empty()
 }

@@ -1,5 +1,7 @@
+import ./figures { spots }
+
 fn line_through(points: [(Int, Int)]) -> List<(Int, Int)> {
-  ring = Ring { level: 0, points: points.map(((x, y)) => Spot { x, y }), length: 1.0 }
+  ring = Ring { level: 0, points: spots(points), length: 1.0 }
   whole = Arc { ring: 0, first: 0, size: points.size, ends: none }
   draw([0], [whole], [ring]).map(point => (point.x, point.y))
 }

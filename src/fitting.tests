@@ -1,23 +1,24 @@
 import ./arrangement
+import ./figures { ring_through, spot_in_cells }
+import ./geometry { units_per_cell }
 
-const size = GateSize { width: 4096.0, reach: 12_000.0 }
+const units_per_spacing = 4 * units_per_cell
+const size = GateSize { width: F64(units_per_spacing), reach: 12_000.0 }
 
 // A square ring with a point in every cell. Its first point is its top left corner at level 0.
 fn square(level: Size, left: Int, top: Int, side: Int) -> Ring {
   var points = List<Spot>()
-  for step in 0..side { points.push(spot(left + step, top)) }
-  for step in 0..side { points.push(spot(left + side, top + step)) }
-  for step in 0..side { points.push(spot(left + side - step, top + side)) }
-  for step in 0..side { points.push(spot(left, top + side - step)) }
+  for step in 0..side { points.push(spot_in_cells(left + step, top)) }
+  for step in 0..side { points.push(spot_in_cells(left + side, top + step)) }
+  for step in 0..side { points.push(spot_in_cells(left + side - step, top + side)) }
+  for step in 0..side { points.push(spot_in_cells(left, top + side - step)) }
   if level % 2 == 1 { points.reverse() }
-  Ring { level, points, length: F64(4 * side * 1024) }
+  ring_through(level, points)
 }
-
-fn spot(x: Int, y: Int) -> Spot { Spot { x: x * 1024, y: y * 1024 } }
 
 // Two squares, 10 cells apart, with whatever else is given between them.
 fn squares(others: [Ring]) -> Arrangement {
-  arrangement.arrange([square(0, 0, 0, 40), square(1, 10, 10, 20)] + others, 4096)
+  arrangement.arrange([square(0, 0, 0, 40), square(1, 10, 10, 20)] + others, units_per_spacing)
 }
 
 // The gate that leads in from a position on the outer square's top side.
@@ -32,7 +33,7 @@ fn frame_at(position: Size) -> Frame {
 
 test "a gate between straight rings is a rectangle" {
   expect frame_at(20).sides.map(side => side.from)
-    == [spot(19, 0), spot(23, 0), spot(23, 10), spot(19, 10)]
+    == [spot_in_cells(19, 0), spot_in_cells(23, 0), spot_in_cells(23, 10), spot_in_cells(19, 10)]
 }
 
 test "there's no gate where nothing is across, or where it's out of reach" {
@@ -53,7 +54,7 @@ test "gates need half their width between them" {
 }
 
 test "a small ring gets a small gate" {
-  layout = arrangement.arrange([square(0, 0, 0, 40), square(1, 20, 4, 2)], 4096)
+  layout = arrangement.arrange([square(0, 0, 0, 40), square(1, 20, 4, 2)], units_per_spacing)
   near = Place { ring: 0, position: 20 }
   far = place_across(layout, near, :deeper, size) else panic("it's in sight")
   expect fit_gate(layout, near, far, size) is some(gate) and gate.near.steps == 2

@@ -1,13 +1,17 @@
 import random
 import ./arrangement
 import ./field
+import ./figures { ring_through, spots }
 import ./geometry { Spot, units_per_cell }
 import ./mask { Mask }
 import ./rings
 import ./shapes
 
+const units_per_spacing = 4 * units_per_cell
+
 fn joined_rings(mask: Mask) -> List<(Size, Size)> {
-  place_gates(arrangement.arranged(mask), 4096).gates.map(gate => (gate.near.ring, gate.far.ring))
+  gates = place_gates(arrangement.arranged(mask), units_per_spacing).gates
+  gates.map(gate => (gate.near.ring, gate.far.ring))
 }
 
 test "each ring opens onto the one around it" {
@@ -25,12 +29,6 @@ test "a hole's ring is joined to the outline once, and an island isn't joined to
 test "no gate crosses a neck that's too narrow, however short it is" {
   mask = Mask.new(17, 8, (x, y) => x != 8 or y == 4)
   expect arrangement.arranged(mask).part_count == 2 and joined_rings(mask) == []
-}
-
-fn ring_through(level: Size, take points: List<Spot>) -> Ring {
-  var ring = Ring { level, points, length: 0.0 }
-  for at in 0..ring.points.size { ring.length += ring.segment(at).length() }
-  ring
 }
 
 // A rectangle with its size in cells. Like a traced ring, it passes just inside the samples.
@@ -53,8 +51,8 @@ fn crowded_ridge(seed: Int) -> List<Ring> {
     (x, y) = (column * units_per_cell, 4 * units_per_cell)
     (across, down) = (rng.between(1, units_per_cell - 1), rng.between(1, units_per_cell - 1))
     corners = [(x, y + down), (x + across, y), (x, y - down), (x - across, y)]
-    ring = ring_through(1, corners.map(corner => Spot { x: corner.0, y: corner.1 }))
-    if ring.length >= 4096.0 and columns.all(other => (other - column).abs() >= 2) {
+    ring = ring_through(1, spots(corners))
+    if ring.length >= F64(units_per_spacing) and columns.all(other => (other - column).abs() >= 2) {
       columns.push(column)
       rings.push(ring)
     }
@@ -66,7 +64,8 @@ fn crowded_ridge(seed: Int) -> List<Ring> {
 test "small rings that compete for room are all joined, in whatever order they come" (seed: Int) {
   set_time_limit(120s)
   rings = crowded_ridge(seed)
-  expect place_gates(arrangement.arrange(rings, 4096), 4096).gates.size == rings.size - 1
+  layout = arrangement.arrange(rings, units_per_spacing)
+  expect place_gates(layout, units_per_spacing).gates.size == rings.size - 1
 }
 
 test "a gate that leaves a pixel missed stays if no other can join its rings" {
@@ -74,28 +73,25 @@ test "a gate that leaves a pixel missed stays if no other can join its rings" {
   target = Target.new(rings.trace_all(field.measure(mask, 2), 4.0), mask, 2, 2.0)
 
   // The triangles' sides are so long that taking out any of them leaves pixels missed.
-  triangles = [(0, [(4, 36), (20, 4), (36, 36)]), (1, [(10, 32), (30, 32), (20, 12)])]
-  layout = arrangement.arrange(
-    triangles.map(((level, corners)) => ring_through(level, corners.map(((x, y)) => Spot {
-      x: x * units_per_cell,
-      y: y * units_per_cell,
-    }))),
-    4096,
-  )
-  earlier = place_gates(layout, 4096).gates
-  expect earlier.size == 1 and not Openings.new(target, 4096, []).allow(earlier[0], layout)
-  expect place_more_gates(layout, 4096, earlier, target).gates == earlier
+  outer = ring_through(0, spots([(4, 36), (20, 4), (36, 36)], units_per_cell))
+  inner = ring_through(1, spots([(10, 32), (30, 32), (20, 12)], units_per_cell))
+  layout = arrangement.arrange([outer, inner], units_per_spacing)
+  earlier = place_gates(layout, units_per_spacing).gates
+  expect earlier.size == 1
+    and not Openings.new(target, units_per_spacing, []).allow(earlier[0], layout)
+  expect place_more_gates(layout, units_per_spacing, earlier, target).gates == earlier
 }
 
 fn expect_room_is_made(seed: Int) {
   ridge = crowded_ridge(seed)
-  all = arrangement.arrange(ridge, 4096)
+  all = arrangement.arrange(ridge, units_per_spacing)
 
   // The last ring is added after the others are joined, unless a gate is in its way.
-  earlier = place_gates(arrangement.arrange(ridge[..ridge.size - 1], 4096), 4096).gates
+  others = arrangement.arrange(ridge[..ridge.size - 1], units_per_spacing)
+  earlier = place_gates(others, units_per_spacing).gates
   if not earlier.all(gate => fitting.still_fits(gate, all)) { return }
   nothing = Target.new([], shapes.rectangle(0, 0), 2, 2.0)
-  expect place_more_gates(all, 4096, earlier, nothing).gates.size == ridge.size - 1
+  expect place_more_gates(all, units_per_spacing, earlier, nothing).gates.size == ridge.size - 1
 }
 
 test "earlier gates make room for added rings that they would shut in" (seed: Int) {

@@ -1,5 +1,6 @@
 import random
 import ./field
+import ./figures { spot_in_pixels, units_per_pixel }
 import ./shapes
 
 // These all have two cells to a pixel, and a spacing of 8.
@@ -13,8 +14,6 @@ fn lines_of(all: [Ring]) -> List<Segment> { all.flat_map(ring => ring.lines()) }
 fn added(mask: Mask, bridges: [Segment] = []) -> List<Ring> {
   target_of(mask).rings_to_add(regular(mask), bridges, field.measure(mask, 2))
 }
-
-fn spot(x: Int, y: Int) -> Spot { Spot { x: x * 2048, y: y * 2048 } }
 
 test "the target is what's deeper than half a spacing, apart from specks" {
   outer = shapes.frame(50, 12)
@@ -36,41 +35,49 @@ test "a stripe gets one ring, at one depth, which runs the other way from the ri
   bar = shapes.rectangle(40, 24)
   [ring] = added(bar) else panic("there's one ring")
   expect ring.is_added and ring.depth(8.0).is_near(8.4, 1e-9)
-  expect ring.segment(0).offset_of(spot(20, 12)) < 0
+  expect ring.segment(0).offset_of(spot_in_pixels(20, 12)) < 0
   expect ring.points.all(point => {
-    depth = min(min(point.x, 40 * 2048 - point.x), min(point.y, 24 * 2048 - point.y))
-    (F64(depth) / 2048.0).is_near(8.4, 0.001)
+    depth = min(
+      min(point.x, 40 * units_per_pixel - point.x),
+      min(point.y, 24 * units_per_pixel - point.y),
+    )
+    (F64(depth) / F64(units_per_pixel)).is_near(8.4, 0.001)
   })
 
   expect target_of(bar).missed_by(lines_of(regular(bar) + [ring])).is_empty()
 }
 
 test "a line across a stripe cuts it in two, and the rings keep away from that line" {
-  across = Segment { from: spot(30, 4), to: spot(30, 20) }
+  across = Segment { from: spot_in_pixels(30, 4), to: spot_in_pixels(30, 20) }
   halves = added(shapes.rectangle(60, 24), [across])
   expect halves.size == 2
-  expect lines_of(halves).all(line => line.distance_to(across) >= 3.75 * 2048.0)
+  expect lines_of(halves).all(line => line.distance_to(across) >= 3.75 * F64(units_per_pixel))
 }
 
 test "slivers that miss no pixel get no ring" {
   expect added(each(shapes.rectangle(48, 48), shapes.rectangle(60, 18))).is_empty()
 }
 
+fn dash(y: Int) -> Segment {
+  Segment { from: spot_in_pixels(20, y), to: spot_in_pixels(28, y) }
+}
+
 test "a pixel is only lost if the lines that are taken out reach it, and no others do" {
   target = target_of(shapes.rectangle(60, 60))
-  line = Segment { from: spot(20, 30), to: spot(28, 30) }
-  expect target.loses_a_pixel([line], _ => [])
-  expect not target.loses_a_pixel([line], _ => [line])
-  expect target.loses_a_pixel([line], _ => [Segment { from: spot(20, 31), to: spot(28, 31) }])
+  expect target.loses_a_pixel([dash(30)], _ => [])
+  expect not target.loses_a_pixel([dash(30)], _ => [dash(30)])
+  expect target.loses_a_pixel([dash(30)], _ => [dash(31)])
 
   // These pixels aren't in the target, since they're too near the edge.
-  expect not target.loses_a_pixel([Segment { from: spot(20, -1), to: spot(28, -1) }], _ => [])
+  expect not target.loses_a_pixel([dash(-1)], _ => [])
 }
 
 fn out_of_reach(target: Target, lines: [Segment]) -> List<Pixel> {
   List.filled_by(40 * 40, at => Pixel { x: at % 40, y: at / 40 }).filter(pixel => {
     target.pixels.is_filled(pixel.x, pixel.y)
-      and lines.all(line => line.distance_to_spot(target.center_of(pixel)) > 2048.0 * 16.0 / 3.0)
+      and lines.all(
+        line => line.distance_to_spot(target.center_of(pixel)) > F64(units_per_pixel) * 16.0 / 3.0
+      )
   })
 }
 

@@ -1,4 +1,5 @@
 import ./field
+import ./figures
 import ./mask { Mask }
 import ./shapes
 
@@ -12,8 +13,8 @@ test "a square's rings are squares, a spacing apart" {
   expect rings.map(ring => ring.level) == [0, 1, 2]
   for ring in rings {
     for point in ring.points {
-      depth = min(min(point.x, point.y), 24 * 1024 - max(point.x, point.y))
-      expect depth == (2 + 4 * ring.level) * 1024 + 1
+      depth = min(min(point.x, point.y), 24 * units_per_cell - max(point.x, point.y))
+      expect depth == (2 + 4 * ring.level) * units_per_cell + 1
     }
   }
 }
@@ -35,7 +36,7 @@ test "a speck isn't traced" {
 }
 
 test "the direction alternates with the level" {
-  center = Spot { x: 12 * 1024, y: 12 * 1024 }
+  center = figures.spot_in_cells(12, 12)
   rings = rings_of(shapes.rectangle(24, 24))
   expect rings.map(ring => ring.segment(0).offset_of(center) > 0) == [true, false, true]
 }
@@ -44,7 +45,7 @@ test "rings move a cell at a time, and never share a point" (seed: Int) {
   var seen = Set<Spot>()
   for ring in trace_all(field.measure(shapes.noise(seed, 12), 4), 4.0) {
     for position, point in ring.points {
-      expect not seen.has(point) and ring.segment(position).length() < 1.42 * 1024.0
+      expect not seen.has(point) and ring.segment(position).length() < 1.42 * F64(units_per_cell)
       seen.add(point)
     }
   }

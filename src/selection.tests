@@ -1,17 +1,17 @@
-fn path_of(points: [(Int, Int)]) -> List<Spot> { points.map(((x, y)) => Spot { x, y }) }
+import ./figures { spots }
 
 test "a bump goes if it's no higher than the tolerance" {
-  path = path_of([(0, 0), (10, 3), (20, 0)])
+  path = spots([(0, 0), (10, 3), (20, 0)])
   expect select(path, [], 3) == [0, 2] and select(path, [], 2) == [0, 1, 2]
 }
 
 test "a corner stays, and the zigzags on each side of it go" {
-  path = path_of([(0, 0), (10, 1), (20, -1), (30, 0), (31, 10), (29, 20), (30, 30)])
+  path = spots([(0, 0), (10, 1), (20, -1), (30, 0), (31, 10), (29, 20), (30, 30)])
   expect select(path, [], 1) == [0, 3, 6]
 }
 
 test "a hairpin's tip stays, though it's in line with the stroke that would skip it" {
-  expect select(path_of([(0, 0), (30, 1), (10, 0)]), [], 2) == [0, 1, 2]
+  expect select(spots([(0, 0), (30, 1), (10, 0)]), [], 2) == [0, 1, 2]
 }
 
 test "required points stay" {

@@ -1,6 +1,5 @@
+import ./figures { spots }
 import ./gates { Gap }
-
-fn spots(points: [(Int, Int)]) -> List<Spot> { points.map(((x, y)) => Spot { x, y }) }
 
 // Three boxes side by side, each of them clockwise from its top left corner.
 fn boxes() -> List<Ring> {

@@ -1,19 +1,18 @@
 import ./field
+import ./figures { spots, units_per_pixel }
 import ./rings
 import ./shapes
 
 // These all have two cells to a pixel, and their points and tolerances are in pixels.
 
-fn closed(corners: [(Int, Int)]) -> List<Spot> {
-  (corners + [corners[0]]).map(((x, y)) => Spot { x: x * 2048, y: y * 2048 })
-}
+fn closed(corners: [(Int, Int)]) -> List<Spot> { spots(corners + [corners[0]], units_per_pixel) }
 
 fn thinned(
   paths: [List<Spot>],
   tolerance: Int,
   mask: Mask = shapes.rectangle(40, 40),
 ) -> List<List<Spot>> {
-  thin(paths, tolerance * 2048, mask, 2, none)
+  thin(paths, tolerance * units_per_pixel, mask, 2, none)
 }
 
 // A square whose top side is bent down to, or up to, this row.
@@ -55,14 +54,15 @@ test "with a target, a bend stays if a pixel would be missed without it, and the
   path = closed([(4, 2), (8, 4), (32, 4), (36, 2), (36, 14), (20, 15), (4, 14)])
   expect thinned([path], 2) == [closed([(4, 2), (36, 2), (36, 14), (4, 14)])]
 
-  [line] = thin([path], 4096, shapes.rectangle(40, 18), 2, bar_target()) else panic("it's one path")
+  [line] = thin([path], 2 * units_per_pixel, shapes.rectangle(40, 18), 2, bar_target())
+    else panic("it's one path")
   expect not line.has(path[5])
   expect bar_target().missed_by(strokes.all_of([line])).is_empty()
 }
 
 test "a pixel that was missed already doesn't stop the thinning" {
   path = closed([(4, 4), (12, 4), (12, 14), (4, 14), (3, 8)])
-  expect thin([path], 4096, shapes.rectangle(40, 18), 2, bar_target())
+  expect thin([path], 2 * units_per_pixel, shapes.rectangle(40, 18), 2, bar_target())
     == [closed([(4, 4), (12, 4), (12, 14), (4, 14)])]
 }
 
@@ -83,14 +83,14 @@ fn untangled(paths: [List<Spot>], tolerance: Int, mask: Mask) -> List<List<Size>
 // If it left any, then the whole fill would have to be checked again and again.
 test "untangling once leaves no stroke to split" (seed: Int) {
   mask = each(shapes.blobs(seed, 40), shapes.slant(seed, 40), shapes.holes(seed, 40))
-  (paths, tolerance) = (ring_paths(mask, 6.0), 2048)
+  (paths, tolerance) = (ring_paths(mask, 6.0), units_per_pixel)
   mended = untangled(paths, tolerance, mask)
   expect splits_of_strays(lines_at(mended, paths), mended, mask, 2).is_empty()
 }
 
 test "covering once leaves no stroke to split, and no more pixels missed" (seed: Int) {
   mask = each(shapes.blobs(seed, 40), shapes.slant(seed, 40), shapes.holes(seed, 40))
-  (paths, tolerance) = (ring_paths(mask, 6.0), 2048)
+  (paths, tolerance) = (ring_paths(mask, 6.0), units_per_pixel)
   target = Target.new(rings.trace_all(field.measure(mask, 2), 6.0), mask, 2, 3.0)
   kept = untangled(paths, tolerance, mask)
   misses = Misses.new(target, strokes.all_of(lines_at(kept, paths)))
