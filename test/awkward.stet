@@ -6,7 +6,7 @@ import random
 import ../tests/large_fills { fill_and_check }
 
 fn main() {
-  waves = large_fills.waves()
+  waves = large_fills.page_of_waves()
   for spacing in [12.0, 150.0] { fill_and_check("waves", waves, spacing) }
 
   var rng = random.new(1)

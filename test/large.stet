@@ -2,4 +2,4 @@
 
 import ../tests/large_fills { fill_and_check }
 
-fn main() { fill_and_check("waves", large_fills.waves(), 2.0) }
+fn main() { fill_and_check("waves", large_fills.page_of_waves(), 2.0) }

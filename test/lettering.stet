@@ -3,14 +3,9 @@
 
 import onespiral { Mask }
 import ../tests/covering_checks
+import ../tests/timing
 
 const spacing = 12.0
-
-fn time_of(mask: Mask, covering: Bool) -> Duration {
-  start = Clock.monotonic()
-  if onespiral.fill(mask, spacing, covering: covering).paths.is_empty() { panic("there's no path") }
-  Clock.monotonic() - start
-}
 
 // Waves at the top, letters O below them, and a grid at the bottom.
 fn is_in_stroke(x: F64, y: F64) -> Bool {
@@ -24,14 +19,13 @@ fn is_in_stroke(x: F64, y: F64) -> Bool {
 
 fn main() {
   page = Mask.new(2500, 3500, (x, y) => is_in_stroke(F64(x) + 0.5, F64(y) + 0.5))
+  timing.compare(
+    "covering",
+    most_slowdown: 4,
+    tries: 3,
+    hard: () => onespiral.fill(page, spacing, covering: true).paths.size,
+    easy: () => onespiral.fill(page, spacing).paths.size,
+  )
 
-  // The best of three runs, since other scripts are running too.
-  var off: Duration = forever, on: Duration = forever
-  for _ in 0..3 {
-    (off, on) = (min(off, time_of(page, false)), min(on, time_of(page, true)))
-  }
-
-  Console.print("covering takes {on}, against {off}")
-  if on > off * 4 { panic("covering is too slow") }
   covering_checks.all_rules(onespiral.fill(page, spacing, covering: true), page, spacing)
 }

@@ -7,11 +7,11 @@ import ../tests/large_fills
 import ../tests/thinning_checks
 
 fn main() {
-  thinning_checks.all_rules(large_fills.slanting_strokes(), 12.0, 0.5)
+  thinning_checks.all_rules(large_fills.page_of_slanting_strokes(), 12.0, 0.5)
 
   var rng = random.new(1)
   pinholes = Mask.new(300, 300, (_, _) => rng.chance(0.98))
-  waves = Mask.new(600, 600, (x, y) => (F64(x) / 70.0).sin() + (F64(y) / 60.0).sin() > -0.9)
+  waves = large_fills.waves(600, 600, across: 70.0, down: 60.0)
   for tolerance in [0.5, 1e9] {
     thinning_checks.all_rules(pinholes, 2.0, tolerance)
     for spacing in [4.0, 50.0] { thinning_checks.all_rules(waves, spacing, tolerance) }

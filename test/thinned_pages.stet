@@ -3,13 +3,13 @@
 
 import onespiral { Mask }
 import ../tests/covering_checks
-import ../tests/large_fills
 import ../tests/survey { Survey }
+import ../tests/timing
 
 fn main() {
   for (width, height, spacing, tolerance) in [(1000, 1000, 1.0, 2.0), (2500, 3500, 2.0, 3.0)] {
     mask = Mask.new(width, height, (_, _) => true)
-    filled = large_fills.thin_in_time("{width} by {height}", mask, spacing, true, tolerance)
+    filled = timing.thin_in_time("{width} by {height}", mask, spacing, true, tolerance)
     missed = covering_checks.missed_pixels(filled, mask, Survey.new(mask, spacing))
     if not missed.is_empty() { panic("a pixel is missed") }
   }

@@ -4,7 +4,7 @@
 import math { pi }
 import onespiral { Mask }
 import random
-import ../tests/large_fills
+import ../tests/timing
 
 type Shape = rectangle | rhombus | ellipse | hoops | pinholes
 
@@ -28,7 +28,7 @@ fn mask_of(shape: Shape, side: Size, angle: F64, ratio: F64, spacing: F64) -> Ma
 fn check(shape: Shape, side: Size, angle: F64, ratio: F64, spacing: F64, tolerance: F64) {
   mask = mask_of(shape, side, angle, ratio, spacing)
   for covering in [false, true] {
-    _ = large_fills.thin_in_time(shape.name, mask, spacing, covering, tolerance)
+    _ = timing.thin_in_time(shape.name, mask, spacing, covering, tolerance)
   }
 }
 
