@@ -1,4 +1,4 @@
-// Draws shapes, spacings and tolerances, and checks that no tolerance makes a fill slow. The shapes
+// Picks shapes, spacings and tolerances, and checks that no tolerance makes a fill slow. The shapes
 // have many lines side by side, where a point that one gets back can make the next need one too.
 
 import math { pi }
