@@ -12,12 +12,13 @@ import ./src/dots
 import ./src/field
 import ./src/fitting { Frame }
 import ./src/gates as gating { GateList }
-import ./src/geometry { Spot, units_per_cell }
+import ./src/geometry { Spot }
 import ./src/joining { Joined }
 import ./src/mask
 import ./src/missing { Target }
 import ./src/point
 import ./src/rings
+import ./src/scale { Scale }
 import ./src/slivers
 import ./src/splicing { Spliced }
 import ./src/thinning
@@ -93,12 +94,13 @@ pub fn fill(
 
   claim if succeeds {
     any rings.trace_all(_, _) returned traced {
-      cells_per_pixel(mask, spacing, max_samples) is some(cells)
+      Scale.choose(mask, spacing, max_samples) is some(scale)
         and if covering {
-          is_covered_fill_of(result, traced, mask, cells, within)
+          is_covered_fill_of(result, traced, mask, scale, within)
         } else {
-          is_fill_of(result, traced, mask, cells, within)
-            and every ring in traced { not ring.is_added and ring.stays_inside(mask, cells) }
+          is_fill_of(result, traced, mask, scale, within) and every ring in traced {
+            not ring.is_added and ring.stays_inside(mask, scale.cells_per_pixel)
+          }
         }
     }
   }
@@ -130,42 +132,40 @@ pub fn fill(
       and spacing > 0.0
       and tolerance.is_finite()
       and tolerance >= 0.0
-      and cells_per_pixel(mask, spacing, max_samples) is not none)
+      and Scale.choose(mask, spacing, max_samples) is not none)
 
   if not (spacing.is_finite() and spacing > 0.0) { fail :bad_spacing(spacing) }
   if not (tolerance.is_finite() and tolerance >= 0.0) { fail :bad_tolerance(tolerance) }
-  cells = cells_per_pixel(mask, spacing, max_samples) else fail :too_many_samples(max_samples)
+  scale = Scale.choose(mask, spacing, max_samples) else fail :too_many_samples(max_samples)
 
   // To pass a narrow neck, a stroke would have to skip a piece of path that goes around an empty
   // pixel. That pixel would be within the tolerance of the path, and none is nearer than 0.42
   // spacings.
   safe_tolerance = min(tolerance, spacing / 3.0)
 
-  if covering { return fill_covered(mask, spacing, cells, safe_tolerance) }
-  traced = rings.trace_all(field.measure(mask, cells), spacing * F64(cells))
-  fill_with(traced, mask, spacing, cells, safe_tolerance)
+  if covering { return fill_covered(mask, scale, safe_tolerance) }
+  traced = rings.trace_all(field.measure(mask, scale.cells_per_pixel), scale.cells_per_spacing())
+  fill_with(traced, mask, scale, safe_tolerance)
 }
 
-// Makes the fill from rings that were traced with this many cells to a pixel.
 fn fill_with(
   take traced: List<rings.Ring>,
   mask: Mask,
-  spacing: F64,
-  cells: Size,
+  scale: Scale,
   tolerance: F64 = 0.0,
 ) -> Fill {
-  claim is_fill_of(result, old traced, mask, cells, tolerance) and is_linked_up(result)
+  claim is_fill_of(result, old traced, mask, scale, tolerance) and is_linked_up(result)
   claim every arrangement.arrange(_, _) returned layout {
     keeps_parts_apart(result, layout.part_of_ring)
   }
 
-  if traced.is_empty() { return bare_fill(mask, spacing) }
-  draw(joining.join(traced, in_units(spacing, cells)), mask, spacing, cells, tolerance, none)
+  if traced.is_empty() { return bare_fill(mask, scale.spacing) }
+  draw(joining.join(traced, scale.units_per_spacing()), mask, scale, tolerance, none)
 }
 
-fn fill_covered(mask: Mask, spacing: F64, cells: Size, tolerance: F64) -> Fill {
+fn fill_covered(mask: Mask, scale: Scale, tolerance: F64) -> Fill {
   claim any rings.trace_all(_, _) returned traced {
-    is_covered_fill_of(result, traced, mask, cells, tolerance)
+    is_covered_fill_of(result, traced, mask, scale, tolerance)
   }
 
   claim is_linked_up(result)
@@ -175,19 +175,19 @@ fn fill_covered(mask: Mask, spacing: F64, cells: Size, tolerance: F64) -> Fill {
     keeps_parts_apart(result, layout.part_of_ring)
   }
 
-  depths = field.measure(mask, cells)
-  traced = rings.trace_all(depths, spacing * F64(cells))
-  dotted = dots.with_dots(traced, mask, depths, spacing)
+  depths = field.measure(mask, scale.cells_per_pixel)
+  traced = rings.trace_all(depths, scale.cells_per_spacing())
+  dotted = dots.with_dots(traced, mask, depths, scale)
   if dotted.is_empty() {
-    filled = bare_fill(mask, spacing)
-    proof is_covered_witness(filled, dotted, traced, mask, cells, tolerance)
+    filled = bare_fill(mask, scale.spacing)
+    proof is_covered_witness(filled, dotted, traced, mask, scale, tolerance)
     return filled
   }
 
-  target = Target.new(dotted, mask, cells, spacing)
-  joined = stripes.cover(dotted, target, depths, in_units(spacing, cells))
-  filled = draw(joined, mask, spacing, cells, tolerance, target)
-  proof is_covered_witness(filled, joined.layout.rings, traced, mask, cells, tolerance)
+  target = Target.new(dotted, mask, scale)
+  joined = stripes.cover(dotted, target, depths)
+  filled = draw(joined, mask, scale, tolerance, target)
+  proof is_covered_witness(filled, joined.layout.rings, traced, mask, scale, tolerance)
   filled
 }
 
@@ -195,28 +195,11 @@ fn bare_fill(mask: Mask, spacing: F64) -> Fill {
   Fill { paths: [], slivers: slivers.find(mask, [], spacing), rings: [], gates: [] }
 }
 
-fn in_units(spacing: F64, cells: Size) -> Int {
-  (spacing * F64(cells * units_per_cell)).round().to_int()
-    else panic("a mask with a ring is wider than the spacing")
-}
-
-// It's rounded down. One that's too large for an Int is already longer than any mask.
-fn tolerance_in_units(tolerance: F64, cells: Size) -> Int {
-  (tolerance / unit_of(cells)).to_int_clamped()
-}
-
 // There's a target if covering is on.
-fn draw(
-  joined: Joined,
-  mask: Mask,
-  spacing: F64,
-  cells: Size,
-  tolerance: F64,
-  target: read Target?,
-) -> Fill {
+fn draw(joined: Joined, mask: Mask, scale: Scale, tolerance: F64, target: read Target?) -> Fill {
   proved require joined.is_sound(), not joined.layout.rings.is_empty()
 
-  claim is_fill_of(result, joined.layout.rings, mask, cells, tolerance) and is_linked_up(result)
+  claim is_fill_of(result, joined.layout.rings, mask, scale, tolerance) and is_linked_up(result)
   claim keeps_parts_apart(result, joined.layout.part_of_ring)
   claim has_a_path_for_each_loop(result, joined)
 
@@ -226,13 +209,13 @@ fn draw(
   paths: [List<Spot>] = if tolerance == 0.0 {
     spliced.paths
   } else {
-    thinning.thin(spliced.paths, tolerance_in_units(tolerance, cells), mask, cells, target)
+    thinning.thin(spliced.paths, scale.units_within(tolerance), mask, scale.cells_per_pixel, target)
   }
 
-  filled = to_fill(layout, gates.gates, spliced, paths, mask, spacing, cells)
-  proof gates_stay_in_paths(filled, layout, gates.gates, spliced, cells)
-  proof paths_stay_in_parts(filled, layout, gates.gates, spliced, cells)
-  proof is_witness(filled, layout, gates, spliced, paths, mask, cells, tolerance)
+  filled = to_fill(layout, gates.gates, spliced, paths, mask, scale)
+  proof gates_stay_in_paths(filled, layout, gates.gates, spliced, scale)
+  proof paths_stay_in_parts(filled, layout, gates.gates, spliced, scale)
+  proof is_witness(filled, layout, gates, spliced, paths, mask, scale, tolerance)
   filled
 }
 
@@ -242,56 +225,33 @@ fn to_fill(
   spliced: Spliced,
   paths: [List<Spot>],
   mask: Mask,
-  spacing: F64,
-  cells: Size,
+  scale: Scale,
 ) -> Fill {
   proved require paths.size == spliced.paths.size
 
-  claim shows(result, layout, gates, spliced, cells) and shows_lines(result, paths, cells)
+  claim shows(result, layout, gates, spliced, scale) and shows_lines(result, paths, scale)
 
-  unit = unit_of(cells)
-  lines = paths.map(path => in_pixels(path, unit))
+  lines = paths.map(path => scale.points_at(path))
   Fill {
-    slivers: slivers.find(mask, lines, spacing),
+    slivers: slivers.find(mask, lines, scale.spacing),
     paths: List.filled_by(lines.size, id => ToolPath {
       part: layout.part_of_ring[spliced.first_rings[id]],
       points: lines[id],
     }),
     rings: List.filled_by(layout.rings.size, id => Ring {
-      depth: layout.rings[id].depth(spacing),
+      depth: layout.rings[id].depth_in_spacings() * scale.spacing,
       path: spliced.path_of_ring[id],
-      points: in_pixels(layout.rings[id].points, unit),
+      points: scale.points_at(layout.rings[id].points),
       is_added: layout.rings[id].is_added,
     }),
     gates: gates.map(gate => Gate {
       rings: (gate.near.ring, gate.far.ring),
-      corners: corners_of(fitting.frame_of(gate, layout.rings), unit),
+      corners: corners_of(fitting.frame_of(gate, layout.rings), scale),
     }),
   }
 }
 
-// The size of a Spot's unit, in pixels.
-fn unit_of(cells: Size) -> F64 { 1.0 / F64(cells * units_per_cell) }
-
-// Returns none if the grid would have too many samples. It's at least 2, so that there are samples
-// along the middle of a strip of any width, and it's a power of 2, so that points convert exactly.
-fn cells_per_pixel(mask: Mask, spacing: F64, max_samples: SampleLimit) -> Size? {
-  var cells = 2.0
-  while cells * spacing < rings.least_cells_per_spacing and cells <= F64(max_samples) {
-    cells *= 2.0
-  }
-
-  samples = (F64(mask.width) * cells + 1.0) * (F64(mask.height) * cells + 1.0)
-  if max(samples, cells) > F64(max_samples) { none } else { Size(try cells.to_int()) }
-}
-
-fn to_point(spot: Spot, unit: F64) -> Point {
-  Point { x: F64(spot.x) * unit, y: F64(spot.y) * unit }
-}
-
-fn in_pixels(spots: [Spot], unit: F64) -> List<Point> { spots.map(spot => to_point(spot, unit)) }
-
-fn corners_of(frame: Frame, unit: F64) -> [Point; 4] {
+fn corners_of(frame: Frame, scale: Scale) -> [Point; 4] {
   [a, b, c, d] = frame.sides
-  [to_point(a.from, unit), to_point(b.from, unit), to_point(c.from, unit), to_point(d.from, unit)]
+  [scale.point_at(a.from), scale.point_at(b.from), scale.point_at(c.from), scale.point_at(d.from)]
 }

@@ -1,5 +1,6 @@
 import math
-import ./src/figures { ring_through, spots }
+import ./src/figures { ring_through, scale_at, spots }
+import ./src/geometry { units_per_cell }
 import ./src/shapes
 import ./tests/checks
 import ./tests/fills
@@ -117,7 +118,7 @@ test "as a last resort, a narrow gate reaches across three spacings" {
   mask = shapes.rectangle(40, 40)
   var traced = rings.trace_all(field.measure(mask, 2), 8.0)
   traced.retain(ring => ring.level is 0 | 3)
-  expect fill_with(traced, mask, 4.0, 2).paths.size == 1
+  expect fill_with(traced, mask, scale_at(4.0)).paths.size == 1
 }
 
 test "rings that no gate can reach get a path of their own, after the parts that are met sooner" {
@@ -125,7 +126,7 @@ test "rings that no gate can reach get a path of their own, after the parts that
   var traced = rings.trace_all(field.measure(mask, 2), 8.0)
   traced.retain(ring => ring.level is not 1..=3)
 
-  filled = fill_with(traced, mask, 4.0, 2)
+  filled = fill_with(traced, mask, scale_at(4.0))
   expect filled.rings.map(ring => (ring.depth, ring.path))
     == [(2.0, 0), (2.0, 1), (18.0, 2), (22.0, 2)]
   expect filled.paths.map(path => path.part) == [0, 1, 0]
@@ -143,10 +144,10 @@ test "a ring gets a path of its own if every gate to it would crowd another" {
   triangles =
     [14, 26, 38].map(x => ring_through(1, spots([(x, 20), (x + 8, 20), (x + 4, 17)], half_cell)))
   for triangle in triangles {
-    expect fill_with([diamond, triangle], mask, 4.0, 2).paths.size == 1
+    expect fill_with([diamond, triangle], mask, scale_at(4.0)).paths.size == 1
   }
 
-  filled = fill_with([diamond] + triangles, mask, 4.0, 2)
+  filled = fill_with([diamond] + triangles, mask, scale_at(4.0))
   expect filled.paths.map(path => path.part) == [0, 0]
   expect checks.drawing_rules(filled, mask, 4.0) succeeds
 }

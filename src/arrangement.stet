@@ -25,11 +25,10 @@ spec fn holds_up_to(places: Buckets<Place>, ring: Ring, id: Size, end: Size) -> 
   }
 }
 
-// The spacing is in units.
-pub fn arrange(take rings: List<Ring>, spacing: Int) -> Arrangement {
+pub fn arrange(take rings: List<Ring>, units_per_spacing: Int) -> Arrangement {
   claim identical(result.rings, old rings)
 
-  var places = Buckets<Place>.new(spacing)
+  var places = Buckets<Place>.new(units_per_spacing)
   for id, ring in rings {
     for position in 0..ring.points.size {
       invariant every done in 0..id {

@@ -5,24 +5,23 @@ import ./field { Field }
 import ./geometry { Bounds, units_per_cell }
 import ./mask { Mask, Pixel }
 import ./rings { Ring }
+import ./scale { Scale }
 
-// Puts the dots' rings among the traced ones, each where a scan from the top meets it. The spacing
-// is in pixels.
-pub fn with_dots(traced: [Ring], mask: Mask, field: Field, spacing: F64) -> List<Ring> {
+// Puts the dots' rings among the traced ones, each where a scan from the top meets it.
+pub fn with_dots(traced: [Ring], mask: Mask, field: Field, scale: Scale) -> List<Ring> {
   claim if (every ring in traced { not ring.is_added }) {
     identical(rings.regular_among(result), traced)
   }
 
   claim if rings.all_keep_by_depth(traced, field) { rings.all_keep_by_depth(result, field) }
 
-  cells_per_spacing = spacing * F64(field.cells_per_pixel)
-  units_per_pixel = field.cells_per_pixel * units_per_cell
+  (cells_per_spacing, units_per_pixel) = (scale.cells_per_spacing(), scale.units_per_pixel())
   on_rings = Set.of(traced.map(ring => Pixel {
     x: ring.points[0].x / units_per_pixel,
     y: ring.points[0].y / units_per_pixel,
   }))
 
-  middles = find(mask, 2.0 * spacing)
+  middles = find(mask, 2.0 * scale.spacing)
     .filter(dot => not dot.any(pixel => on_rings.has(pixel)))
     .filter_map(dot => middle_of(dot, field, cells_per_spacing))
   dots = rings.trace_around(middles, field, cells_per_spacing, (_, _) => true)
@@ -72,7 +71,7 @@ fn bounds_of(pixel: Pixel) -> Bounds {
 // Of the pixels that are more than half a spacing deep, the one that's nearest their middle. They
 // may be in separate specks, and a ring around more than one would pass a narrow neck.
 fn middle_of(dot: [Pixel], field: Field, cells_per_spacing: F64) -> Pixel? {
-  depth = rings.depth_of_level(0, cells_per_spacing)
+  depth = rings.spacings_to_level(0) * cells_per_spacing
   deep = dot.filter(pixel => {
     (x, y) = field.center_of(pixel)
     F64(field.squared_depth(x, y)) > depth * depth

@@ -2,10 +2,13 @@
 
 import ./geometry { Spot, units_per_cell }
 import ./rings { Ring }
+import ./scale { Scale }
 
 // A fill has two cells to a pixel unless its spacing is under 2, and so do the tests that work in
 // pixels.
 pub const units_per_pixel = 2 * units_per_cell
+
+pub fn scale_at(spacing: F64) -> Scale { Scale { spacing, cells_per_pixel: 2 } }
 
 pub fn spot_in_cells(x: Int, y: Int) -> Spot {
   Spot { x: x * units_per_cell, y: y * units_per_cell }

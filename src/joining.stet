@@ -78,18 +78,16 @@ pub spec fn Joined.is_sound(self) -> Bool {
   are_clear(@gates.gates, @layout.rings) and keep_within_parts(@gates.gates, @layout.part_of_ring)
 }
 
-// The spacing is in units.
-pub fn join(take rings: List<Ring>, spacing: Int) -> Joined {
+pub fn join(take rings: List<Ring>, units_per_spacing: Int) -> Joined {
   claim identical(result.layout.rings, old rings) and result.is_sound()
   claim any arrangement.arrange(_, _) returned layout { identical(layout, result.layout) }
   claim every arrangement.arrange(_, _) returned layout { identical(layout, result.layout) }
 
-  layout = arrangement.arrange(rings, spacing)
-  Joined { gates: place_gates(layout, spacing), layout }
+  layout = arrangement.arrange(rings, units_per_spacing)
+  Joined { gates: place_gates(layout, units_per_spacing), layout }
 }
 
-// The spacing is in units.
-pub fn place_gates(arrangement: Arrangement, spacing: Int) -> GateList {
+pub fn place_gates(arrangement: Arrangement, units_per_spacing: Int) -> GateList {
   claim are_clear(result.gates, arrangement.rings)
   claim keep_within_parts(result.gates, arrangement.part_of_ring)
 
@@ -97,7 +95,7 @@ pub fn place_gates(arrangement: Arrangement, spacing: Int) -> GateList {
   // ring is favored with the first choice of room. Each round favors more rings, so they end.
   var favored = Set<Size>()
   loop {
-    var joiner = Joiner.new(arrangement, spacing, favored)
+    var joiner = Joiner.new(arrangement, units_per_spacing, favored)
     joiner.open_all_gates()
     favored_before = favored.size
     favored.extend(joiner.stranded_rings())
@@ -109,7 +107,7 @@ pub fn place_gates(arrangement: Arrangement, spacing: Int) -> GateList {
 // those stays where it was, unless it has to make room, or leaves a pixel of the target missed.
 pub fn place_more_gates(
   arrangement: Arrangement,
-  spacing: Int,
+  units_per_spacing: Int,
   earlier: [Gate],
   target: Target,
 ) -> GateList {
@@ -121,7 +119,12 @@ pub fn place_more_gates(
   // was. Each round favors more rings or fixes more gates, so they end.
   var favored = Set<Size>(), fixed = List<Gate>()
   loop {
-    var joiner = Joiner.new(arrangement, spacing, favored, Openings.new(target, spacing, fixed))
+    var joiner = Joiner.new(
+      arrangement,
+      units_per_spacing,
+      favored,
+      Openings.new(target, units_per_spacing, fixed),
+    )
     for gate in fixed {
       if not joiner.reopen(gate) { panic("the earlier gates all fit together") }
     }
@@ -143,7 +146,7 @@ pub fn place_more_gates(
 
 type Joiner {
   arrangement: read Arrangement,
-  spacing: F64,
+  units_per_spacing: F64,
   favored: Set<Size>,
   gates: GateList,
   frames: Buckets<Frame>,
@@ -169,7 +172,7 @@ type Joiner {
 
 fn Joiner.new(
   arrangement: Arrangement,
-  spacing: Int,
+  units_per_spacing: Int,
   take favored: Set<Size>,
   take openings: Openings? = none,
 ) -> Joiner {
@@ -181,10 +184,10 @@ fn Joiner.new(
 
   Joiner {
     arrangement,
-    spacing: F64(spacing),
+    units_per_spacing: F64(units_per_spacing),
     favored,
     gates: GateList.new(),
-    frames: Buckets.new(2 * spacing),
+    frames: Buckets.new(2 * units_per_spacing),
     outlines,
     loops_in_part,
     seams: List.filled(arrangement.rings.size, none),
@@ -253,7 +256,11 @@ type HowMany = one | all
 // just past the last one. That makes the path wind in one way and out the other, where it would
 // otherwise swing back and forth.
 fn Joiner.open_gates(edit self, id: Size, attempt: Attempt, how_many: HowMany) -> Bool {
-  size = GateSize { width: attempt.width * @spacing, reach: attempt.reach * @spacing }
+  size = GateSize {
+    width: attempt.width * @units_per_spacing,
+    reach: attempt.reach * @units_per_spacing,
+  }
+
   ring = @arrangement.rings[id]
   start = @seams[id] else 0
   direction = if ring.is_deeper_on_right() { 1 } else { -1 }

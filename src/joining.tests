@@ -1,7 +1,7 @@
 import random
 import ./arrangement
 import ./field
-import ./figures { ring_through, spots }
+import ./figures { ring_through, scale_at, spots }
 import ./geometry { Spot, units_per_cell }
 import ./mask { Mask }
 import ./rings
@@ -70,7 +70,7 @@ test "small rings that compete for room are all joined, in whatever order they c
 
 test "a gate that leaves a pixel missed stays if no other can join its rings" {
   mask = shapes.rectangle(20, 20)
-  target = Target.new(rings.trace_all(field.measure(mask, 2), 4.0), mask, 2, 2.0)
+  target = Target.new(rings.trace_all(field.measure(mask, 2), 4.0), mask, scale_at(2.0))
 
   // The triangles' sides are so long that taking out any of them leaves pixels missed.
   outer = ring_through(0, spots([(4, 36), (20, 4), (36, 36)], units_per_cell))
@@ -90,7 +90,7 @@ fn expect_room_is_made(seed: Int) {
   others = arrangement.arrange(ridge[..ridge.size - 1], units_per_spacing)
   earlier = place_gates(others, units_per_spacing).gates
   if not earlier.all(gate => fitting.still_fits(gate, all)) { return }
-  nothing = Target.new([], shapes.rectangle(0, 0), 2, 2.0)
+  nothing = Target.new([], shapes.rectangle(0, 0), scale_at(2.0))
   expect place_more_gates(all, units_per_spacing, earlier, nothing).gates.size == ridge.size - 1
 }
 

@@ -6,6 +6,7 @@ import ./geometry { Bounds, Segment, Spot, units_per_cell }
 import ./mask { Mask, Pixel }
 import ./point { Point }
 import ./rings { Ring }
+import ./scale { Scale }
 
 // A pixel is missed if its center is further than this from every line.
 const reach_in_spacings = 2.0 / 3.0
@@ -15,12 +16,12 @@ const reach_in_spacings = 2.0 / 3.0
 const clearance_in_spacings = 0.5
 
 // The pixels that mustn't be missed. They're those whose centers are inside a part that has a ring,
-// and so more than half a spacing from the edge. The spacing is in pixels.
-pub type Target { pixels: Mask, cells_per_pixel: Size, spacing: F64 }
+// and so more than half a spacing from the edge.
+pub type Target { pixels: Mask, pub readonly scale: Scale }
 
-pub fn Target.new(rings: [Ring], mask: Mask, cells_per_pixel: Size, spacing: F64) -> Target {
+pub fn Target.new(rings: [Ring], mask: Mask, scale: Scale) -> Target {
   // A ring of level 0 leads into a part or out of it, wherever it crosses a row of centers.
-  side = cells_per_pixel * units_per_cell
+  side = scale.units_per_pixel()
   var is_crossed_before = List.filled(mask.width * mask.height + 1, false)
   for ring in rings {
     if ring.level > 0 { continue }
@@ -37,7 +38,7 @@ pub fn Target.new(rings: [Ring], mask: Mask, cells_per_pixel: Size, spacing: F64
     is_inside
   })
 
-  Target { pixels, cells_per_pixel, spacing }
+  Target { pixels, scale }
 }
 
 pub fn Target.center_of(self, pixel: Pixel) -> Spot {
@@ -47,7 +48,7 @@ pub fn Target.center_of(self, pixel: Pixel) -> Spot {
 
 // How far a line reaches, rounded up.
 pub fn Target.reach_in_units(self) -> Int {
-  (reach_in_spacings * @spacing * F64(@grid().side)).ceil().to_int()
+  (reach_in_spacings * @scale.spacing * F64(@grid().side)).ceil().to_int()
     else panic("a spacing within the mask fits")
 }
 
@@ -61,7 +62,7 @@ pub type Misses { pub readonly pixels: List<Pixel>, pub readonly target: read Ta
 pub fn Misses.new(target: Target, lines: [Segment]) -> Misses {
   from target
 
-  tally = coverage_of(lines, target.grid(), reach_in_spacings * target.spacing).into_tally()
+  tally = coverage_of(lines, target.grid(), reach_in_spacings * target.scale.spacing).into_tally()
   var pixels = List<Pixel>()
   for y in 0..target.pixels.height {
     for x in 0..target.pixels.width {
@@ -94,7 +95,7 @@ pub fn Target.rings_to_add(self, all: [Ring], bridges: [Segment], field: Field) 
   missed = @missed_by(all.flat_map(ring => ring.lines()) + bridges)
   if missed.is_empty() { return [] }
 
-  cells_per_spacing = @spacing * F64(@cells_per_pixel)
+  cells_per_spacing = @scale.cells_per_spacing()
   samples = Grid {
     corner: Spot { x: -units_per_cell / 2, y: -units_per_cell / 2 },
     side: units_per_cell,
@@ -119,7 +120,7 @@ pub fn Target.loses_a_pixel(
   var bounds = lines[0].bounds()
   for line in lines { bounds = bounds.joined_with(line.bounds()) }
 
-  (side, reach) = (@grid().side, reach_in_spacings * @spacing)
+  (side, reach) = (@grid().side, reach_in_spacings * @scale.spacing)
   margin = @reach_in_units()
   reached = bounds.grown_by(margin)
   (left, top) = (reached.left.floor_div(side), reached.top.floor_div(side))
@@ -163,7 +164,7 @@ data Grid { corner: Spot, side: Int, columns: Size, rows: Size }
 fn Target.grid(self) -> Grid {
   Grid {
     corner: Spot { x: 0, y: 0 },
-    side: @cells_per_pixel * units_per_cell,
+    side: @scale.units_per_pixel(),
     columns: @pixels.width,
     rows: @pixels.height,
   }

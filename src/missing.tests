@@ -1,13 +1,13 @@
 import random
 import ./field
-import ./figures { spot_in_pixels, units_per_pixel }
+import ./figures { scale_at, spot_in_pixels, units_per_pixel }
 import ./shapes
 
 // These all have two cells to a pixel, and a spacing of 8.
 
 fn regular(mask: Mask) -> List<Ring> { rings.trace_all(field.measure(mask, 2), 16.0) }
 
-fn target_of(mask: Mask) -> Target { Target.new(regular(mask), mask, 2, 8.0) }
+fn target_of(mask: Mask) -> Target { Target.new(regular(mask), mask, scale_at(8.0)) }
 
 fn lines_of(all: [Ring]) -> List<Segment> { all.flat_map(ring => ring.lines()) }
 
@@ -34,7 +34,7 @@ test "a bar's ring misses the rows that are more than two thirds of a spacing fr
 test "a stripe gets one ring, at one depth, which runs the other way from the ring around it" {
   bar = shapes.rectangle(40, 24)
   [ring] = added(bar) else panic("there's one ring")
-  expect ring.is_added and ring.depth(8.0).is_near(8.4, 1e-9)
+  expect ring.is_added and (ring.depth_in_spacings() * 8.0).is_near(8.4, 1e-9)
   expect ring.segment(0).offset_of(spot_in_pixels(20, 12)) < 0
   expect ring.points.all(point => {
     depth = min(

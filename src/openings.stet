@@ -15,9 +15,14 @@ pub type Openings {
   bridges: Buckets<Segment>,
 }
 
-// The spacing is in units. The fixed gates are allowed whatever they leave missed.
-pub fn Openings.new(target: Target, spacing: Int, fixed: [Gate]) -> Openings {
-  Openings { target, fixed: Set.of(fixed), taken_out: Set(), bridges: Buckets.new(2 * spacing) }
+// The fixed gates are allowed whatever they leave missed.
+pub fn Openings.new(target: Target, units_per_spacing: Int, fixed: [Gate]) -> Openings {
+  Openings {
+    target,
+    fixed: Set.of(fixed),
+    taken_out: Set(),
+    bridges: Buckets.new(2 * units_per_spacing),
+  }
 }
 
 pub fn Openings.add(edit self, gate: Gate, arrangement: Arrangement) {

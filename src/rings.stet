@@ -43,17 +43,18 @@ pub fn Ring.lines(self) -> List<Segment> {
 // they face each other, which is what lets a gate join them without a twist.
 pub fn Ring.is_deeper_on_right(self) -> Bool { @level % 2 == 0 }
 
-pub fn depth_of_level(level: Int, spacing: F64) -> F64 { (F64(level) + 0.5) * spacing }
+// How many spacings from the edge a regular ring is.
+pub fn spacings_to_level(level: Int) -> F64 { F64(level) + 0.5 }
 
 // An added ring stands in for one of its level, where the shape is too thin for that. It's a little
 // more than halfway in from the last level, so it doesn't fit between two regular rings. At level 0
 // it's a dot's speck.
-fn added_depth_of_level(level: Int, spacing: F64) -> F64 {
-  if level == 0 { depth_of_level(0, spacing) } else { (F64(level) + 0.05) * spacing }
+fn spacings_to_added_level(level: Int) -> F64 {
+  if level == 0 { spacings_to_level(0) } else { F64(level) + 0.05 }
 }
 
-pub fn Ring.depth(self, spacing: F64) -> F64 {
-  if @is_added { added_depth_of_level(@level, spacing) } else { depth_of_level(@level, spacing) }
+pub fn Ring.depth_in_spacings(self) -> F64 {
+  if @is_added { spacings_to_added_level(@level) } else { spacings_to_level(@level) }
 }
 
 pub spec fn is_among(ring: Ring, rings: [Ring]) -> Bool {
@@ -99,7 +100,7 @@ pub fn trace_all(field: Field, cells_per_spacing: F64) -> List<Ring> {
 
   claim every ring in result { not ring.is_added and keeps_by_depth(ring.points, field) }
 
-  contours = contours_of(field, level => depth_of_level(level, cells_per_spacing))
+  contours = contours_of(field, level => spacings_to_level(level) * cells_per_spacing)
   var rings = List<Ring>()
 
   // For each sample, whether a ring has been traced between it and the sample on its left.
@@ -140,7 +141,7 @@ pub fn trace_around(
 
   claim every ring in result { ring.is_added and keeps_by_depth(ring.points, field) }
 
-  contours = contours_of(field, level => added_depth_of_level(level, cells_per_spacing))
+  contours = contours_of(field, level => spacings_to_added_level(level) * cells_per_spacing)
   var rings = List<Ring>(), is_traced = List.filled(field.columns * field.rows, false)
   var last_center = (0, 0)
   for pixel in pixels {

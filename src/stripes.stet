@@ -14,14 +14,14 @@ import ./splicing
 import ./strokes
 
 // The traced rings are joined first, just as without covering, and added rings keep clear of those
-// gates. So they can't come between two rings that need to be joined. The spacing is in units.
-pub fn cover(take traced: List<Ring>, target: Target, field: Field, spacing: Int) -> Joined {
+// gates. So they can't come between two rings that need to be joined.
+pub fn cover(take traced: List<Ring>, target: Target, field: Field) -> Joined {
   claim result.is_sound() and result.layout.rings.size >= (old traced).size
   claim only_adds(result.layout.rings, old traced, field)
   claim any joining.join(_, _) returned plain { builds_on(result, plain) }
   claim any arrangement.arrange(_, _) returned layout { identical(layout, result.layout) }
 
-  var joined = joining.join(traced, spacing)
+  var joined = joining.join(traced, target.scale.units_per_spacing())
   spec plain = joined
   prove builds_on(joined, plain)
   var added = target.rings_to_add(joined.layout.rings, bridges_of(joined), field)
@@ -37,7 +37,8 @@ pub fn cover(take traced: List<Ring>, target: Target, field: Field, spacing: Int
     invariant every ring in added { ring.is_added and rings.keeps_by_depth(ring.points, field) }
     invariant any arrangement.arrange(_, _) returned layout { identical(layout, joined.layout) }
 
-    next = with_rings(joined, added, target, spacing)
+    next = with_rings(joined, added, target)
+    proof appending_only_adds(next.layout.rings, joined.layout.rings, field)
     if not is_first and next.layout.rings.size == joined.layout.rings.size { return joined }
     proof building_adds_up(next, joined, plain)
     if not has_lost_cover(next, joined.gates.gates, target) { return next }
@@ -69,7 +70,7 @@ fn has_lost_cover(joined: Joined, earlier: [Gate], target: Target) -> Bool {
 }
 
 // Leaves out any added ring that can't be joined to an earlier one, since it would cost a path.
-fn with_rings(joined: Joined, take added: List<Ring>, target: Target, spacing: Int) -> Joined {
+fn with_rings(joined: Joined, take added: List<Ring>, target: Target) -> Joined {
   claim result.is_sound() and builds_on(result, joined)
   claim every ring in result.layout.rings[joined.layout.rings.size..] {
     rings.is_among(ring, old added)
@@ -77,10 +78,10 @@ fn with_rings(joined: Joined, take added: List<Ring>, target: Target, spacing: I
 
   claim any arrangement.arrange(_, _) returned layout { identical(layout, result.layout) }
 
-  earlier = joined.layout.rings
+  (earlier, units_per_spacing) = (joined.layout.rings, target.scale.units_per_spacing())
   loop {
-    layout = arrangement.arrange(earlier + added, spacing)
-    var gates = joining.place_more_gates(layout, spacing, joined.gates.gates, target)
+    layout = arrangement.arrange(earlier + added, units_per_spacing)
+    var gates = joining.place_more_gates(layout, units_per_spacing, joined.gates.gates, target)
     kept = joined_to_earlier(added, earlier.size, edit gates)
     if kept.size == added.size {
       next = Joined { layout, gates }

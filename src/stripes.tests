@@ -1,8 +1,6 @@
 import ./field
-import ./geometry { units_per_cell }
+import ./figures
 import ./shapes
-
-const units_per_spacing = 4 * units_per_cell
 
 test "an added ring that no gate can reach is left out, and the others are still joined" {
   square = shapes.rectangle(32, 32)
@@ -11,8 +9,9 @@ test "an added ring that no gate can reach is left out, and the others are still
 
   // The ring that's out of reach may be joined to another that is too.
   added = each([far, near][..], [near, far, Ring { ..traced[7], is_added: true }][..])
-  outline = joining.join([traced[0]], units_per_spacing)
-  joined = with_rings(outline, added, Target.new([], square, 2, 2.0), units_per_spacing)
+  scale = figures.scale_at(2.0)
+  outline = joining.join([traced[0]], scale.units_per_spacing())
+  joined = with_rings(outline, added, Target.new([], square, scale))
   expect joined.layout.rings == [traced[0], near]
   expect joined.gates.gates.map(gate => (gate.near.ring, gate.far.ring)) == [(1, 0)]
 }

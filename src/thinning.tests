@@ -1,5 +1,5 @@
 import ./field
-import ./figures { spots, units_per_pixel }
+import ./figures { scale_at, spots, units_per_pixel }
 import ./rings
 import ./shapes
 
@@ -47,7 +47,7 @@ test "a path is never less than a triangle" {
 // The pixels in rows 4 to 13 are the target, and a line reaches 5 and a third.
 fn bar_target() -> Target {
   bar = shapes.rectangle(40, 18)
-  Target.new(rings.trace_all(field.measure(bar, 2), 16.0), bar, 2, 8.0)
+  Target.new(rings.trace_all(field.measure(bar, 2), 16.0), bar, scale_at(8.0))
 }
 
 test "with a target, a bend stays if a pixel would be missed without it, and the others go" {
@@ -66,9 +66,10 @@ test "a pixel that was missed already doesn't stop the thinning" {
     == [closed([(4, 4), (12, 4), (12, 14), (4, 14)])]
 }
 
-// A mask's rings, as paths. The spacing is in cells.
-fn ring_paths(mask: Mask, spacing: F64) -> List<List<Spot>> {
-  rings.trace_all(field.measure(mask, 2), spacing).map(ring => ring.points + [ring.points[0]])
+// A mask's rings, as paths.
+fn ring_paths(mask: Mask, cells_per_spacing: F64) -> List<List<Spot>> {
+  rings.trace_all(field.measure(mask, 2), cells_per_spacing)
+    .map(ring => ring.points + [ring.points[0]])
 }
 
 fn lines_at(kept: [List<Size>], paths: [List<Spot>]) -> List<List<Spot>> {
@@ -91,7 +92,7 @@ test "untangling once leaves no stroke to split" (seed: Int) {
 test "covering once leaves no stroke to split, and no more pixels missed" (seed: Int) {
   mask = each(shapes.blobs(seed, 40), shapes.slant(seed, 40), shapes.holes(seed, 40))
   (paths, tolerance) = (ring_paths(mask, 6.0), units_per_pixel)
-  target = Target.new(rings.trace_all(field.measure(mask, 2), 6.0), mask, 2, 3.0)
+  target = Target.new(rings.trace_all(field.measure(mask, 2), 6.0), mask, scale_at(3.0))
   kept = untangled(paths, tolerance, mask)
   misses = Misses.new(target, strokes.all_of(lines_at(kept, paths)))
   mended = mending.cover(kept, misses, paths, tolerance) else kept

@@ -23,6 +23,18 @@ spec fn only_adds(later: [Ring], earlier: [Ring], field: Field) -> Bool {
     and if rings.all_keep_by_depth(earlier, field) { rings.all_keep_by_depth(later, field) }
 }
 
+proof fn appending_only_adds(later: [Ring], earlier: [Ring], field: Field) {
+  require earlier.size <= later.size, identical(later[..earlier.size], earlier)
+  require every ring in later[earlier.size..] {
+    ring.is_added and rings.keeps_by_depth(ring.points, field)
+  }
+
+  claim only_adds(later, earlier, field)
+
+  prove identical(later, earlier + later[earlier.size..])
+  prove rings.regular_among(later[earlier.size..]).is_empty()
+}
+
 proof fn no_loop_is_new(later: Joined, earlier: Joined) {
   spec (count, now, before) = (earlier.layout.rings.size, later.gates.gates, earlier.gates.gates)
 

@@ -7,7 +7,7 @@ spec fn is_fill_of(
   filled: Fill,
   traced: [rings.Ring],
   mask: Mask,
-  cells: Size,
+  scale: Scale,
   tolerance: F64,
 ) -> Bool {
   if traced.is_empty() {
@@ -17,9 +17,9 @@ spec fn is_fill_of(
   any work: Work {
     identical(work.layout.rings, traced)
       and keeps_the_rules(work.layout.rings, work.gates.gates, work.spliced)
-      and are_drawn_as(work.spliced.paths, work.lines, mask, cells, tolerance)
-      and shows(filled, work.layout, work.gates.gates, work.spliced, cells)
-      and shows_lines(filled, work.lines, cells)
+      and are_drawn_as(work.spliced.paths, work.lines, mask, scale, tolerance)
+      and shows(filled, work.layout, work.gates.gates, work.spliced, scale)
+      and shows_lines(filled, work.lines, scale)
   }
 }
 
@@ -28,13 +28,13 @@ spec fn is_covered_fill_of(
   filled: Fill,
   traced: [rings.Ring],
   mask: Mask,
-  cells: Size,
+  scale: Scale,
   tolerance: F64,
 ) -> Bool {
   any all: RingList {
-    is_fill_of(filled, all.rings, mask, cells, tolerance)
+    is_fill_of(filled, all.rings, mask, scale, tolerance)
       and identical(rings.regular_among(all.rings), traced)
-      and every ring in all.rings { ring.stays_inside(mask, cells) }
+      and every ring in all.rings { ring.stays_inside(mask, scale.cells_per_pixel) }
   }
 }
 
@@ -73,12 +73,12 @@ spec fn are_drawn_as(
   paths: [List<Spot>],
   lines: [List<Spot>],
   mask: Mask,
-  cells: Size,
+  scale: Scale,
   tolerance: F64,
 ) -> Bool {
   if tolerance == 0.0 { return identical(lines, paths) }
-  thinning.break_no_rule(lines, paths, mask, cells) and every id, line in lines {
-    thinning.is_thinned(line, paths[id], tolerance_in_units(tolerance, cells))
+  thinning.break_no_rule(lines, paths, mask, scale.cells_per_pixel) and every id, line in lines {
+    thinning.is_thinned(line, paths[id], scale.units_within(tolerance))
   }
 }
 
@@ -94,7 +94,7 @@ spec fn shows(
   layout: Arrangement,
   gates: [gating.Gate],
   spliced: Spliced,
-  cells: Size,
+  scale: Scale,
 ) -> Bool {
   filled.rings.size == layout.rings.size
     and filled.gates.size == gates.size
@@ -102,7 +102,7 @@ spec fn shows(
     and (every id, ring in filled.rings {
       spliced.path_of_ring.get(id) == ring.path
         and ring.is_added == layout.rings[id].is_added
-        and are_in_pixels(ring.points, layout.rings[id].points, cells)
+        and are_in_pixels(ring.points, layout.rings[id].points, scale)
     })
     and (every id, path in filled.paths {
       spliced.first_rings.get(id) is some(first) and layout.part_of_ring.get(first) == path.part
@@ -110,23 +110,23 @@ spec fn shows(
     and every id, gate in filled.gates {
       gate.rings == (gates[id].near.ring, gates[id].far.ring)
         and every at, side in fitting.frame_of(gates[id], layout.rings).sides {
-          is_in_pixels(gate.corners[at], side.from, cells)
+          is_in_pixels(gate.corners[at], side.from, scale)
         }
     }
 }
 
-spec fn shows_lines(filled: Fill, lines: [List<Spot>], cells: Size) -> Bool {
+spec fn shows_lines(filled: Fill, lines: [List<Spot>], scale: Scale) -> Bool {
   filled.paths.size == lines.size
-    and every id, path in filled.paths { are_in_pixels(path.points, lines[id], cells) }
+    and every id, path in filled.paths { are_in_pixels(path.points, lines[id], scale) }
 }
 
-spec fn are_in_pixels(points: [Point], spots: [Spot], cells: Size) -> Bool {
-  points.size == spots.size and every at, point in points { is_in_pixels(point, spots[at], cells) }
+spec fn are_in_pixels(points: [Point], spots: [Spot], scale: Scale) -> Bool {
+  points.size == spots.size and every at, point in points { is_in_pixels(point, spots[at], scale) }
 }
 
-spec fn is_in_pixels(point: Point, spot: Spot, cells: Size) -> Bool {
-  identical(point.x, F64(spot.x) * unit_of(cells))
-    and identical(point.y, F64(spot.y) * unit_of(cells))
+spec fn is_in_pixels(point: Point, spot: Spot, scale: Scale) -> Bool {
+  identical(point.x, F64(spot.x) * scale.pixels_per_unit())
+    and identical(point.y, F64(spot.y) * scale.pixels_per_unit())
 }
 
 spec fn is_linked_up(filled: Fill) -> Bool {
@@ -147,10 +147,10 @@ proof fn gates_stay_in_paths(
   layout: Arrangement,
   gates: [gating.Gate],
   spliced: Spliced,
-  cells: Size,
+  scale: Scale,
 ) {
   require keeps_the_rules(layout.rings, gates, spliced),
-    shows(filled, layout, gates, spliced, cells)
+    shows(filled, layout, gates, spliced, scale)
 
   claim is_linked_up(filled)
 
@@ -166,10 +166,10 @@ proof fn paths_stay_in_parts(
   layout: Arrangement,
   gates: [gating.Gate],
   spliced: Spliced,
-  cells: Size,
+  scale: Scale,
 ) {
   require keeps_the_rules(layout.rings, gates, spliced),
-    shows(filled, layout, gates, spliced, cells)
+    shows(filled, layout, gates, spliced, scale)
   require joining.keep_within_parts(gates, layout.part_of_ring)
 
   claim keeps_parts_apart(filled, layout.part_of_ring)
@@ -189,14 +189,14 @@ proof fn is_witness(
   spliced: Spliced,
   lines: [List<Spot>],
   mask: Mask,
-  cells: Size,
+  scale: Scale,
   tolerance: F64,
 ) {
   require not layout.rings.is_empty(), keeps_the_rules(layout.rings, gates.gates, spliced)
-  require are_drawn_as(spliced.paths, lines, mask, cells, tolerance)
-  require shows(filled, layout, gates.gates, spliced, cells), shows_lines(filled, lines, cells)
+  require are_drawn_as(spliced.paths, lines, mask, scale, tolerance)
+  require shows(filled, layout, gates.gates, spliced, scale), shows_lines(filled, lines, scale)
 
-  claim is_fill_of(filled, layout.rings, mask, cells, tolerance)
+  claim is_fill_of(filled, layout.rings, mask, scale, tolerance)
 
   spec work = Work { layout, gates, spliced, lines }
   prove identical(work.layout.rings, layout.rings)
@@ -208,15 +208,15 @@ proof fn is_covered_witness(
   all: List<rings.Ring>,
   traced: [rings.Ring],
   mask: Mask,
-  cells: Size,
+  scale: Scale,
   tolerance: F64,
 ) {
-  require is_fill_of(filled, all, mask, cells, tolerance),
+  require is_fill_of(filled, all, mask, scale, tolerance),
     identical(rings.regular_among(all), traced)
-  require every ring in all { ring.stays_inside(mask, cells) }
+  require every ring in all { ring.stays_inside(mask, scale.cells_per_pixel) }
 
-  claim is_covered_fill_of(filled, traced, mask, cells, tolerance)
+  claim is_covered_fill_of(filled, traced, mask, scale, tolerance)
 
   spec witness = RingList { rings: all }
-  prove is_fill_of(filled, witness.rings, mask, cells, tolerance)
+  prove is_fill_of(filled, witness.rings, mask, scale, tolerance)
 }
