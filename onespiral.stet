@@ -4,49 +4,28 @@
 
 pub module
 
-part src/proofs/fill
-
-import ./src/arrangement { Arrangement }
-import ./src/stripes
-import ./src/dots
-import ./src/field
-import ./src/fitting { Frame }
-import ./src/gates as gating { GateList }
-import ./src/geometry { Spot }
-import ./src/joining { Joined }
+import ./src/arrangement
+import ./src/filling {
+  is_covered_fill_of, is_fill_of, is_linked_up, keeps_parts_apart, lifts_no_more,
+}
+import ./src/job { Job }
+import ./src/joining
 import ./src/mask
-import ./src/missing { Target }
 import ./src/point
+import ./src/report
 import ./src/rings
 import ./src/scale { Scale }
 import ./src/slivers
-import ./src/splicing { Spliced }
-import ./src/thinning
 
 pub type Mask = mask.Mask
 pub type WrongPixelCount = mask.WrongPixelCount
 pub type Point = point.Point
 pub type Pixel = mask.Pixel
 pub type Sliver = slivers.Sliver
-
-// A line to draw without lifting the tool. It starts on the outermost of its rings, and its last
-// point is the same as its first. Parts are numbered from 0, from the top of the mask down.
-pub data ToolPath { part: Size, points: List<Point> }
-
-// A ring as it was traced, before any gate was opened in it. Its last point leads back to its
-// first. `depth` is its distance from the edge, and `path` is the index of the path that draws it.
-//
-// A ring that `is_added` was put there by covering. It runs at its `depth` beside the regular ring
-// around it, and goes deeper where it turns aside from another ring or a gate.
-pub data Ring { depth: F64, path: Size, points: List<Point>, is_added: Bool = false }
-
-// `rings` has the indexes of the two rings that a gate joins. The first is open from corner 0 on to
-// corner 1, and the second from 2 on to 3. The path goes from corner 0 to 3, and from 2 to 1.
-pub data Gate { rings: (Size, Size), corners: [Point; 4] }
-
-// A machine only needs the paths. The slivers are what they miss, and the rings and gates show how
-// they were made.
-pub data Fill { paths: List<ToolPath>, slivers: List<Sliver>, rings: List<Ring>, gates: List<Gate> }
+pub type Fill = report.Fill
+pub type ToolPath = report.ToolPath
+pub type Ring = report.Ring
+pub type Gate = report.Gate
 
 // How many samples of the distance from the edge a fill may take. Each costs about 5 bytes at a
 // wide spacing and 25 at a fine one, or 60 if the shape is also full of holes. Covering takes up to
@@ -96,11 +75,12 @@ pub fn fill(
     any rings.trace_all(_, _) returned traced {
       Scale.choose(mask, spacing, max_samples) is some(scale)
         and if covering {
-          is_covered_fill_of(result, traced, mask, scale, within)
+          is_covered_fill_of(result, traced, Job { mask, scale, covering, tolerance: within })
         } else {
-          is_fill_of(result, traced, mask, scale, within) and every ring in traced {
-            not ring.is_added and ring.stays_inside(mask, scale.cells_per_pixel)
-          }
+          is_fill_of(result, traced, Job { mask, scale, covering, tolerance: within })
+            and every ring in traced {
+              not ring.is_added and ring.stays_inside(mask, scale.cells_per_pixel)
+            }
         }
     }
   }
@@ -142,116 +122,5 @@ pub fn fill(
   // pixel. That pixel would be within the tolerance of the path, and none is nearer than 0.42
   // spacings.
   safe_tolerance = min(tolerance, spacing / 3.0)
-
-  if covering { return fill_covered(mask, scale, safe_tolerance) }
-  traced = rings.trace_all(field.measure(mask, scale.cells_per_pixel), scale.cells_per_spacing())
-  fill_with(traced, mask, scale, safe_tolerance)
-}
-
-fn fill_with(
-  take traced: List<rings.Ring>,
-  mask: Mask,
-  scale: Scale,
-  tolerance: F64 = 0.0,
-) -> Fill {
-  claim is_fill_of(result, old traced, mask, scale, tolerance) and is_linked_up(result)
-  claim every arrangement.arrange(_, _) returned layout {
-    keeps_parts_apart(result, layout.part_of_ring)
-  }
-
-  if traced.is_empty() { return bare_fill(mask, scale.spacing) }
-  draw(joining.join(traced, scale.units_per_spacing()), mask, scale, tolerance, none)
-}
-
-fn fill_covered(mask: Mask, scale: Scale, tolerance: F64) -> Fill {
-  claim any rings.trace_all(_, _) returned traced {
-    is_covered_fill_of(result, traced, mask, scale, tolerance)
-  }
-
-  claim is_linked_up(result)
-  claim result.rings.is_empty()
-    or any joining.join(_, _) returned plain { lifts_no_more(result, plain) }
-  claim result.rings.is_empty() or any arrangement.arrange(_, _) returned layout {
-    keeps_parts_apart(result, layout.part_of_ring)
-  }
-
-  depths = field.measure(mask, scale.cells_per_pixel)
-  traced = rings.trace_all(depths, scale.cells_per_spacing())
-  dotted = dots.with_dots(traced, mask, depths, scale)
-  if dotted.is_empty() {
-    filled = bare_fill(mask, scale.spacing)
-    proof is_covered_witness(filled, dotted, traced, mask, scale, tolerance)
-    return filled
-  }
-
-  target = Target.new(dotted, mask, scale)
-  joined = stripes.cover(dotted, target, depths)
-  filled = draw(joined, mask, scale, tolerance, target)
-  proof is_covered_witness(filled, joined.layout.rings, traced, mask, scale, tolerance)
-  filled
-}
-
-fn bare_fill(mask: Mask, spacing: F64) -> Fill {
-  Fill { paths: [], slivers: slivers.find(mask, [], spacing), rings: [], gates: [] }
-}
-
-// There's a target if covering is on.
-fn draw(joined: Joined, mask: Mask, scale: Scale, tolerance: F64, target: read Target?) -> Fill {
-  proved require joined.is_sound(), not joined.layout.rings.is_empty()
-
-  claim is_fill_of(result, joined.layout.rings, mask, scale, tolerance) and is_linked_up(result)
-  claim keeps_parts_apart(result, joined.layout.part_of_ring)
-  claim has_a_path_for_each_loop(result, joined)
-
-  Joined { layout, gates } = joined
-  spliced = splicing.splice(layout.rings, gates)
-
-  paths: [List<Spot>] = if tolerance == 0.0 {
-    spliced.paths
-  } else {
-    thinning.thin(spliced.paths, scale.units_within(tolerance), mask, scale.cells_per_pixel, target)
-  }
-
-  filled = to_fill(layout, gates.gates, spliced, paths, mask, scale)
-  proof gates_stay_in_paths(filled, layout, gates.gates, spliced, scale)
-  proof paths_stay_in_parts(filled, layout, gates.gates, spliced, scale)
-  proof is_witness(filled, layout, gates, spliced, paths, mask, scale, tolerance)
-  filled
-}
-
-fn to_fill(
-  layout: Arrangement,
-  gates: [gating.Gate],
-  spliced: Spliced,
-  paths: [List<Spot>],
-  mask: Mask,
-  scale: Scale,
-) -> Fill {
-  proved require paths.size == spliced.paths.size
-
-  claim shows(result, layout, gates, spliced, scale) and shows_lines(result, paths, scale)
-
-  lines = paths.map(path => scale.points_at(path))
-  Fill {
-    slivers: slivers.find(mask, lines, scale.spacing),
-    paths: List.filled_by(lines.size, id => ToolPath {
-      part: layout.part_of_ring[spliced.first_rings[id]],
-      points: lines[id],
-    }),
-    rings: List.filled_by(layout.rings.size, id => Ring {
-      depth: layout.rings[id].depth_in_spacings() * scale.spacing,
-      path: spliced.path_of_ring[id],
-      points: scale.points_at(layout.rings[id].points),
-      is_added: layout.rings[id].is_added,
-    }),
-    gates: gates.map(gate => Gate {
-      rings: (gate.near.ring, gate.far.ring),
-      corners: corners_of(fitting.frame_of(gate, layout.rings), scale),
-    }),
-  }
-}
-
-fn corners_of(frame: Frame, scale: Scale) -> [Point; 4] {
-  [a, b, c, d] = frame.sides
-  [scale.point_at(a.from), scale.point_at(b.from), scale.point_at(c.from), scale.point_at(d.from)]
+  filling.fill(Job { mask, scale, covering, tolerance: safe_tolerance })
 }
