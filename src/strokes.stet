@@ -1,4 +1,4 @@
-// Finds the straight strokes of paths by where they are, and tells whether one is safe to draw.
+// Finds the straight strokes of lines by where they are, and tells whether one is safe to draw.
 
 part proofs/safety
 
@@ -9,90 +9,90 @@ import ./mask { Mask }
 // Even at the finest spacing, only a few lines pass through a square of this side.
 pub const square_side = 16 * units_per_cell
 
-pub data PathPoint { path: Size, position: Size }
+// Names a stroke by which of some lines it's in, and how many strokes come before it there.
+pub data StrokeId { line: Size, number: Size }
 
-// The stroke that starts at this point.
-pub fn PathPoint.stroke(self, paths: [List<Spot>]) -> Segment {
-  Segment { from: paths[@path][@position], to: paths[@path][@position + 1] }
+pub fn StrokeId.stroke(self, lines: [List<Spot>]) -> Segment {
+  Segment { from: lines[@line][@number], to: lines[@line][@number + 1] }
 }
 
-pub fn all_of(paths: [List<Spot>]) -> List<Segment> {
-  paths.flat_map(path => List.filled_by(path.size - 1, at => Segment {
-    from: path[at],
-    to: path[at + 1],
+pub fn all_of(lines: [List<Spot>]) -> List<Segment> {
+  lines.flat_map(line => List.filled_by(line.size - 1, at => Segment {
+    from: line[at],
+    to: line[at + 1],
   }))
 }
 
-// Lists each stroke by its start.
-pub fn index(paths: [List<Spot>]) -> Buckets<PathPoint> {
-  claim is_index_of(result, paths)
+// Lists each stroke wherever it goes.
+pub fn index(lines: [List<Spot>]) -> Buckets<StrokeId> {
+  claim is_index_of(result, lines)
 
-  var starts = Buckets<PathPoint>.new(square_side)
-  for path, points in paths {
-    for position in 0..points.size - 1 {
-      invariant is_index_of(starts, paths[..path]) and lists_up_to(starts, points, path, position)
+  var listed = Buckets<StrokeId>.new(square_side)
+  for line, points in lines {
+    for number in 0..points.size - 1 {
+      invariant is_index_of(listed, lines[..line]) and lists_up_to(listed, points, line, number)
 
-      start = PathPoint { path, position }
-      add(edit starts, start, start.stroke(paths))
+      id = StrokeId { line, number }
+      add(edit listed, id, id.stroke(lines))
     }
   }
 
-  starts
+  listed
 }
 
-fn add(edit starts: Buckets<PathPoint>, start: PathPoint, stroke: Segment) {
-  claim lists(starts, start, stroke)
-  claim every other: PathPoint {
-    every line: Segment {
-      if lists(old starts, other, line) { lists(starts, other, line) }
+fn add(edit listed: Buckets<StrokeId>, id: StrokeId, stroke: Segment) {
+  claim lists(listed, id, stroke)
+  claim every other: StrokeId {
+    every segment: Segment {
+      if lists(old listed, other, segment) { lists(listed, other, segment) }
     }
   }
 
   pieces = stroke.pieces(square_side)
   for at, piece in pieces {
-    invariant every done in pieces[..at] { starts.holds(done, start) }
+    invariant every done in pieces[..at] { listed.holds(done, id) }
 
-    starts.add(piece, start)
+    listed.add(piece, id)
   }
 }
 
 // Whether a stroke goes somewhere, stays in the shape and runs into no other.
 pub fn is_safe(
-  start: PathPoint,
-  paths: [List<Spot>],
-  starts: Buckets<PathPoint>,
+  id: StrokeId,
+  lines: [List<Spot>],
+  listed: Buckets<StrokeId>,
   mask: Mask,
   cells_per_pixel: Size,
 ) -> Bool {
-  proved require is_index_of(starts, paths)
+  proved require is_index_of(listed, lines)
 
   claim if result {
-    keeps_the_rules(start.path, start.position, paths, mask, cells_per_pixel)
+    keeps_the_rules(id.line, id.number, lines, mask, cells_per_pixel)
   }
 
-  stroke = start.stroke(paths)
+  stroke = id.stroke(lines)
   stroke.from != stroke.to
-    and not meets_another(start, paths, starts)
+    and not meets_another(id, lines, listed)
     and is_inside(stroke, mask, cells_per_pixel * units_per_cell)
 }
 
-fn meets_another(start: PathPoint, paths: [List<Spot>], starts: Buckets<PathPoint>) -> Bool {
-  proved require is_index_of(starts, paths)
+fn meets_another(id: StrokeId, lines: [List<Spot>], listed: Buckets<StrokeId>) -> Bool {
+  proved require is_index_of(listed, lines)
 
-  claim result or meets_no_other(start.path, start.position, paths)
+  claim result or meets_no_other(id.line, id.number, lines)
 
-  stroke = start.stroke(paths)
+  stroke = id.stroke(lines)
   pieces = stroke.pieces(square_side)
   for at, piece in pieces {
     // This is all that the search shows. `nearby_is_enough` extends it to every other stroke.
-    invariant every done in pieces[..at] { is_clear_in(done, start, paths, starts) }
+    invariant every done in pieces[..at] { is_clear_in(done, id, lines, listed) }
 
-    if starts.near(piece).any(other => other != start and collide(stroke, other.stroke(paths))) {
+    if listed.near(piece).any(other => other != id and collide(stroke, other.stroke(lines))) {
       return true
     }
   }
 
-  proof nearby_is_enough(start, paths, starts, pieces)
+  proof nearby_is_enough(id, lines, listed, pieces)
   false
 }
 
@@ -105,7 +105,7 @@ pub fn collide(a: Segment, b: Segment) -> Bool {
   a.touches(b)
 }
 
-fn is_on(spot: Spot, line: Segment) -> Bool { line.touches(Segment { from: spot, to: spot }) }
+fn is_on(spot: Spot, segment: Segment) -> Bool { segment.touches(Segment { from: spot, to: spot }) }
 
 // The side is a pixel's, in units.
 fn is_inside(stroke: Segment, mask: Mask, side: Int) -> Bool {

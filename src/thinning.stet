@@ -4,8 +4,8 @@ import ./geometry { Spot }
 import ./mask { Mask }
 import ./mending
 import ./missing { Misses, Target }
-import ./selection { is_selection, select }
-import ./strokes { PathPoint }
+import ./selection { Selection, Stroke, is_selection }
+import ./strokes { StrokeId }
 
 spec data Choice { kept: List<Size> }
 
@@ -43,8 +43,8 @@ spec fn has_stroke(path: [Spot], from: Spot, to: Spot) -> Bool {
 //
 // Each round checks the whole fill, and then mends it. That leaves nothing of the same kind to
 // find, so there's a round for strays, one for missed pixels and one that finds neither. Mending
-// needs no proof, since the lines are only returned once they pass. It always keeps more points, so
-// at worst this ends with the paths as they were.
+// needs no proof, since a Selection can't leave the tolerance, and the lines are only returned once
+// they pass. It always keeps more points, so at worst this ends with the paths as they were.
 pub fn thin(
   paths: [List<Spot>],
   tolerance: Int,
@@ -55,23 +55,23 @@ pub fn thin(
   claim break_no_rule(result, paths, mask, cells_per_pixel)
   claim every id, line in result { is_thinned(line, paths[id], tolerance) }
 
-  var kept = paths.map(path => select(path, [], tolerance))
+  var selection = Selection.new(paths, tolerance)
   loop {
-    invariant are_selections(kept, paths, tolerance)
+    invariant identical(selection.paths, paths) and selection.tolerance == tolerance
 
+    kept = List.filled_by(paths.size, id => selection.kept(id))
+    prove are_selections(kept, paths, tolerance)
     lines = List.filled_by(paths.size, id => points_at(kept[id], paths[id], tolerance))
-    strays = splits_of_strays(lines, kept, mask, cells_per_pixel)
-
-    // Covering comes last, so that it changes nothing if no pixel would be missed without it.
-    mended = if strays.is_empty() {
-      pixels = target else return lines
-      misses = Misses.new(pixels, strokes.all_of(lines))
-      mending.cover(kept, misses, paths, tolerance) else return lines
-    } else {
-      mending.untangle(kept, strays, paths, tolerance)
+    strays = strays_among(lines, kept, mask, cells_per_pixel)
+    if not strays.is_empty() {
+      mending.untangle(edit selection, strays)
+      continue
     }
 
-    kept = List.filled_by(paths.size, id => select(paths[id], mended[id], tolerance))
+    // Covering comes last, so that it changes nothing if no pixel would be missed without it.
+    has_changed = target is some(pixels)
+      and mending.cover(edit selection, Misses.new(pixels, strokes.all_of(lines)))
+    if not has_changed { return lines }
   }
 }
 
@@ -87,13 +87,13 @@ fn points_at(kept: List<Size>, path: [Spot], tolerance: Int) -> List<Spot> {
   kept.map(position => path[position])
 }
 
-// The middle point of each new stroke that isn't safe to draw.
-fn splits_of_strays(
+// The new strokes that aren't safe to draw. Each line has the points at its path's kept positions.
+fn strays_among(
   lines: [List<Spot>],
   kept: [List<Size>],
   mask: Mask,
   cells_per_pixel: Size,
-) -> List<PathPoint> {
+) -> List<Stroke> {
   claim if result.is_empty() {
     every path, positions in kept {
       is_safe_up_to(positions.size - 1, path, positions, lines, mask, cells_per_pixel)
@@ -101,35 +101,28 @@ fn splits_of_strays(
   }
 
   drawn = strokes.index(lines)
-  var needed = List<PathPoint>()
+  var strays = List<Stroke>()
   for path, positions in kept {
-    invariant if needed.is_empty() {
+    invariant if strays.is_empty() {
       every done, earlier in kept[..path] {
         is_safe_up_to(earlier.size - 1, done, earlier, lines, mask, cells_per_pixel)
       }
     }
 
-    spec was_empty = needed.is_empty()
+    spec was_empty = strays.is_empty()
     for at in 0..positions.size - 1 {
-      invariant if needed.is_empty() {
+      invariant if strays.is_empty() {
         was_empty and is_safe_up_to(at, path, positions, lines, mask, cells_per_pixel)
       }
 
-      (from, to) = (positions[at], positions[at + 1])
-      if to == from + 1 { continue }
-      if not strokes.is_safe(
-        PathPoint { path, position: at },
-        lines,
-        drawn,
-        mask,
-        cells_per_pixel,
-      ) {
-        needed.push(PathPoint { path, position: (from + to) / 2 })
-      }
+      stroke = Stroke { path, from: positions[at], to: positions[at + 1] }
+      if stroke.to == stroke.from + 1 { continue }
+      id = StrokeId { line: path, number: at }
+      if not strokes.is_safe(id, lines, drawn, mask, cells_per_pixel) { strays.push(stroke) }
     }
   }
 
-  needed
+  strays
 }
 
 spec fn is_safe_up_to(

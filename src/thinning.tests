@@ -72,33 +72,41 @@ fn ring_paths(mask: Mask, cells_per_spacing: F64) -> List<List<Spot>> {
     .map(ring => ring.points + [ring.points[0]])
 }
 
-fn lines_at(kept: [List<Size>], paths: [List<Spot>]) -> List<List<Spot>> {
-  List.filled_by(paths.size, id => kept[id].map(position => paths[id][position]))
+fn kept_by(selection: Selection) -> List<List<Size>> {
+  List.filled_by(selection.paths.size, id => selection.kept(id))
 }
 
-fn untangled(paths: [List<Spot>], tolerance: Int, mask: Mask) -> List<List<Size>> {
-  kept = paths.map(path => select(path, [], tolerance))
-  mending.untangle(kept, splits_of_strays(lines_at(kept, paths), kept, mask, 2), paths, tolerance)
+fn lines_of(selection: Selection) -> List<List<Spot>> {
+  List.filled_by(selection.paths.size, id => selection.kept(id).map(at => selection.paths[id][at]))
+}
+
+fn strays_of(selection: Selection, mask: Mask) -> List<Stroke> {
+  strays_among(lines_of(selection), kept_by(selection), mask, 2)
+}
+
+// With a tolerance of a pixel.
+fn untangled(paths: [List<Spot>], mask: Mask) -> Selection {
+  var selection = Selection.new(paths, units_per_pixel)
+  strays = strays_of(selection, mask)
+  mending.untangle(edit selection, strays)
+  selection
 }
 
 // If it left any, then the whole fill would have to be checked again and again.
 test "untangling once leaves no stroke to split" (seed: Int) {
   mask = each(shapes.blobs(seed, 40), shapes.slant(seed, 40), shapes.holes(seed, 40))
-  (paths, tolerance) = (ring_paths(mask, 6.0), units_per_pixel)
-  mended = untangled(paths, tolerance, mask)
-  expect splits_of_strays(lines_at(mended, paths), mended, mask, 2).is_empty()
+  expect strays_of(untangled(ring_paths(mask, 6.0), mask), mask).is_empty()
 }
 
 test "covering once leaves no stroke to split, and no more pixels missed" (seed: Int) {
   mask = each(shapes.blobs(seed, 40), shapes.slant(seed, 40), shapes.holes(seed, 40))
-  (paths, tolerance) = (ring_paths(mask, 6.0), units_per_pixel)
+  paths = ring_paths(mask, 6.0)
   target = Target.new(rings.trace_all(field.measure(mask, 2), 6.0), mask, scale_at(3.0))
-  kept = untangled(paths, tolerance, mask)
-  misses = Misses.new(target, strokes.all_of(lines_at(kept, paths)))
-  mended = mending.cover(kept, misses, paths, tolerance) else kept
+  var selection = untangled(paths, mask)
+  misses = Misses.new(target, strokes.all_of(lines_of(selection)))
+  _ = mending.cover(edit selection, misses)
 
-  lines = lines_at(mended, paths)
-  expect splits_of_strays(lines, mended, mask, 2).is_empty()
+  expect strays_of(selection, mask).is_empty()
   expect Set.of(target.missed_by(strokes.all_of(paths)))
-    .has_all(Set.of(target.missed_by(strokes.all_of(lines))))
+    .has_all(Set.of(target.missed_by(strokes.all_of(lines_of(selection)))))
 }

@@ -2,24 +2,24 @@
 
 part of strokes
 
-// The stroke at a position of a path has some length, and meets no empty pixel and no other stroke.
+// A line's stroke has some length, and meets no empty pixel and no other stroke.
 pub spec fn keeps_the_rules(
-  path: Int,
-  position: Int,
-  paths: [List<Spot>],
+  line: Int,
+  number: Int,
+  lines: [List<Spot>],
   mask: Mask,
   cells_per_pixel: Int,
 ) -> Bool {
   opaque
-  stroke_at(paths, path, position) is some(stroke)
+  stroke_at(lines, line, number) is some(stroke)
     and stroke.from != stroke.to
     and meets_no_empty_pixel(stroke, mask, cells_per_pixel * units_per_cell)
-    and meets_no_other(path, position, paths)
+    and meets_no_other(line, number, lines)
 }
 
-spec fn stroke_at(paths: [List<Spot>], path: Int, position: Int) -> Segment? {
-  points = try paths.get(path)
-  Segment { from: try points.get(position), to: try points.get(position + 1) }
+spec fn stroke_at(lines: [List<Spot>], line: Int, number: Int) -> Segment? {
+  points = try lines.get(line)
+  Segment { from: try points.get(number), to: try points.get(number + 1) }
 }
 
 spec fn meets_no_empty_pixel(stroke: Segment, mask: Mask, side: Int) -> Bool {
@@ -28,10 +28,10 @@ spec fn meets_no_empty_pixel(stroke: Segment, mask: Mask, side: Int) -> Bool {
   }
 }
 
-spec fn meets_no_other(path: Int, position: Int, paths: [List<Spot>]) -> Bool {
-  stroke_at(paths, path, position) is some(stroke) and every id, points in paths {
+spec fn meets_no_other(line: Int, number: Int, lines: [List<Spot>]) -> Bool {
+  stroke_at(lines, line, number) is some(stroke) and every other_line, points in lines {
     every at in 0..points.size - 1 {
-      (id == path and at == position)
+      (other_line == line and at == number)
         or keep_apart(stroke, Segment { from: points[at], to: points[at + 1] })
     }
   }
@@ -45,53 +45,53 @@ spec fn keep_apart(a: Segment, b: Segment) -> Bool {
   not share_a_point(a, b)
 }
 
-spec fn lies_on(spot: Spot, line: Segment) -> Bool {
-  share_a_point(line, Segment { from: spot, to: spot })
+spec fn lies_on(spot: Spot, segment: Segment) -> Bool {
+  share_a_point(segment, Segment { from: spot, to: spot })
 }
 
 spec data Pieces { all: List<Bounds> }
 
 // Every stroke is listed wherever it goes.
-pub spec fn is_index_of(starts: Buckets<PathPoint>, paths: [List<Spot>]) -> Bool {
-  every path, points in paths { lists_up_to(starts, points, path, points.size - 1) }
+pub spec fn is_index_of(listed: Buckets<StrokeId>, lines: [List<Spot>]) -> Bool {
+  every line, points in lines { lists_up_to(listed, points, line, points.size - 1) }
 }
 
-spec fn lists_up_to(starts: Buckets<PathPoint>, points: [Spot], path: Size, end: Int) -> Bool {
-  every position in 0..min(end, points.size - 1) {
+spec fn lists_up_to(listed: Buckets<StrokeId>, points: [Spot], line: Size, end: Int) -> Bool {
+  every number in 0..min(end, points.size - 1) {
     lists(
-      starts,
-      PathPoint { path, position },
-      Segment { from: points[position], to: points[position + 1] },
+      listed,
+      StrokeId { line, number },
+      Segment { from: points[number], to: points[number + 1] },
     )
   }
 }
 
-spec fn lists(starts: Buckets<PathPoint>, start: PathPoint, stroke: Segment) -> Bool {
+spec fn lists(listed: Buckets<StrokeId>, id: StrokeId, stroke: Segment) -> Bool {
   opaque
-  any pieces: Pieces { lists_by(starts, start, stroke, pieces.all) }
+  any pieces: Pieces { lists_by(listed, id, stroke, pieces.all) }
 }
 
 spec fn lists_by(
-  starts: Buckets<PathPoint>,
-  start: PathPoint,
+  listed: Buckets<StrokeId>,
+  id: StrokeId,
   stroke: Segment,
   pieces: [Bounds],
 ) -> Bool {
-  hold_all_of(pieces, stroke) and every piece in pieces { starts.holds(piece, start) }
+  hold_all_of(pieces, stroke) and every piece in pieces { listed.holds(piece, id) }
 }
 
 // A stroke keeps apart from all the others that are listed as overlapping some bounds.
 spec fn is_clear_in(
   bounds: Bounds,
-  start: PathPoint,
-  paths: [List<Spot>],
-  starts: Buckets<PathPoint>,
+  id: StrokeId,
+  lines: [List<Spot>],
+  listed: Buckets<StrokeId>,
 ) -> Bool {
-  every other: PathPoint {
+  every other: StrokeId {
     every held: Bounds {
-      if other != start and starts.holds(held, other) and held.shares_a_point_with(bounds) {
-        stroke_at(paths, start.path, start.position) is some(a)
-          and stroke_at(paths, other.path, other.position) is some(b)
+      if other != id and listed.holds(held, other) and held.shares_a_point_with(bounds) {
+        stroke_at(lines, id.line, id.number) is some(a)
+          and stroke_at(lines, other.line, other.number) is some(b)
           and keep_apart(a, b)
       }
     }
@@ -99,28 +99,23 @@ spec fn is_clear_in(
 }
 
 proof fn nearby_is_enough(
-  start: PathPoint,
-  paths: [List<Spot>],
-  starts: Buckets<PathPoint>,
+  id: StrokeId,
+  lines: [List<Spot>],
+  listed: Buckets<StrokeId>,
   pieces: [Bounds],
 ) {
-  require is_index_of(starts, paths),
-    start.path < paths.size,
-    start.position + 1 < paths[start.path].size
+  require is_index_of(listed, lines), id.line < lines.size, id.number + 1 < lines[id.line].size
 
-  spec stroke = Segment {
-    from: paths[start.path][start.position],
-    to: paths[start.path][start.position + 1],
-  }
+  spec stroke = Segment { from: lines[id.line][id.number], to: lines[id.line][id.number + 1] }
 
   require hold_all_of(pieces, stroke),
-    every piece in pieces { is_clear_in(piece, start, paths, starts) }
+    every piece in pieces { is_clear_in(piece, id, lines, listed) }
 
-  claim meets_no_other(start.path, start.position, paths)
+  claim meets_no_other(id.line, id.number, lines)
 
-  prove every id, points in paths {
+  prove every other_line, points in lines {
     every at in 0..points.size - 1 {
-      (id == start.path and at == start.position)
+      (other_line == id.line and at == id.number)
         or keep_apart(stroke, Segment { from: points[at], to: points[at + 1] })
     }
   } by {
@@ -128,8 +123,8 @@ proof fn nearby_is_enough(
       stroke,
       pieces,
       Segment { from: points[at], to: points[at + 1] },
-      PathPoint { path: id, position: at },
-      starts,
+      StrokeId { line: other_line, number: at },
+      listed,
     )
   }
 }
@@ -138,27 +133,27 @@ proof fn collision_is_nearby(
   a: Segment,
   pieces: [Bounds],
   b: Segment,
-  other: PathPoint,
-  starts: Buckets<PathPoint>,
+  other: StrokeId,
+  listed: Buckets<StrokeId>,
 ) {
-  require hold_all_of(pieces, a), lists(starts, other, b)
+  require hold_all_of(pieces, a), lists(listed, other, b)
 
   claim keep_apart(a, b) or any piece in pieces {
     any held: Bounds {
-      starts.holds(held, other) and held.shares_a_point_with(piece)
+      listed.holds(held, other) and held.shares_a_point_with(piece)
     }
   }
 
   geometry.joined_ends_meet(a, b)
-  prove every listed: Pieces {
-    if lists_by(starts, other, b, listed.all) and share_a_point(a, b) {
+  prove every cut: Pieces {
+    if lists_by(listed, other, b, cut.all) and share_a_point(a, b) {
       any piece in pieces {
         any held: Bounds {
-          starts.holds(held, other) and held.shares_a_point_with(piece)
+          listed.holds(held, other) and held.shares_a_point_with(piece)
         }
       }
     }
   } by {
-    geometry.pieces_find_contact(a, b, pieces, listed.all)
+    geometry.pieces_find_contact(a, b, pieces, cut.all)
   }
 }
