@@ -44,24 +44,15 @@ pub fn fill(job: Job) -> Fill {
     any arrangement.arrange(_, _) returned layout { keeps_parts_apart(result, layout.part_of_ring) }
   }
 
-  depths = field.measure(job.mask, job.scale.cells_per_pixel)
-  var all = rings.trace_all(depths, job.scale.cells_per_spacing())
-  spec traced = all
-  if job.covering { all = dots.with_dots(all, job.mask, depths, job.scale) }
+  (all, depths) = trace_rings(job)
+  spec traced = rings.regular_among(all)
   if all.is_empty() {
     filled = report.bare(job)
     proof is_covered_witness(filled, all, traced, job)
     return filled
   }
 
-  // Covering adds rings to reach a target, and thinning then has to keep reaching it.
-  target = if job.covering { Target.new(all, job.mask, job.scale) } else { none }
-  joined = if target is some(pixels) {
-    stripes.cover(all, pixels, depths)
-  } else {
-    joining.join(all, job.scale.units_per_spacing())
-  }
-
+  (joined, target) = join_rings(all, depths, job)
   spliced = splicing.splice(joined.layout.rings, joined.gates)
   lines: [List<Spot>] = if job.tolerance == 0.0 {
     spliced.paths
@@ -74,4 +65,20 @@ pub fn fill(job: Job) -> Fill {
   proof report_keeps_the_rules(filled, joined, spliced, lines, job)
   proof is_covered_witness(filled, joined.layout.rings, traced, job)
   filled
+}
+
+// With covering on, the rings include those of dots, and the depths are kept to trace more from.
+// Otherwise the depths are freed here, since they're large.
+fn trace_rings(job: Job) -> (List<Ring>, Field?) {
+  depths = field.measure(job.mask, job.scale.cells_per_pixel)
+  traced = rings.trace_all(depths, job.scale.cells_per_spacing())
+  if not job.covering { return (traced, none) }
+  (dots.with_dots(traced, job.mask, depths, job.scale), depths)
+}
+
+// With covering on, it adds rings to reach a target, which thinning then has to keep reaching.
+fn join_rings(take all: List<Ring>, depths: read Field?, job: Job) -> (Joined, Target?) {
+  kept = depths else return (joining.join(all, job.scale.units_per_spacing()), none)
+  target = Target.new(all, job.mask, job.scale)
+  (stripes.cover(all, target, kept), target)
 }
