@@ -3,6 +3,7 @@
 
 import ./field { Field }
 import ./geometry { Bounds, units_per_cell }
+import ./groups { Groups }
 import ./mask { Mask, Pixel }
 import ./rings { Ring }
 import ./scale { Scale }
@@ -30,38 +31,20 @@ pub fn with_dots(traced: [Ring], mask: Mask, field: Field, scale: Scale) -> List
 
 // Returns the pixels of each group that fits in a square with this side.
 fn find(mask: Mask, side: F64) -> List<List<Pixel>> {
-  var dots = List<List<Pixel>>(), is_seen = List.filled(mask.width * mask.height, false)
-  for y in 0..mask.height {
-    for x in 0..mask.width {
-      if is_seen[y * mask.width + x] or not mask.is_filled(x, y) { continue }
-      if visit_group(mask, Pixel { x, y }, side, edit is_seen) is some(dot) { dots.push(dot) }
-    }
+  var filled = Groups.new(mask.width, mask.height, mask.to_pixels()), dots = List<List<Pixel>>()
+  while filled.first_pixel() is some(start) {
+    // The pixels are only kept while they fit, since a group may be the whole mask.
+    var pixels = List<Pixel>(), bounds = bounds_of(start), fits = true
+    filled.remove(start, pixel => {
+      bounds = bounds.joined_with(bounds_of(pixel))
+      fits = F64(max(bounds.right - bounds.left, bounds.bottom - bounds.top)) <= side
+      if fits { pixels.push(pixel) }
+    })
+
+    if fits { dots.push(pixels) }
   }
 
   dots
-}
-
-// Marks all the pixels that are connected to one. It only keeps them while they fit in the square,
-// since a group may be the whole mask.
-fn visit_group(mask: Mask, start: Pixel, side: F64, edit is_seen: [Bool]) -> List<Pixel>? {
-  var pixels = List<Pixel>(), bounds = bounds_of(start), fits = true, waiting = Deque<Pixel>()
-  is_seen[start.y * mask.width + start.x] = true
-  waiting.push_back(start)
-  while waiting.pop_front() is some(pixel) {
-    bounds = bounds.joined_with(bounds_of(pixel))
-    fits = F64(max(bounds.right - bounds.left, bounds.bottom - bounds.top)) <= side
-    if fits { pixels.push(pixel) }
-    for y in pixel.y - 1..=pixel.y + 1 {
-      for x in pixel.x - 1..=pixel.x + 1 {
-        if mask.is_filled(x, y) and not is_seen[y * mask.width + x] {
-          is_seen[y * mask.width + x] = true
-          waiting.push_back(Pixel { x, y })
-        }
-      }
-    }
-  }
-
-  if fits { pixels } else { none }
 }
 
 fn bounds_of(pixel: Pixel) -> Bounds {

@@ -44,6 +44,9 @@ pub fn Mask.is_filled(self, x: Int, y: Int) -> Bool {
   0 <= x < @width and 0 <= y < @height and @pixels[y * @width + x]
 }
 
+// Whether each pixel is filled, row after row.
+internal fn Mask.to_pixels(self) -> List<Bool> { @pixels }
+
 pub spec fn Mask.has(self, x: Int, y: Int) -> Bool {
   0 <= x < @width and 0 <= y < @height and @pixels.get(y * @width + x) == true
 }

@@ -1,6 +1,7 @@
 // Finds the filled pixels that no path covers.
 
 import ./coverage { Coverage }
+import ./groups { Groups }
 import ./mask { Mask, Pixel }
 import ./point { Point }
 
@@ -13,15 +14,13 @@ pub data Sliver { pixels: List<Pixel> }
 
 // A pixel is covered if its center is within reach of a path.
 pub fn find(mask: Mask, paths: [List<Point>], spacing: F64) -> List<Sliver> {
-  var is_bare = uncovered_pixels(mask, paths, reach_in_spacings * spacing)
-  var slivers = List<Sliver>()
-  for at in 0..is_bare.size {
-    if is_bare[at] {
-      slivers.push(take_sliver(mask, edit is_bare, Pixel {
-        x: at % mask.width,
-        y: at / mask.width,
-      }))
-    }
+  is_bare = uncovered_pixels(mask, paths, reach_in_spacings * spacing)
+  var bare = Groups.new(mask.width, mask.height, is_bare), slivers = List<Sliver>()
+  while bare.first_pixel() is some(start) {
+    var pixels = List<Pixel>()
+    bare.remove(start, pixel => pixels.push(pixel))
+    pixels.sort_by_int(pixel => pixel.y * mask.width + pixel.x)
+    slivers.push(Sliver { pixels })
   }
 
   slivers
@@ -34,24 +33,4 @@ fn uncovered_pixels(mask: Mask, paths: [List<Point>], reach: F64) -> List<Bool> 
   }
 
   coverage.bare_pixels((x, y) => mask.is_filled(x, y))
-}
-
-// Collects the bare pixels that are connected to one, and clears them.
-fn take_sliver(mask: Mask, edit is_bare: [Bool], start: Pixel) -> Sliver {
-  is_bare[start.y * mask.width + start.x] = false
-  var pixels: List<Pixel> = [start], done = 0
-  while pixels.get(done) is some(Pixel { x: center_x, y: center_y }) {
-    done += 1
-    for y in center_y - 1..=center_y + 1 {
-      for x in center_x - 1..=center_x + 1 {
-        if mask.is_filled(x, y) and is_bare[y * mask.width + x] {
-          is_bare[y * mask.width + x] = false
-          pixels.push(Pixel { x, y })
-        }
-      }
-    }
-  }
-
-  pixels.sort_by_int(pixel => pixel.y * mask.width + pixel.x)
-  Sliver { pixels }
 }
