@@ -10,12 +10,12 @@ import ./gates as gating { GateList }
 import ./geometry { Spot }
 import ./job { Job }
 import ./joining { Joined }
-import ./missing { Target }
 import ./report { Fill, shows, shows_lines }
 import ./rings { Ring }
 import ./scale { Scale }
 import ./splicing { Spliced }
 import ./stripes
+import ./target { Target }
 import ./thinning
 
 pub fn fill(job: Job) -> Fill {

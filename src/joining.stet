@@ -5,9 +5,9 @@ import ./arrangement { Arrangement, Place }
 import ./buckets { Buckets }
 import ./fitting { Frame, GateSize, Side, frame_of }
 import ./gates { Gate, GateList, join_as_much }
-import ./missing { Target }
 import ./openings { Openings }
 import ./rings { Ring }
+import ./target { Target }
 
 // Where to look for a gate's other end. Straight across makes the neatest gate, but a ring of only
 // a few segments faces only a few ways. The last aim is anywhere but on a favored ring.

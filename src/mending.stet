@@ -5,7 +5,7 @@
 
 import ./buckets { Buckets }
 import ./geometry { Segment }
-import ./missing { Misses }
+import ./misses { Misses }
 import ./selection { Selection, Stroke }
 import ./strokes { StrokeId, collide, square_side }
 

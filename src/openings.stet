@@ -6,7 +6,8 @@ import ./buckets { Buckets }
 import ./fitting { frame_of }
 import ./gates { Gate }
 import ./geometry { Segment }
-import ./missing { Target }
+import ./losses { loses_a_pixel }
+import ./target { Target }
 
 pub type Openings {
   target: read Target,
@@ -36,7 +37,7 @@ pub fn Openings.add(edit self, gate: Gate, arrangement: Arrangement) {
 pub fn Openings.allow(self, gate: Gate, arrangement: Arrangement) -> Bool {
   if @fixed.has(gate) { return true }
   gaps = Set.of(places_in(gate))
-  not @target.loses_a_pixel(gaps.map(place => arrangement.segment(place)), bounds => {
+  not loses_a_pixel(@target, gaps.map(place => arrangement.segment(place)), bounds => {
     var lines = @bridges.near(bounds)
     lines.extend(frame_of(gate, arrangement.rings).bridges())
     for place in arrangement.places_near(bounds) {

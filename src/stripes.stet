@@ -8,10 +8,13 @@ import ./fitting { frame_of }
 import ./gates as gating { Gate, GateList, loop_of }
 import ./geometry { Segment }
 import ./joining { Joined }
-import ./missing { Target }
+import ./losses { loses_a_pixel }
+import ./misses { missed_by }
+import ./patches
 import ./rings { Ring }
 import ./splicing
 import ./strokes
+import ./target { Target }
 
 // The traced rings are joined first, just as without covering, and added rings keep clear of those
 // gates. So they can't come between two rings that need to be joined.
@@ -24,8 +27,8 @@ pub fn cover(take traced: List<Ring>, target: Target, field: Field) -> Joined {
   var joined = joining.join(traced, target.scale.units_per_spacing())
   spec plain = joined
   prove builds_on(joined, plain)
-  var added = target.rings_to_add(joined.layout.rings, bridges_of(joined), field)
-  if added.is_empty() and target.missed_by(path_lines(joined)).is_empty() { return joined }
+  var added = patches.rings_to_add(joined.layout.rings, bridges_of(joined), target, field)
+  if added.is_empty() and missed_by(path_lines(joined), target).is_empty() { return joined }
 
   // A gate that moves may have been all that reached some pixels, and then those need rings too. A
   // ring reaches whatever it was added for, so there are fewer each time.
@@ -42,7 +45,7 @@ pub fn cover(take traced: List<Ring>, target: Target, field: Field) -> Joined {
     if not is_first and next.layout.rings.size == joined.layout.rings.size { return joined }
     proof building_adds_up(next, joined, plain)
     if not has_lost_cover(next, joined.gates.gates, target) { return next }
-    added = target.rings_to_add(next.layout.rings, bridges_of(next), field)
+    added = patches.rings_to_add(next.layout.rings, bridges_of(next), target, field)
     if added.is_empty() { return next }
     (joined, is_first) = (next, false)
   }
@@ -62,7 +65,8 @@ fn has_lost_cover(joined: Joined, earlier: [Gate], target: Target) -> Bool {
   kept = Set.of(joined.gates.gates)
   earlier.any(
     gate => not kept.has(gate)
-      and target.loses_a_pixel(
+      and loses_a_pixel(
+        target,
         frame_of(gate, layout.rings).bridges(),
         bounds => layout.places_near(bounds).map(place => layout.segment(place)),
       )

@@ -3,9 +3,10 @@
 import ./geometry { Spot }
 import ./mask { Mask }
 import ./mending
-import ./missing { Misses, Target }
+import ./misses { Misses }
 import ./selection { Selection, Stroke, is_selection }
 import ./strokes { StrokeId }
+import ./target { Target }
 
 spec data Choice { kept: List<Size> }
 

@@ -1,5 +1,6 @@
 import ./field
 import ./figures { scale_at, spots, units_per_pixel }
+import ./misses { missed_by }
 import ./rings
 import ./shapes
 
@@ -57,7 +58,7 @@ test "with a target, a bend stays if a pixel would be missed without it, and the
   [line] = thin([path], 2 * units_per_pixel, shapes.rectangle(40, 18), 2, bar_target())
     else panic("it's one path")
   expect not line.has(path[5])
-  expect bar_target().missed_by(strokes.all_of([line])).is_empty()
+  expect missed_by(strokes.all_of([line]), bar_target()).is_empty()
 }
 
 test "a pixel that was missed already doesn't stop the thinning" {
@@ -107,6 +108,6 @@ test "covering once leaves no stroke to split, and no more pixels missed" (seed:
   _ = mending.cover(edit selection, misses)
 
   expect strays_of(selection, mask).is_empty()
-  expect Set.of(target.missed_by(strokes.all_of(paths)))
-    .has_all(Set.of(target.missed_by(strokes.all_of(lines_of(selection)))))
+  expect Set.of(missed_by(strokes.all_of(paths), target))
+    .has_all(Set.of(missed_by(strokes.all_of(lines_of(selection)), target)))
 }
