@@ -91,16 +91,8 @@ pub fn place_gates(arrangement: Arrangement, units_per_spacing: Int) -> GateList
   claim are_clear(result.gates, arrangement.rings)
   claim keep_within_parts(result.gates, arrangement.part_of_ring)
 
-  // Gates that are placed early can shut a ring in. If they do, the work starts again, and that
-  // ring is favored with the first choice of room. Each round favors more rings, so they end.
   var favored = Set<Size>()
-  loop {
-    var joiner = Joiner.new(arrangement, units_per_spacing, favored)
-    joiner.open_all_gates()
-    favored_before = favored.size
-    favored.extend(joiner.stranded_rings())
-    if favored.size == favored_before { return joiner.gates }
-  }
+  place_favoring(edit favored, arrangement, units_per_spacing, none)
 }
 
 // Places gates after rings have been added, which have to be clear of the earlier gates. One of
@@ -116,31 +108,39 @@ pub fn place_more_gates(
   claim join_as_much(result.gates, earlier)
 
   // If an earlier gate gives way, and even favoring its rings finds no other, it's fixed where it
-  // was. Each round favors more rings or fixes more gates, so they end.
-  var favored = Set<Size>(), fixed = List<Gate>()
+  // was. Each round fixes more gates, so they end.
+  var favored = Set<Size>(), placed = Placed { gates: earlier, fixed: [], target }
   loop {
-    var joiner = Joiner.new(
-      arrangement,
-      units_per_spacing,
-      favored,
-      Openings.new(target, units_per_spacing, fixed),
-    )
-    for gate in fixed {
-      if not joiner.reopen(gate) { panic("the earlier gates all fit together") }
-    }
-
-    for ring in favored { joiner.open_one_gate(ring, favored_attempts) }
-
-    for gate in earlier { _ = joiner.reopen(gate) }
-
-    joiner.join_stranded_rings()
-    favored_before = favored.size
-    favored.extend(joiner.stranded_rings())
-    if favored.size > favored_before { continue }
-    var gates = take joiner.gates
+    var gates = place_favoring(edit favored, arrangement, units_per_spacing, placed)
     lost = gates.not_joined(earlier)
     if lost.is_empty() { return gates }
-    fixed.extend(lost)
+    placed.fixed.extend(lost)
+  }
+}
+
+// The gates from before rings were added. The fixed ones stay, even if they leave a pixel of the
+// target missed.
+data Placed { gates: [Gate], fixed: List<Gate>, target: read Target }
+
+// Gates that are placed early can shut a ring in. If they do, the work starts again, and that ring
+// is favored with the first choice of room. Each round favors more rings, so they end.
+fn place_favoring(
+  edit favored: Set<Size>,
+  arrangement: Arrangement,
+  units_per_spacing: Int,
+  placed: read Placed?,
+) -> GateList {
+  claim are_clear(result.gates, arrangement.rings)
+  claim keep_within_parts(result.gates, arrangement.part_of_ring)
+
+  loop {
+    openings = placed.map(earlier => Openings.new(earlier.target, units_per_spacing, earlier.fixed))
+    var joiner = Joiner.new(arrangement, units_per_spacing, favored, openings)
+    if placed is some(earlier) { joiner.open_more_gates(earlier) } else { joiner.open_all_gates() }
+
+    favored_before = favored.size
+    favored.extend(joiner.stranded_rings())
+    if favored.size == favored_before { return joiner.gates }
   }
 }
 
@@ -174,7 +174,7 @@ fn Joiner.new(
   arrangement: Arrangement,
   units_per_spacing: Int,
   take favored: Set<Size>,
-  take openings: Openings? = none,
+  take openings: Openings?,
 ) -> Joiner {
   var outlines = Map<Size, Size>(), loops_in_part = List.filled(arrangement.part_count, 0)
   for ring, part in arrangement.part_of_ring {
@@ -196,7 +196,7 @@ fn Joiner.new(
 }
 
 fn Joiner.open_all_gates(edit self) {
-  for ring in @favored.keys() { @open_one_gate(ring, favored_attempts) }
+  @open_favored_gates()
 
   // The deepest rings are the smallest, so they choose before the others.
   order = List
@@ -216,6 +216,23 @@ fn Joiner.open_all_gates(edit self) {
       _ = @open_gates(ring, attempt, :all)
     }
   }
+}
+
+// The gates that were placed before are put back where they still fit, after the favored rings have
+// chosen. Only a fixed gate comes before those.
+fn Joiner.open_more_gates(edit self, placed: Placed) {
+  for gate in placed.fixed {
+    if not @reopen(gate) { panic("the earlier gates all fit together") }
+  }
+
+  @open_favored_gates()
+  for gate in placed.gates { _ = @reopen(gate) }
+
+  @join_stranded_rings()
+}
+
+fn Joiner.open_favored_gates(edit self) {
+  for ring in @favored.keys() { @open_one_gate(ring, favored_attempts) }
 }
 
 // The shallowest rings go first, since joining one of those often joins all that are inside it.
