@@ -12,7 +12,7 @@ import ./target { Target }
 const clearance_in_spacings = 0.5
 
 // Returns a ring around each bare place where these rings and bridges miss a pixel.
-pub fn rings_to_add(all: [Ring], bridges: [Segment], target: Target, field: Field) -> List<Ring> {
+pub fn around_misses(all: [Ring], bridges: [Segment], target: Target, field: Field) -> List<Ring> {
   claim every ring in result { ring.is_added and rings.keeps_by_depth(ring.points, field) }
 
   missed = missed_by(all.flat_map(ring => ring.lines()) + bridges, target)

@@ -5,7 +5,7 @@ import ./shapes
 import ./target { lines_of, regular_rings, target_of }
 
 fn added(mask: Mask, bridges: [Segment] = []) -> List<Ring> {
-  rings_to_add(regular_rings(mask), bridges, target_of(mask), field.measure(mask, 2))
+  around_misses(regular_rings(mask), bridges, target_of(mask), field.measure(mask, 2))
 }
 
 test "a stripe gets one ring, at one depth, which runs the other way from the ring around it" {

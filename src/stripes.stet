@@ -27,36 +27,57 @@ pub fn cover(take traced: List<Ring>, target: Target, field: Field) -> Joined {
   var joined = joining.join(traced, target.scale.units_per_spacing())
   spec plain = joined
   prove builds_on(joined, plain)
-  var added = patches.rings_to_add(joined.layout.rings, bridges_of(joined), target, field)
+  added = rings_to_add(joined, target, field)
   if added.is_empty() and missed_by(path_lines(joined), target).is_empty() { return joined }
 
-  // A gate that moves may have been all that reached some pixels, and then those need rings too. A
-  // ring reaches whatever it was added for, so there are fewer each time.
-  var is_first = true
-  loop {
+  // The first gates were placed with no regard for the target. So this is worth doing even if it
+  // adds no ring, since it moves each gate whose opening leaves a pixel missed.
+  var earlier = copy joined.gates.gates
+  joined = with_rings(joined, added, target)
+  proof appending_only_adds(joined.layout.rings, plain.layout.rings, field)
+
+  // Later rounds only make up for gates that moved, so one that adds no ring is of no use. A ring
+  // reaches whatever it was added for, so each round has fewer pixels left to reach.
+  while with_cover_restored(joined, earlier, target, field) is some(next) {
     invariant joined.is_sound() and builds_on(joined, plain)
     invariant any joining.join(_, _) returned first { identical(first, plain) }
     invariant only_adds(joined.layout.rings, old traced, field)
-    invariant every ring in added { ring.is_added and rings.keeps_by_depth(ring.points, field) }
     invariant any arrangement.arrange(_, _) returned layout { identical(layout, joined.layout) }
 
-    next = with_rings(joined, added, target)
-    proof appending_only_adds(next.layout.rings, joined.layout.rings, field)
-    if not is_first and next.layout.rings.size == joined.layout.rings.size { return joined }
     proof building_adds_up(next, joined, plain)
-    if not has_lost_cover(next, joined.gates.gates, target) { return next }
-    added = patches.rings_to_add(next.layout.rings, bridges_of(next), target, field)
-    if added.is_empty() { return next }
-    (joined, is_first) = (next, false)
+    earlier = joined.gates.gates
+    joined = next
   }
+
+  joined
+}
+
+// One of the earlier gates may have moved, and been all that reached some pixels. This adds rings
+// for those, and returns none if no ring is needed or can be joined.
+fn with_cover_restored(joined: Joined, earlier: [Gate], target: Target, field: Field) -> Joined? {
+  claim if result is some(next) {
+    next.is_sound()
+      and builds_on(next, joined)
+      and only_adds(next.layout.rings, joined.layout.rings, field)
+      and any arrangement.arrange(_, _) returned layout { identical(layout, next.layout) }
+  }
+
+  if not has_lost_cover(joined, earlier, target) { return none }
+  added = rings_to_add(joined, target, field)
+  if added.is_empty() { return none }
+
+  next = with_rings(joined, added, target)
+  proof appending_only_adds(next.layout.rings, joined.layout.rings, field)
+  if next.layout.rings.size > joined.layout.rings.size { next } else { none }
 }
 
 fn path_lines(joined: Joined) -> List<Segment> {
   strokes.all_of(splicing.splice(joined.layout.rings, joined.gates).paths)
 }
 
-fn bridges_of(joined: Joined) -> List<Segment> {
-  joined.gates.gates.flat_map(gate => frame_of(gate, joined.layout.rings).bridges())
+fn rings_to_add(joined: Joined, target: Target, field: Field) -> List<Ring> {
+  bridges = joined.gates.gates.flat_map(gate => frame_of(gate, joined.layout.rings).bridges())
+  patches.around_misses(joined.layout.rings, bridges, target, field)
 }
 
 // Whether one of the earlier gates is gone, and its bridges reached a pixel that no ring does.
@@ -73,7 +94,8 @@ fn has_lost_cover(joined: Joined, earlier: [Gate], target: Target) -> Bool {
   )
 }
 
-// Leaves out any added ring that can't be joined to an earlier one, since it would cost a path.
+// Places the gates again, with these rings added. It leaves out any added ring that can't be joined
+// to an earlier one, since it would cost a path.
 fn with_rings(joined: Joined, take added: List<Ring>, target: Target) -> Joined {
   claim result.is_sound() and builds_on(result, joined)
   claim every ring in result.layout.rings[joined.layout.rings.size..] {
@@ -84,7 +106,7 @@ fn with_rings(joined: Joined, take added: List<Ring>, target: Target) -> Joined 
 
   (earlier, units_per_spacing) = (joined.layout.rings, target.scale.units_per_spacing())
   loop {
-    layout = arrangement.arrange(earlier + added, units_per_spacing)
+    layout = arrangement.arrange(copy earlier + added, units_per_spacing)
     var gates = joining.place_more_gates(layout, units_per_spacing, joined.gates.gates, target)
     kept = joined_to_earlier(added, earlier.size, edit gates)
     if kept.size == added.size {
