@@ -56,8 +56,3 @@ pub fn Grid.coverage_of(self, lines: [Segment], reach: F64) -> Coverage {
 
   coverage
 }
-
-// For each square, row after row, whether no line reaches its center. The reach is in squares.
-pub fn Grid.out_of_reach(self, lines: [Segment], reach: F64) -> List<Bool> {
-  @coverage_of(lines, reach).bare_pixels((_, _) => true)
-}

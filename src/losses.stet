@@ -24,7 +24,7 @@ pub fn loses_a_pixel(
 
 // The centers of the target's pixels that are in a window and that the lines reach.
 fn centers_reached(target: Target, lines: [Segment], window: Grid) -> List<Spot> {
-  is_out_of_reach = window.out_of_reach(lines, target.reach_in_pixels())
+  is_out_of_reach = window.coverage_of(lines, target.reach_in_pixels()).bare_pixels((_, _) => true)
   (left, top) = (window.corner.x / window.side, window.corner.y / window.side)
   var centers = List<Spot>()
   for row in 0..window.rows {

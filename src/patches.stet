@@ -23,6 +23,7 @@ pub fn around_misses(all: [Ring], bridges: [Segment], target: Target, field: Fie
 
   // Rings are traced between samples, so it's those that have to be clear, and not pixels.
   cells_per_spacing = target.scale.cells_per_spacing()
-  is_clear = Grid.of_samples(field).out_of_reach(lines, clearance_in_spacings * cells_per_spacing)
+  coverage = Grid.of_samples(field).coverage_of(lines, clearance_in_spacings * cells_per_spacing)
+  is_clear = coverage.bare_pixels((_, _) => true)
   rings.trace_around(missed, field, cells_per_spacing, (x, y) => is_clear[y * field.columns + x])
 }
