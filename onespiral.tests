@@ -19,6 +19,15 @@ test "a square is one closed path that starts on its outermost ring" {
   expect points.first() == points.last() and filled.rings[0].points.has(points[0])
 }
 
+test "the example in README.md draws what it says" {
+  filled = fill(shapes.rectangle(40, 30), spacing: 8.0, tolerance: 0.5)
+  expect filled.paths.size == 1 and fills.bare_count(filled) == 15
+  expect filled.paths[0].points.map(point => "{point.x.to_fixed(1)}, {point.y.to_fixed(1)}") == [
+    "18.0, 4.0", "36.0, 4.5", "35.5, 26.0", "4.0, 25.5", "4.5, 4.0", "10.0, 4.0", "12.5, 18.0",
+    "28.0, 17.5", "27.5, 12.0", "19.5, 12.0", "18.0, 4.0",
+  ]
+}
+
 test "lobes share a path exactly when their neck is wider than the spacing" {
   (neck, spacing) = (each(1..=8), each(1, 3, 4, 7))
   filled = fill(shapes.dumbbell(neck), F64(spacing))
