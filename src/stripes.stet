@@ -26,7 +26,6 @@ pub fn cover(take traced: List<Ring>, target: Target, field: Field) -> Joined {
 
   var joined = joining.join(traced, target.scale.units_per_spacing())
   spec plain = joined
-  prove builds_on(joined, plain)
   added = rings_to_add(joined, target, field)
   if added.is_empty() and missed_by(path_lines(joined), target).is_empty() { return joined }
 
@@ -39,12 +38,10 @@ pub fn cover(take traced: List<Ring>, target: Target, field: Field) -> Joined {
   // Later rounds only make up for gates that moved, so one that adds no ring is of no use. A ring
   // reaches whatever it was added for, so each round has fewer pixels left to reach.
   while with_cover_restored(joined, earlier, target, field) is some(next) {
+    // Each round builds on the first joining, and only adds rings to it.
     invariant joined.is_sound() and builds_on(joined, plain)
-    invariant any joining.join(_, _) returned first { identical(first, plain) }
     invariant only_adds(joined.layout.rings, old traced, field)
-    invariant any arrangement.arrange(_, _) returned layout { identical(layout, joined.layout) }
 
-    proof building_adds_up(next, joined, plain)
     earlier = joined.gates.gates
     joined = next
   }

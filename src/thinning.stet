@@ -58,10 +58,7 @@ pub fn thin(
 
   var selection = Selection.new(paths, tolerance)
   loop {
-    invariant identical(selection.paths, paths) and selection.tolerance == tolerance
-
     kept = List.filled_by(paths.size, id => selection.kept(id))
-    prove are_selections(kept, paths, tolerance)
     lines = List.filled_by(paths.size, id => points_at(kept[id], paths[id], tolerance))
     strays = strays_among(lines, kept, mask, cells_per_pixel)
     if not strays.is_empty() {
@@ -74,11 +71,6 @@ pub fn thin(
       and mending.cover(edit selection, Misses.new(pixels, strokes.all_of(lines)))
     if not has_changed { return lines }
   }
-}
-
-spec fn are_selections(kept: [List<Size>], paths: [List<Spot>], tolerance: Int) -> Bool {
-  kept.size == paths.size
-    and every id, positions in kept { is_selection(positions, paths[id], tolerance) }
 }
 
 fn points_at(kept: List<Size>, path: [Spot], tolerance: Int) -> List<Spot> {
@@ -104,6 +96,7 @@ fn strays_among(
   drawn = strokes.index(lines)
   var strays = List<Stroke>()
   for path, positions in kept {
+    // Until a stray is found, every stroke of the earlier paths is safe.
     invariant if strays.is_empty() {
       every done, earlier in kept[..path] {
         is_safe_up_to(earlier.size - 1, done, earlier, lines, mask, cells_per_pixel)

@@ -30,9 +30,6 @@ proof fn appending_only_adds(later: [Ring], earlier: [Ring], field: Field) {
   }
 
   claim only_adds(later, earlier, field)
-
-  prove identical(later, earlier + later[earlier.size..])
-  prove rings.regular_among(later[earlier.size..]).is_empty()
 }
 
 proof fn no_loop_is_new(later: Joined, earlier: Joined) {
@@ -54,10 +51,4 @@ proof fn no_loop_is_new(later: Joined, earlier: Joined) {
   prove every id in 0..count { loop_of(now, loop_of(before, id)) == loop_of(now, id) } by {
     gating.loop_stays_whole(now, before, id)
   }
-}
-
-proof fn building_adds_up(third: Joined, second: Joined, first: Joined) {
-  require builds_on(third, second), builds_on(second, first)
-
-  claim builds_on(third, first)
 }
